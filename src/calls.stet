@@ -1,0 +1,85 @@
+// Call signs, and what a portable one says about where its station is.
+
+// A call sign in capitals, with any parts that slashes add, as in DL/W1AW/P.
+pub type Call = Text where is_call(it)
+
+fn is_call(text: Str) -> Bool {
+  not text.is_empty()
+    and text.bytes.all(byte => byte is 'A'..='Z' | '0'..='9' | '/')
+    and not text.starts_with("/")
+    and not text.ends_with("/")
+    and not text.contains("//")
+}
+
+// Accepts any case, and spaces around the call sign.
+pub fn parse(text: Str) -> Call? { Call.of(text.trim().upper_ascii()) }
+
+pub type Whereabouts =
+  | under(Text)         // The station is in the territory of this text's longest listed prefix.
+  | either(Text, Text)  // One is a prefix and the other the home call, but they look alike.
+  | at_sea_or_aloft
+  | unclear
+
+pub fn whereabouts(call: Call) -> Whereabouts {
+  parts = call.split('/').list()
+
+  // The first part is never a note: in MM/W1AW, MM is Scotland.
+  suffixes = parts[1..]
+  if suffixes.any(suffix => suffix is "MM" | "AM") { return :at_sea_or_aloft }
+
+  first = parts[0]
+  match suffixes.filter(suffix => not is_note(suffix)) {
+    [] => :under(first)
+    [second] => whereabouts_of_two(first, second)
+    else => :unclear
+  }
+}
+
+fn whereabouts_of_two(first: Str, second: Str) -> Whereabouts {
+  if second.size == 1 and second[0].is_digit() { return in_call_area(first, second) }
+
+  match (is_whole_call(first), is_whole_call(second)) {
+    (true, false) => :under(second)
+    (false, true) => :under(first)
+    else => :either(first, second)
+  }
+}
+
+// A lone digit replaces the home call's own, so UA1ABC/9 is in UA9.
+fn in_call_area(home: Str, area: Str) -> Whereabouts {
+  // In the United States it means the mainland, so KH6ABC/4 isn't in KH4, which is Midway.
+  if home[0] is 'K' | 'N' | 'W' { return :under("{home[..1]}{area}") }
+  if home.size > 1 and home[0] == 'A' and home[1] is 'A'..='L' { return :under("AA{area}") }
+
+  digit_at = home.bytes.find_last_where(byte => byte.is_digit()) else return :unclear
+  :under("{home[..digit_at]}{area}")
+}
+
+const short_notes: [Str] = ["P", "M", "A", "B", "J", "R", "T", "LH", "YL", "AE", "AG", "KT"]
+
+// A note says how a station operates or what it celebrates, and not where it is. No prefix is a
+// long word or a number, so DL1ABC/YOTA isn't in Romania (YO).
+fn is_note(suffix: Str) -> Bool {
+  short_notes.has(suffix)
+    or (suffix.size >= 3 and suffix.bytes.all(byte => byte.is_letter()))
+    or (suffix.size >= 2 and suffix.bytes.all(byte => byte.is_digit()))
+}
+
+// Whether a part has a letter, a later digit and a final letter, as W1AW has and 9A and KH6 don't.
+fn is_whole_call(part: Str) -> Bool {
+  letter_at = part.bytes.find_where(byte => byte.is_letter()) else return false
+  part.bytes[letter_at..].any(byte => byte.is_digit()) and part[part.size - 1].is_letter()
+}
+
+// Returns the call sign, and then what's left as each of its final notes is dropped.
+pub fn forms(call: Call) -> List<Text> {
+  claim result.size > 0 and result[0] == call
+
+  var found: List<Text> = [call], rest: Str = call
+  while rest.cut_last('/') is (shorter, some(suffix)) and is_note(suffix) {
+    found.push(shorter)
+    rest = shorter
+  }
+
+  found
+}

@@ -1,0 +1,54 @@
+test "a call sign is read in any case" {
+  expect parse(" dl/w1aw/p ") == "DL/W1AW/P"
+  expect parse(each("", " ", "/", "W1AW/", "/W1AW", "DL//W1AW", "W1 AW", "W1AW?", "DØX")) is none
+}
+
+test "notes don't move a station" {
+  note = each("", "/P", "/M", "/QRP", "/P/QRP", "/LH", "/YOTA", "/100")
+  expect whereabouts("DL1ABC{note}") == :under("DL1ABC")
+}
+
+test "a prefix moves a station, on either side of the home call" {
+  expect whereabouts(each("KH6/W1AW", "W1AW/KH6", "KH6/W1AW/P", "W1AW/M/KH6")) == :under("KH6")
+  expect whereabouts(each("F/G4ABC", "G4ABC/F")) == :under("F")
+  expect whereabouts(each("9A/K1A", "K1A/9A")) == :under("9A")
+  expect whereabouts("3DA0/K1A") == :under("3DA0")
+}
+
+test "M and MM are prefixes only at the front" {
+  expect whereabouts("M/W1AW") == :under("M")
+  expect whereabouts("MM/W1AW") == :under("MM")
+  expect whereabouts(each("W1AW/MM", "W1AW/AM", "DL/W1AW/MM", "W1AW/MM/QRP")) == :at_sea_or_aloft
+}
+
+test "a digit changes the call area" {
+  expect whereabouts("UA1ABC/9") == :under("UA9")
+  expect whereabouts("7K1ABC/2/P") == :under("7K2")
+  expect whereabouts("AP2AB/3") == :under("AP3")
+  expect whereabouts("RAEM/3") == :unclear
+}
+
+test "an American call area is on the mainland" {
+  expect whereabouts(each("KH6ABC/4", "KG6AB/4", "K1ABC/4")) == :under("K4")
+  expect whereabouts("WL7A/6") == :under("W6")
+  expect whereabouts("AH6A/0") == :under("AA0")
+}
+
+test "what the shape doesn't settle isn't guessed" {
+  expect whereabouts("VP2E/K1A") == :either("VP2E", "K1A")
+  expect whereabouts("DL/W1AW/F") == :unclear
+}
+
+test "only final notes are dropped from a call sign's forms" {
+  expect forms("3D2AG/P/QRP") == ["3D2AG/P/QRP", "3D2AG/P", "3D2AG"]
+  expect forms("DL/W1AW/P") == ["DL/W1AW/P", "DL/W1AW"]
+  expect forms("W1AW/MM") == ["W1AW/MM"]
+  expect forms("RAEM") == ["RAEM"]
+}
+
+test "any call sign can be interpreted" (picks: List<u8>) {
+  pieces = ["/", "/", "A", "K", "M", "P", "1", "W1AW"]
+  call = parse(picks.map(pick => pieces[Int(pick) % pieces.size]).join("")) else return
+  _ = whereabouts(call)
+  expect forms(call).all(form => call.starts_with(form))
+}
