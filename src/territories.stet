@@ -1,0 +1,133 @@
+// Dated tables of prefixes and exceptions, and where they put a call sign on a given day.
+import time { Date }
+import unicode
+import ./calls { Call }
+import ./periods { Period }
+
+pub type Territory = Text where not it.is_blank()
+
+// One row of a table. An entry with no territory marks an operation that counts for none.
+pub data Entry { pattern: Call, territory: Territory?, period: Period = Period {} }
+
+// Each pattern's entries.
+type Index = Map<Text, List<Entry>>
+
+pub type Atlas {
+  exceptions: Index = Map(),
+  prefixes: Index = Map(),
+  spellings: Map<Text, Territory> = Map(),  // Each territory, under its `unicode.name_key`.
+}
+  // The tables never give two answers for one day, so the order of their rows doesn't matter.
+  claim every _, entries in @exceptions { is_consistent(entries) }
+  claim every _, entries in @prefixes { is_consistent(entries) }
+
+spec fn is_consistent(entries: [Entry]) -> Bool {
+  every a in entries {
+    every b in entries {
+      a.territory == b.territory or not a.period.overlaps(b.period)
+    }
+  }
+}
+
+pub type Kind = exception | prefix
+
+pub type Conflict = overlap(pattern: Text) | respelled(name: Text, known_as: Text)
+
+Conflict is Shown {
+  fn text(self) -> LogLine {
+    match self {
+      :overlap(pattern) => "an earlier row puts {pattern} elsewhere on some of these days"
+      :respelled(name, known_as) => "{name} is spelled {known_as} in an earlier row"
+    }
+  }
+}
+
+pub fn Atlas.new() -> Atlas { Atlas {} }
+
+pub fn Atlas.add(edit self, kind: Kind, entry: Entry) {
+  claim if succeeds and kind is :exception { entries_for(@exceptions, entry.pattern).has(entry) }
+
+  // Two spellings of one territory would count as two places.
+  if entry.territory is some(name)
+      and @spellings.get(unicode.name_key(name)) is some(known_as)
+      and known_as != name {
+    fail Conflict.respelled(name, known_as)
+  }
+
+  match kind {
+    :exception => insert(edit @exceptions, entry)
+    :prefix => insert(edit @prefixes, entry)
+  }
+
+  if entry.territory is some(name) { @spellings[unicode.name_key(name)] = name }
+}
+
+fn insert(edit index: Index, entry: Entry) {
+  if entries_for(index, entry.pattern).any(other => contradicts(entry, other)) {
+    fail Conflict.overlap(entry.pattern)
+  }
+
+  index.get_or_insert(entry.pattern, []).push(entry)
+}
+
+fn contradicts(a: Entry, b: Entry) -> Bool {
+  a.territory != b.territory and a.period.overlaps(b.period)
+}
+
+fn entries_for(index: Index, pattern: Str) -> [Entry] { index.get(pattern) else [] }
+
+pub type Finding = by_exception(Entry) | by_prefix(Entry) | at_sea_or_aloft | unclear | unlisted
+
+pub fn Finding.territory(self) -> Territory? {
+  match self {
+    :by_exception(entry) | :by_prefix(entry) => entry.territory
+    :at_sea_or_aloft | :unclear | :unlisted => none
+  }
+}
+
+pub fn Atlas.locate(self, call: Call, date: Date) -> Finding {
+  // An exception for the call sign on that day decides, whatever the prefixes say.
+  claim every entry in entries_for(@exceptions, call) {
+    if entry.period.covers(date) { result.territory() == entry.territory }
+  }
+
+  // So does one for the call sign without its notes.
+  claim every form in calls.forms(call) {
+    if entries_for(@exceptions, form).any(entry => entry.period.covers(date)) {
+      result is :by_exception(_)
+    }
+  }
+
+  // No row is used outside its dates.
+  claim if result is :by_exception(entry) | :by_prefix(entry) { entry.period.covers(date) }
+
+  for form in calls.forms(call) {
+    if in_force(@exceptions, form, date) is some(entry) { return :by_exception(entry) }
+  }
+
+  match calls.whereabouts(call) {
+    :under(text) => if longest_prefix(@prefixes, text, date) is some(entry) {
+      :by_prefix(entry)
+    } else {
+      :unlisted
+    }
+    :either(a, b) => match (in_force(@prefixes, a, date), in_force(@prefixes, b, date)) {
+      (some(entry), none) | (none, some(entry)) => :by_prefix(entry)
+      else => :unclear
+    }
+    :at_sea_or_aloft => :at_sea_or_aloft
+    :unclear => :unclear
+  }
+}
+
+fn in_force(index: Index, pattern: Str, date: Date) -> Entry? {
+  entries_for(index, pattern).first_where(entry => entry.period.covers(date))
+}
+
+fn longest_prefix(prefixes: Index, text: Str, date: Date) -> Entry? {
+  for size in reverse 1..=text.size {
+    if in_force(prefixes, text[..size], date) is some(entry) { return entry }
+  }
+
+  none
+}

@@ -1,0 +1,87 @@
+fn day(text: Str) -> Date { Date.read(text) else panic("that's a date") }
+
+fn sample() -> Atlas {
+  var atlas = Atlas.new()
+  for (pattern, territory) in [
+    ("K", "USA"),
+    ("W", "USA"),
+    ("KH6", "Hawaii"),
+    ("DL", "Germany"),
+    ("VP2E", "Anguilla"),
+  ] {
+    atlas.add(:prefix, Entry { pattern, territory })
+  }
+
+  until_1992 = Period { to: day("1992-12-31") }
+  from_1993 = Period { from: day("1993-01-01") }
+  atlas.add(:prefix, Entry { pattern: "OK", territory: "Czechoslovakia", period: until_1992 })
+  atlas.add(:prefix, Entry { pattern: "OK", territory: "Czechia", period: from_1993 })
+  atlas.add(:prefix, Entry { pattern: "KZ5", territory: "Canal Zone", period: until_1992 })
+  atlas.add(:exception, Entry { pattern: "KH6XX", territory: "USA", period: from_1993 })
+  atlas.add(:exception, Entry { pattern: "W1AW/MM", territory: "Hawaii" })
+  atlas.add(:exception, Entry { pattern: "DL0BAD", territory: none })
+  atlas
+}
+
+fn territory_of(call: Call, date: Str = "2020-01-01") -> Territory? {
+  sample().locate(call, day(date)).territory()
+}
+
+test "the longest prefix decides" {
+  expect territory_of("K1ABC") == "USA"
+  expect territory_of(each("KH6ABC", "W1AW/KH6", "KH6/DL1ABC/P")) == "Hawaii"
+  expect territory_of("KH6ABC/4") == "USA"
+}
+
+test "a prefix changes hands from one day to the next" {
+  expect territory_of("OK1ABC", "1992-12-31") == "Czechoslovakia"
+  expect territory_of("OK1ABC", "1993-01-01") == "Czechia"
+  expect territory_of("KZ5A", "1992-12-31") == "Canal Zone"
+  expect territory_of("KZ5A", "9999-12-31") == "USA"
+}
+
+test "an exception beats a prefix, on its own days" {
+  expect territory_of(each("KH6XX", "KH6XX/P", "KH6XX/P/QRP")) == "USA"
+  expect territory_of("KH6XX", "1992-12-31") == "Hawaii"
+  expect territory_of("W1AW/MM") == "Hawaii"
+  expect territory_of("DL0BAD") is none
+}
+
+test "an exception doesn't cover other call signs" {
+  expect territory_of("KH6XXX") == "Hawaii"
+  expect territory_of("DL/KH6XX") == "Germany"
+}
+
+test "the table tells a prefix from a home call that looks like it" {
+  expect territory_of(each("VP2E/K1A", "K1A/VP2E", "W1AW/VP2E")) == "Anguilla"
+  expect sample().locate("DL1ABC/W1AW", day("2020-01-01")) is :unclear
+}
+
+test "a station that's away from home isn't credited to its home" {
+  expect sample().locate("K1ABC/MM", day("2020-01-01")) is :at_sea_or_aloft
+  expect sample().locate("ZL/K1ABC", day("2020-01-01")) is :unlisted
+}
+
+test "rows may repeat each other, but not disagree" {
+  var atlas = sample()
+  atlas.add(:prefix, Entry { pattern: "DL", territory: "Germany" })
+  period = Period { from: day("1992-12-31") }
+  expect atlas.add(:prefix, Entry {
+    pattern: "OK",
+    territory: "Czechia",
+    period,
+  }) fails Conflict.overlap("OK")
+
+  expect atlas.add(:exception, Entry {
+    pattern: "DL0BAD",
+    territory: "Germany",
+  }) fails Conflict.overlap("DL0BAD")
+}
+
+test "a territory has one spelling" {
+  var atlas = sample()
+  expect atlas.add(:prefix, Entry { pattern: "DK", territory: "GERMANY" }) fails Conflict.respelled(
+    "GERMANY",
+    "Germany",
+  )
+}
