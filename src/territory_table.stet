@@ -1,0 +1,50 @@
+// Reads a CSV table with the columns match, territory, from and to. A match is a prefix, or a whole
+// call sign after an equals sign.
+import csv
+import time { Date }
+import ./calls
+import ./periods { Period }
+import ./territories { Atlas, Entry, Kind, Territory }
+
+data Row { pattern: Text, territory: Territory?, from: Date?, to: Date? }
+
+Row is csv.Csv { pattern as "match" }
+
+pub data Error { line: Int, problem: Problem }
+
+pub type Problem = bad_pattern(Text) | backward_dates | conflict(territories.Conflict)
+
+Error is Shown {
+  fn text(self) -> LogLine {
+    match @problem {
+      :bad_pattern(pattern) => "line {@line}: {pattern} is neither a prefix nor = and a call sign"
+      :backward_dates => "line {@line}: the dates end before they begin"
+      :conflict(conflict) => "line {@line}: {conflict}"
+    }
+  }
+}
+
+// Returns the atlas with the table's rows added, so that several tables can be read into one.
+pub fn read(text: Str, take atlas: Atlas = Atlas.new()) -> Atlas {
+  var reader = csv.named_reader(text, ','), extended = atlas
+  while reader.next() {
+    row = reader.decode<Row>(csv.RecordOptions { trim_cells: true })
+    add_row(edit extended, row) catch problem { fail Error { line: reader.line, problem } }
+  }
+
+  extended
+}
+
+fn add_row(edit atlas: Atlas, row: Row) {
+  kind: Kind = if row.pattern.starts_with("=") { :exception } else { :prefix }
+  pattern = calls.parse(row.pattern.trim_prefix("=")) else fail Problem.bad_pattern(row.pattern)
+
+  // A prefix is compared with one part of a call sign, so one with a slash would never apply.
+  if kind is :prefix and pattern.has('/') { fail Problem.bad_pattern(row.pattern) }
+  if not periods.is_in_order(row.from, row.to) { fail Problem.backward_dates }
+
+  period = Period { from: row.from, to: row.to }
+  atlas.add(kind, Entry { pattern, territory: row.territory, period }) catch conflict {
+    fail Problem.conflict(conflict)
+  }
+}

@@ -1,0 +1,37 @@
+const header = "match,territory,from,to\n"
+
+test "prefixes, exceptions and dates are read" {
+  atlas = read("{header}dl, Germany ,,\n=DL0BAD,,2020-01-01,2020-12-31\nHL,\"Korea, South\",,\n")
+  in_2020 = Date { year: 2020, month: 6, day: 1 }
+  expect atlas.locate("DL1ABC", in_2020).territory() == "Germany"
+  expect atlas.locate("HL1ABC", in_2020).territory() == "Korea, South"
+  expect atlas.locate("DL0BAD", in_2020).territory() is none
+  expect atlas.locate("DL0BAD", Date { year: 2021, month: 1, day: 1 }).territory() == "Germany"
+}
+
+test "a row that makes no sense is refused, with its line" {
+  pattern = each("D L", "=", "FR/G", "==DL1A")
+  expect read("{header}K,USA,,\n{pattern},Germany,,\n") fails Error {
+    line: 3,
+    problem: :bad_pattern(_),
+  }
+
+  expect read("{header}DL,Germany,2020-01-02,2020-01-01\n") fails Error {
+    line: 2,
+    problem: :backward_dates,
+  }
+
+  expect read("{header}DL,Germany,2020-02-30,\n") fails csv.RecordError { line: 2, .. }
+}
+
+test "a misspelled date column isn't taken for open dates" {
+  expect read("match,territory,from,until\nDL,Germany,,1990-01-01\n") fails csv.RecordError { .. }
+}
+
+test "a second table can't contradict the first" {
+  first = read("{header}DL,Germany,,\n")
+  expect read("{header}DL,France,2020-01-01,\n", first) fails Error {
+    line: 2,
+    problem: :conflict(:overlap("DL")),
+  }
+}
