@@ -1,0 +1,160 @@
+// Reads ADIF (.adi), the format that logging programs and confirmation services export. A field is
+// written as <CALL:4>W1AW, and a record ends with <EOR>.
+import time { Date, TimeOfDay }
+import ./bands { Band }
+import ./calls
+import ./modes
+import ./records { Record }
+
+// The fields that are read. All others are skipped.
+pub type Field = call | qso_date | time_on | band | freq | mode | qsl_rcvd | swl
+
+pub data Error { line: Int, problem: Problem }
+
+pub type Problem =
+  | not_adif
+  | unfinished_record
+  | bad_length(Field)
+  | repeated(Field)
+  | missing(Field)
+  | invalid(Field, Text)
+
+Error is Shown {
+  fn text(self) -> LogLine {
+    reason: LogLine = match @problem {
+      :not_adif => "this isn't ADIF, as it has no <EOH> or <EOR>"
+      :unfinished_record => "the record is cut short"
+      :bad_length(field) => "the length of {field.tag()} isn't a number"
+      :repeated(field) => "the record has {field.tag()} twice"
+      :missing(field) => "the record has no {field.tag()}"
+      :invalid(field, value) => "{value} isn't a valid {field.tag()}"
+    }
+
+    "line {@line}: {reason}"
+  }
+}
+
+fn Field.tag(self) -> Text { @name.upper_ascii() }
+
+type Fields = Map<Field, Text>
+
+pub fn read_log(file: [u8]) -> List<Record> { read_records(file, _ => true) }
+
+pub fn read_confirmations(file: [u8]) -> List<Record> { read_records(file, is_confirmation) }
+
+// A service's download may also list contacts that nobody has confirmed, and listeners' reports.
+fn is_confirmation(fields: Fields) -> Bool {
+  is_received = (fields.get(:qsl_rcvd) else "Y").upper_ascii() is "Y" | "V"
+  is_received and (fields.get(:swl) else "N").upper_ascii() != "Y"
+}
+
+fn read_records(file: [u8], is_wanted: fn(Fields) -> Bool) -> List<Record> {
+  var found = List<Record>(), at = 0
+  while next_section(file, edit at) is some(section) {
+    if section.is_header or not is_wanted(section.fields) { continue }
+    found.push(to_record(section.fields) catch problem {
+      fail error_at(file, section.start, problem)
+    })
+  }
+
+  if at == 0 and not file.trim().is_empty() { fail Error { line: 1, problem: :not_adif } }
+  found
+}
+
+fn error_at(file: [u8], at: Size, problem: Problem) -> Error {
+  Error { line: 1 + file[..at].count(byte => byte == '\n'), problem }
+}
+
+// The header or a record.
+data Section { is_header: Bool, start: Size, fields: Fields }
+
+// Reads as far as the next <EOH> or <EOR>, and moves `at` past it. Returns none if only text is
+// left.
+fn next_section(file: [u8], edit at: Int) -> Section? {
+  var fields: Fields = Map(), first_field: Size? = none, next = at
+  while next_tag(file, next) is some(tag) {
+    start = first_field else tag.start
+    if tag.name is "eor" | "eoh" {
+      is_header = tag.name == "eoh"
+      if is_header and not fields.is_empty() { fail error_at(file, start, :unfinished_record) }
+      at = tag.end
+      return Section { is_header, start, fields }
+    }
+
+    if tag.length is not none { first_field = start }
+    length = read_field(edit fields, tag, file[tag.end..]) catch problem {
+      fail error_at(file, start, problem)
+    }
+
+    next = tag.end + length
+  }
+
+  if first_field is some(start) { fail error_at(file, start, :unfinished_record) }
+  if file[next..].find('<') is some(open) { fail error_at(file, next + open, :unfinished_record) }
+  none
+}
+
+// `name` is in lower case. `start..end` is where the tag is, with its angle brackets.
+data Tag { name: Text, length: Size?, start: Size, end: Size }
+
+// Any text may stand between fields, even a stray angle bracket.
+fn next_tag(file: [u8], from: Size) -> Tag? {
+  first_open = from + try file[from..].find('<')
+  close = first_open + try file[first_open..].find('>')
+  start = file[..close].find_last('<') else panic("there's one at first_open")
+  (name, details) = file[start + 1..close].cut(':')
+  length = if details is some(text) { parse_length(text.cut(':').0) } else { none }
+  Tag { name: name.utf8_lossy().lower_ascii(), length, start, end: close + 1 }
+}
+
+fn parse_length(digits: [u8]) -> Size? { Size.of(try digits.parse_digits(10)) }
+
+// Keeps the value at the front of `rest` if it's one that we read, and returns its length.
+fn read_field(edit fields: Fields, tag: Tag, rest: [u8]) -> Size {
+  if tag.length is some(length) and length > rest.size { fail Problem.unfinished_record }
+
+  field = Field.from_name(tag.name) else return tag.length else 0
+  size = tag.length else fail Problem.bad_length(field)
+  value = rest[..size].trim().utf8_lossy()
+  if not value.is_empty() {
+    if fields.has(field) { fail Problem.repeated(field) }
+    fields[field] = value
+  }
+
+  size
+}
+
+fn to_record(fields: Fields) -> Record {
+  call = parse_field(fields, :call, calls.parse)
+  date = parse_field(fields, :qso_date, parse_date)
+  time_on = parse_field(fields, :time_on, parse_time)
+  band = if fields.has(:freq) and not fields.has(:band) {
+    parse_field(fields, :freq, text => bands.at_frequency(try text.to_float()))
+  } else {
+    parse_field(fields, :band, text => Band.read(text))
+  }
+
+  Record { call, band, mode: parse_field(fields, :mode, modes.group_of), at: date.at(time_on) }
+}
+
+fn parse_field<T: Owned>(fields: Fields, field: Field, parse: fn(Str) -> T?) -> T {
+  text = fields.get(field) else fail Problem.missing(field)
+  parse(text) else fail Problem.invalid(field, text)
+}
+
+// YYYYMMDD
+fn parse_date(text: Str) -> Date? {
+  if text.size != 8 { return none }
+  number = try text.parse_digits(10)
+  Date.of(number / 10_000, number / 100 % 100, number % 100)
+}
+
+// HHMM or HHMMSS
+fn parse_time(text: Str) -> TimeOfDay? {
+  number = try text.parse_digits(10)
+  match text.size {
+    4 => TimeOfDay.of(number / 100, number % 100, 0)
+    6 => TimeOfDay.of(number / 10_000, number / 100 % 100, number % 100)
+    else => none
+  }
+}

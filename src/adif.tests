@@ -1,0 +1,65 @@
+import ./helpers { record }
+
+const fields = "<CALL:4>W1AW <QSO_DATE:8>20240301 <TIME_ON:4>1200 <BAND:3>20m <MODE:2>CW"
+
+fn w1aw() -> Record { record("W1AW", "2024-03-01 12:00") }
+
+test "a log is read, with its header and fields that aren't needed" {
+  log = """
+    Exported by <ann@example.org>, for whom 1 < 2 <ADIF_VER:5>3.1.4 <eoh>
+    {fields} <COMMENT:18><EOR><CALL:3>K1A ü <EOR>
+    <call:7:S>dl/w1aw<qso_date:8:D>19991231<time_on:6>235930<freq:5>7.074<band:0><mode:3>ft8<eor>
+    <APP_LoTW_EOF>
+    """
+  second = record("DL/W1AW", "1999-12-31 23:59", :m40, :digital)
+  expect read_log(log) == [w1aw(), Record { ..second, at: second.at + 30s }]
+}
+
+test "a header is optional, and so are records" {
+  expect read_log("{fields}<EOR>") == [w1aw()]
+  expect read_log(each("", "\n", "Nothing yet <EOH>")).is_empty()
+}
+
+test "a name that isn't in UTF-8 does no harm" {
+  name: [u8; 2] = [0xE9, 0xFF]
+  expect read_log(concat([fields, "<NAME:2>", name, "<EOR>"])) == [w1aw()]
+}
+
+test "the band wins over the frequency" {
+  expect read_log("{fields}<FREQ:5>14074<EOR>") == [w1aw()]
+}
+
+test "a record that says it isn't a confirmation isn't one" {
+  denial = each("<QSL_RCVD:1>N", "<QSL_RCVD:1>R", "<QSL_RCVD:1>I", "<SWL:1>y")
+  expect read_confirmations("{fields}{denial}<EOR>").is_empty()
+  expect read_log("{fields}{denial}<EOR>") == [w1aw()]
+}
+
+test "any other record in the confirmations is one" {
+  status = each("", "<QSL_RCVD:1>Y", "<QSL_RCVD:1>v", "<SWL:1>N")
+  expect read_confirmations("{fields}{status}<EOR>") == [w1aw()]
+}
+
+test "a bad value is refused, with the line that its record starts on" {
+  for (good, bad, problem) in [
+    ("W1AW", "W1A?", Problem.invalid(:call, "W1A?")),
+    ("20240301", "20230229", Problem.invalid(:qso_date, "20230229")),
+    ("1200", "2400", Problem.invalid(:time_on, "2400")),
+    ("4>1200", "3>120", Problem.invalid(:time_on, "120")),
+    ("20m", "11m", Problem.invalid(:band, "11m")),
+    ("BAND:3>20m", "FREQ:2>27", Problem.invalid(:freq, "27")),
+    ("CW", "XX", Problem.invalid(:mode, "XX")),
+    ("<BAND:3>20m", "", Problem.missing(:band)),
+    ("<CALL:4>", "<CALL:x>", Problem.bad_length(:call)),
+  ] {
+    log = "{fields}<EOR>\n\n{fields.replace(good, bad)}\n<EOR>"
+    expect read_log(log) fails error and error == Error { line: 3, problem }
+  }
+}
+
+test "a damaged file isn't taken for a shorter one" {
+  expect read_log("{fields}\n{fields}<EOR>") fails Error { line: 1, problem: :repeated(:call) }
+  ending = each(fields, "<CALL:4>W1", "<NAME:99>Ann<EOR>", "{fields} <EOH>", "<NAME:3>Ann", "<CAL")
+  expect read_log("{fields}<EOR>\n{ending}") fails Error { line: 2, problem: :unfinished_record }
+  expect read_log("call,date\nW1AW,20240301\n") fails Error { line: 1, problem: :not_adif }
+}

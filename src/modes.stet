@@ -1,0 +1,34 @@
+// Transmission modes, in the groups by which contacts are confirmed and credited.
+
+pub type Mode = cw | phone | digital | image
+
+// ADIF's modes, and the submodes and group names that logs often have in their place. They're all
+// listed, so that a slip such as SBB is refused and not credited as digital.
+table names(mode: Mode) -> List<Text> {
+  :cw      => words("CW PCW")
+  :phone   => words("PHONE SSB USB LSB AM FM DIGITALVOICE C4FM DMR DSTAR FREEDV M17")
+  :image   => words("IMAGE ATV FAX SSTV")
+  :digital => words(digital_names)
+}
+
+const digital_names = """
+  DIGITAL DATA AMTOR AMTORFEC ARDOP ASCI CHIP CHIP64 CHIP128 CLO CONTESTI DOMINO DOMINOF DYNAMIC
+  FMHELL FSK FSK31 FSK441 FST4 FST4W FT4 FT8 GTOR HELL HELL80 HFSK ISCAT JS8 JT4 JT44 JT4A JT4B
+  JT4C JT4D JT4E JT4F JT4G JT65 JT65A JT65B JT65C JT6M JT9 MFSK MFSK8 MFSK16 MSK144 MT63 MTONE
+  OLIVIA OPERA PAC PAC2 PAC3 PAX PAX2 PKT PSK PSK10 PSK31 PSK63 PSK63F PSK125 PSK2K PSKAM10
+  PSKAM31 PSKAM50 PSKFEC31 PSKHELL BPSK31 BPSK63 QPSK31 QPSK63 QPSK125 Q15 Q65 QRA64 ROS RTTY RTTYM
+  T10 THOR THRB THRBX TOR V4 VARA VOI WINMOR WSPR
+  """
+
+fn words(text: Str) -> List<Text> { text.words().map(word => copy word) }
+
+const by_name: Map<Text, Mode> =
+  Map.of_pairs(Mode.all.flat_map(mode => names(mode).map(name => (name, mode))))
+
+pub fn group_of(name: Str) -> Mode? { by_name.get(name.upper_ascii()) }
+
+expect group_of("cw") == :cw
+expect group_of(each("SSB", "usb", "FM", "DIGITALVOICE")) == :phone
+expect group_of(each("FT8", "RTTY", "DATA", "WSPR")) == :digital
+expect group_of("SSTV") == :image
+expect group_of(each("SBB", "")) is none

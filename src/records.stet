@@ -1,0 +1,11 @@
+import time { Date }
+import ./bands { Band }
+import ./calls { Call }
+import ./modes { Mode }
+
+// One station's account of a contact: an entry in the log, or a confirmation. In both, `call` is
+// the other station's, and not the operator's own.
+pub data Record { call: Call, band: Band, mode: Mode, at: Moment }
+
+// The date in UTC.
+pub fn Record.date(self) -> Date { time.date(@at) }
