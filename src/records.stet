@@ -9,3 +9,9 @@ pub data Record { call: Call, band: Band, mode: Mode, at: Moment }
 
 // The date in UTC.
 pub fn Record.date(self) -> Date { time.date(@at) }
+
+// How far apart two records' times are.
+pub fn Record.gap(self, other: Record) -> Duration { (@at - other.at).abs() }
+
+// Orders records by call sign, band and mode, and then by time.
+pub fn Record.sort_key(self) -> (Str, Int, Int, Moment) { (@call, Int(@band), Int(@mode), @at) }

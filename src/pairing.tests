@@ -1,0 +1,103 @@
+import ./helpers { record }
+
+fn at(time: Str) -> Record { record("W1AW", "2024-03-01 {time}") }
+
+fn confirmed(log: [Record], confirmations: [Record]) -> List<Record> {
+  pair_up(log, confirmations, default_tolerance).pairs.map(pair => pair.contact)
+}
+
+test "clocks may differ by the tolerance, and no more" {
+  expect confirmed([at("12:00")], [at(each("11:30", "12:00", "12:30"))]) == [at("12:00")]
+  late = Record { ..at("12:30"), at: at("12:30").at + 1s }
+  expect confirmed([at("12:00")], [each(at("11:29"), late)]).is_empty()
+}
+
+test "a pair may straddle midnight" {
+  contact = record("W1AW", "1999-12-31 23:55")
+  expect confirmed([contact], [record("W1AW", "2000-01-01 00:05")]) == [contact]
+}
+
+test "the call sign, the band and the mode all have to be the same" {
+  contact = at("12:00")
+  other = each(
+    Record { ..contact, call: "W1AW/P" },
+    Record { ..contact, band: :m40 },
+    Record { ..contact, mode: :phone },
+  )
+  expect pair_up([contact], [other], 30m)
+    == Pairing { pairs: [], unconfirmed: [contact], spare: [other] }
+}
+
+test "one confirmation validates only the closest contact, even if it's supplied twice" {
+  confirmations = List.filled(each(1, 2), at("12:15"))
+  expect confirmed([at("12:00"), at("12:20"), at("12:40")], confirmations) == [at("12:20")]
+}
+
+test "a contact that's logged twice is confirmed once" {
+  expect pair_up([at("12:00"), at("12:00")], [at("12:00")], 0s).unconfirmed == [at("12:00")]
+}
+
+test "a close pair is given up if that confirms one more contact" {
+  log = [at("12:00"), at("12:25")]
+  expect confirmed(log, [at("12:25"), at("12:50")]) == log
+}
+
+type Minute = Int where 0 <= it <= 12
+data Drawn { minute: Minute, is_other_band: Bool }
+type Few = List<Drawn> where it.size <= 6
+
+fn Drawn.record(self) -> Record {
+  Record {
+    call: "W1AW",
+    band: if @is_other_band { :m40 } else { :m20 },
+    mode: :cw,
+    at: Moment.from_seconds(@minute * 60),
+  }
+}
+
+// Tries every pairing. Returns the most pairs, and the least drift in minutes for that many.
+fn best_possible(log: [Drawn], confirmations: [Drawn], tolerance: Int) -> (Int, Int) {
+  contact = log.first() else return (0, 0)
+  var best = best_possible(log[1..], confirmations, tolerance)
+  for confirmation in confirmations {
+    gap = (contact.minute - confirmation.minute).abs()
+    if gap > tolerance or contact.is_other_band != confirmation.is_other_band { continue }
+    others = confirmations.filter(other => other != confirmation)
+    (pairs, drift) = best_possible(log[1..], others, tolerance)
+    if (pairs + 1, -(drift + gap)) > (best.0, -best.1) { best = (pairs + 1, drift + gap) }
+  }
+
+  best
+}
+
+fn check_against_search(log: [Drawn], confirmations: [Drawn], tolerance: Int) {
+  contacts = log.map(drawn => drawn.record())
+  cards = confirmations.map(drawn => drawn.record())
+  found = pair_up(contacts, cards, tolerance * 1m)
+  drift = found.pairs.sum(pair => (pair.contact.at - pair.confirmation.at).abs() / 1m)
+  expect (found.pairs.size, drift) == best_possible(log, confirmations, tolerance)
+  expect pair_up(contacts.reversed(), cards.reversed(), tolerance * 1m) == found
+
+  // No record is lost or repeated.
+  all_contacts = found.pairs.map(pair => pair.contact) + found.unconfirmed
+  expect all_contacts.sorted_by(r => r.sort_key()) == contacts.sorted_by(r => r.sort_key())
+  all_cards = found.pairs.map(pair => pair.confirmation) + found.spare
+  expect Set.of(all_cards) == Set.of(cards) and all_cards.size == Set.of(cards).size
+}
+
+test "no pairing is better" (log: Few, confirmations: Few, tolerance: Minute) {
+  check_against_search(log, confirmations, tolerance)
+}
+
+test "no pairing is better, for every choice among five times" {
+  var subsets: List<List<Drawn>> = [[]]
+  for minute in [0, 1, 3, 4, 7] {
+    subsets += subsets.map(subset => subset + [Drawn { minute, is_other_band: false }])
+  }
+
+  for log in subsets {
+    for confirmations in subsets {
+      for tolerance in 0..=4 { check_against_search(log, confirmations, tolerance) }
+    }
+  }
+}
