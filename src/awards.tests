@@ -1,0 +1,69 @@
+import ./helpers { record }
+
+fn placed(
+  territory: Territory,
+  when: Str = "2024-03-01 12:00",
+  band: Band = :m20,
+  mode: Mode = :cw,
+) -> Placed {
+  Placed { contact: record("W1AW", when, band, mode), territory }
+}
+
+fn award(conditions: Str) -> Award { read(`[{"name": "Test", ` + conditions + "}]")[0] }
+
+fn counts(standing: Standing) -> List<Int> { standing.progress.map(each => each.credits.size) }
+
+const any_two = `"categories": [{"name": "Mixed", "needed": 2}]`
+
+test "a place counts once, for its first contact" {
+  first = placed("Japan", "2020-01-01 00:00", :m40, :phone)
+  standing = award(any_two).standing([placed("Japan"), first, placed("Japan")])
+  expect standing.progress[0].credits == Map.of_pairs([("Japan", first.contact)])
+  expect not standing.is_earned()
+}
+
+test "an award is earned at exactly the number needed" {
+  expect award(any_two).standing([placed("Japan"), placed("Canada")]).is_earned()
+  expect not award(any_two).standing([]).is_earned()
+}
+
+test "a place counts in each category that it fits, and every category has to be complete" {
+  three_ways = award("""
+    "categories": [
+      \{"name": "20m", "needed": 1, "bands": ["20m"]},
+      \{"name": "CW", "needed": 1, "modes": ["cw"]},
+      \{"name": "Low voice", "needed": 1, "bands": ["80m", "40M"], "modes": ["phone"]}
+    ]
+    """)
+  two_ways = [placed("Japan"), placed("Japan", band: :m40), placed("Japan", mode: :phone)]
+  expect counts(three_ways.standing(two_ways)) == [1, 1, 0]
+  expect not three_ways.standing(two_ways).is_earned()
+  expect three_ways.standing([placed("Japan"), placed("Japan", band: :m40, mode: :phone)])
+    .is_earned()
+}
+
+test "an award's first and last days are included" {
+  in_2024 = award(`"from": "2024-01-01", "to": "2024-12-31", ` + any_two)
+  expect counts(in_2024.standing([placed("Japan", each("2024-01-01 00:00", "2024-12-31 23:59"))]))
+    == [1]
+  expect counts(in_2024.standing([placed("Japan", each("2023-12-31 23:59", "2025-01-01 00:00"))]))
+    == [0]
+}
+
+test "an award may be for some territories only" {
+  asia = award(`"territories": ["Japan", "Japan", "India"], ` + any_two)
+  expect counts(asia.standing([placed("Japan"), placed("Canada")])) == [1]
+}
+
+test "conditions that make no sense are refused" {
+  conditions = each(
+    `"categories": []`,
+    `"categories": [{"name": "A", "needed": 0}]`,
+    `"categories": [{"name": "A", "needed": 1, "band": ["20m"]}]`,
+    `"categories": [{"name": "A", "needed": 1, "bands": []}]`,
+    `"categories": [{"name": "A", "needed": 1, "bands": ["11m"]}]`,
+    `"categories": [{"name": "A", "needed": 1, "modes": ["RTTY"]}]`,
+    `"from": "2024-01-02", "to": "2024-01-01", ` + any_two,
+  )
+  expect award(conditions) fails json.Error { .. }
+}
