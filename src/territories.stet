@@ -62,6 +62,11 @@ pub fn Atlas.add(edit self, kind: Kind, entry: Entry) {
   if entry.territory is some(name) { @spellings[unicode.name_key(name)] = name }
 }
 
+// Whether any row names this territory, spelled just so.
+pub fn Atlas.lists(self, territory: Str) -> Bool {
+  @spellings.get(unicode.name_key(territory)) is some(known_as) and known_as == territory
+}
+
 fn insert(edit index: Index, entry: Entry) {
   if entries_for(index, entry.pattern).any(other => contradicts(entry, other)) {
     fail Conflict.overlap(entry.pattern)
