@@ -1,6 +1,59 @@
 // The library's answers, as text for people.
 import printf
+import time
+import unicode
+import ./assessment { Assessment }
+import ./awards { Progress, Standing }
+import ./pairing { Pairing }
+import ./records { Record }
 import ./territories { Entry, Finding }
+
+pub data Detail { lists_places: Bool = false }
+
+pub fn report(found: Assessment, detail: Detail = Detail {}) -> Text {
+  unplaced = found.unplaced.map(each => "{record(each.contact)}: {finding(each.finding)}")
+  summary(found.pairing)
+    + section("Awards", found.standings.flat_map(each => standing(each, detail)))
+    + section("Contacts that count for no territory", unplaced)
+}
+
+// Names come from other people's files, so control characters are kept from the terminal.
+fn section(title: Str, lines: [Text]) -> Text {
+  if lines.is_empty() { return "" }
+  "\n{title}\n" + lines.map(line => "  {printf.replace_control_chars(line)}\n").join("")
+}
+
+fn indent(lines: [Text]) -> List<Text> { lines.map(line => "  {line}") }
+
+fn summary(paired: Pairing) -> Text {
+  contacts = (paired.pairs.size + paired.unconfirmed.size).with_noun("contact", "contacts")
+  spare = paired.spare.size.with_noun("confirmation", "confirmations")
+  "{contacts}, {paired.pairs.size.with_commas()} confirmed. {spare} left over.\n"
+}
+
+fn standing(shown: Standing, detail: Detail) -> List<Text> {
+  verdict = if shown.is_earned() { "EARNED" } else { "not yet" }
+  heading: List<Text> = ["{shown.award.name}: {verdict}"]
+  heading + indent(shown.progress.flat_map(each => progress(each, detail)))
+}
+
+fn progress(shown: Progress, detail: Detail) -> List<Text> {
+  heading: List<Text> = ["{shown.category.name}: {shown.credits.size} of {shown.category.needed}"]
+  if not detail.lists_places { return heading }
+
+  rows: List<List<Text>> = shown.credits.map((territory, contact) => [territory, record(contact)])
+  heading + indent(unicode.format_table(rows.sorted(), []).lines().map(line => copy line))
+}
+
+fn record(shown: Record) -> Text {
+  "{shown.call} {moment(shown.at)} {shown.band} {shown.mode.name}"
+}
+
+fn moment(at: Moment) -> Text {
+  clock = time.time_of_day(at)
+  seconds = if clock.second == 0 { "" } else { ":{clock.second.zero_pad(2)}" }
+  "{time.date(at)} {clock.hour.zero_pad(2)}:{clock.minute.zero_pad(2)}{seconds}"
+}
 
 pub fn finding(found: Finding) -> Text {
   match found {

@@ -2,16 +2,76 @@
 import server/scenarios { CommandResult, run_command, start_command, write_file }
 
 const sample_table: [u8] = embed "../sample/territories.csv"
+const sample_log: [u8] = embed "../sample/log.adi"
+const sample_confirmations: [u8] = embed "../sample/confirmations.adi"
+const sample_awards: [u8] = embed "../sample/awards.json"
+const sample_report: [u8] = embed "../sample/report.txt"
+
+const report_command = "report -l log.adi -c qsl.adi -t t.csv -a awards.json"
 
 fn with_samples(scene: fn()) {
   scenarios.run(main, autostart: false, () => {
     write_file("t.csv", sample_table)
+    write_file("log.adi", sample_log)
+    write_file("qsl.adi", sample_confirmations)
+    write_file("awards.json", sample_awards)
     scene()
   })
 }
 
 fn refusal(message: Str) -> CommandResult {
   CommandResult { exit_code: 2, stderr: "credits: {message}\n" }
+}
+
+test "the sample's report" with scenarios {
+  with_samples(() => {
+    expect run_command(report_command) == CommandResult { stdout: sample_report.utf8_lossy() }
+  })
+}
+
+test "--places lists each credit" with scenarios {
+  with_samples(() => {
+    expect run_command("{report_command} --places").stdout.contains("""
+      Mixed: 4 of 4
+            Czechia         OK1ABC 2024-03-01 09:00 20m cw
+            Czechoslovakia  OK1ABC 1992-12-31 23:55 40m cw
+            Germany         DL/W1AW/P 2024-03-01 12:00 20m phone
+            United States   KH6XX 2024-03-02 04:00 20m digital
+        Two Bands
+      """)
+  })
+}
+
+test "--tolerance changes what's confirmed, and a repeated file doesn't" with scenarios {
+  with_samples(() => {
+    for (options, summary) in [
+      ("--tolerance 0s", "10 contacts, 2 confirmed. 7 confirmations left over.\n"),
+      ("--tolerance 9h", "10 contacts, 7 confirmed. 2 confirmations left over.\n"),
+      ("-c qsl.adi", "10 contacts, 6 confirmed. 3 confirmations left over.\n"),
+      ("-c qsl.adi -l log.adi", "20 contacts, 6 confirmed. 3 confirmations left over.\n"),
+    ] {
+      expect run_command("{report_command} {options}").stdout.starts_with(summary)
+    }
+  })
+}
+
+test "report refuses bad input, and says where it is" with scenarios {
+  with_samples(() => {
+    write_file("bad.adi", "<EOH>\n<CALL:4>W1AW<EOR>")
+    expect run_command("{report_command} -c bad.adi")
+      == refusal("bad.adi: line 2: the record has no QSO_DATE")
+    write_file("awards.json", sample_awards.replace("Japan", "Nippon"))
+    expect run_command(report_command)
+      == refusal(`awards.json: the award "Pacific 2024" names Nippon, which no table lists`)
+  })
+}
+
+test "a name can't send control characters to the terminal" with scenarios {
+  with_samples(() => {
+    write_file("awards.json", sample_awards.replace("Two Bands", `Two\u001b[2JBands`))
+    output = run_command(report_command).stdout
+    expect output.contains("[2JBands") and not output.contains("\u{1b}")
+  })
 }
 
 test "locate gives the territory and the reason" with scenarios {

@@ -3,6 +3,10 @@
 set -eu
 sample=$(dirname "$0")/../sample
 
+"$PROGRAM" report -l "$sample/log.adi" -c "$sample/confirmations.adi" \
+  -t "$sample/territories.csv" -a "$sample/awards.json" > out
+diff "$sample/report.txt" out
+
 "$PROGRAM" locate dl/w1aw/p --on 2024-03-01 -t "$sample/territories.csv" > out
 echo 'DL/W1AW/P: Germany (prefix DL)' | diff - out
 
