@@ -9,5 +9,10 @@ Awards
   Pacific 2024: not yet
     CW: 0 of 2
 
+Near matches that failed
+  JA1AAA 2024-03-02 08:00 40m cw: the confirmation is for 2024-03-02 17:00
+  VK2BBB 2024-03-02 09:30 20m phone: the confirmation is for 15m
+  F5DDD/P 2024-03-03 11:00 40m phone: the confirmation is from F5DDD, another form of the call sign
+
 Contacts that count for no territory
   G4CCC/MM 2024-03-03 10:00 20m phone: no territory (at sea or in the air)

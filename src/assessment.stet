@@ -1,6 +1,7 @@
 // The library's entry point: from an operator's records to her awards.
 import time
 import ./awards { Award, Placed, Standing }
+import ./near_matches { NearMatch }
 import ./pairing { Pairing, Tolerance }
 import ./records { Record }
 import ./territories { Atlas, Finding, Territory }
@@ -8,7 +9,8 @@ import ./territories { Atlas, Finding, Territory }
 pub data Assessment {
   pairing: Pairing,
   standings: List<Standing>,  // One for each award, in the order that they were given.
-  unplaced: List<Unplaced>,   // The contacts that have no territory, in the log's order.
+  near_matches: List<NearMatch>,
+  unplaced: List<Unplaced>,  // The contacts that have no territory, in the log's order.
 }
 
 pub data Unplaced { contact: Record, finding: Finding }
@@ -58,7 +60,12 @@ pub fn assess(
   paired = pairing.pair_up(log, confirmations, tolerance)
   confirmed = place_confirmed(atlas, paired)
   standings = offered.map(award => award.standing(confirmed))
-  Assessment { pairing: paired, standings, unplaced: find_unplaced(atlas, log) }
+  Assessment {
+    pairing: paired,
+    standings,
+    near_matches: near_matches.find(paired, tolerance),
+    unplaced: find_unplaced(atlas, log),
+  }
 }
 
 fn check_territories(award: Award, atlas: Atlas) {

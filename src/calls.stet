@@ -83,3 +83,30 @@ pub fn forms(call: Call) -> List<Text> {
 
   found
 }
+
+// Whether two call signs have the same home call, as W1AW, W1AW/P and VP2E/W1AW have.
+pub fn share_home(a: Call, b: Call) -> Bool { has_home_of(a, b) or has_home_of(b, a) }
+
+fn has_home_of(call: Call, other: Call) -> Bool {
+  if not call.has('/') { return false }
+
+  // A prefix may look like a whole call, so every such part has to be there.
+  homes = other.split('/').filter(part => is_whole_call(part) or part == other)
+  not homes.is_empty() and homes.all(home => call.split('/').has(home))
+}
+
+// Whether one character was changed, added or dropped, or two neighbors were swapped.
+pub fn differ_by_one_slip(a: Call, b: Call) -> Bool {
+  var x = a.bytes, y = b.bytes
+  while not x.is_empty() and x.first() == y.first() {
+    x = x[1..]
+    y = y[1..]
+  }
+
+  while not x.is_empty() and x.last() == y.last() {
+    x = x[..x.size - 1]
+    y = y[..y.size - 1]
+  }
+
+  max(x.size, y.size) == 1 or (x.size == 2 and y.size == 2 and x[0] == y[1] and x[1] == y[0])
+}

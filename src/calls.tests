@@ -52,3 +52,15 @@ test "any call sign can be interpreted" (picks: List<u8>) {
   _ = whereabouts(call)
   expect forms(call).all(form => call.starts_with(form))
 }
+
+test "portable forms share a home call" {
+  expect share_home(each("W1AW", "W1AW/4", "DL/W1AW"), each("W1AW/P", "VP2E/W1AW", "W1AW/DL"))
+  expect share_home("RAEM/P", "RAEM")
+  expect not share_home(each("VP2E/W1AW", "DL/W1AW/P"), each("VP2E/K1A", "DL/K1A/P", "W1AWA"))
+}
+
+test "a slip is one change to a call sign" {
+  slipped = each("W1AX", "K1AW", "W1A", "W1AAW", "W1WA", "1WAW")
+  expect differ_by_one_slip("W1AW", slipped) and differ_by_one_slip(slipped, "W1AW")
+  expect not differ_by_one_slip("W1AW", each("W1AW", "K1AX", "W1", "W1AWAW", "WWA1", "W1XA"))
+}

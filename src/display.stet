@@ -4,6 +4,7 @@ import time
 import unicode
 import ./assessment { Assessment }
 import ./awards { Progress, Standing }
+import ./near_matches { NearMatch }
 import ./pairing { Pairing }
 import ./records { Record }
 import ./territories { Entry, Finding }
@@ -14,6 +15,7 @@ pub fn report(found: Assessment, detail: Detail = Detail {}) -> Text {
   unplaced = found.unplaced.map(each => "{record(each.contact)}: {finding(each.finding)}")
   summary(found.pairing)
     + section("Awards", found.standings.flat_map(each => standing(each, detail)))
+    + section("Near matches that failed", found.near_matches.map(near_match))
     + section("Contacts that count for no territory", unplaced)
 }
 
@@ -43,6 +45,20 @@ fn progress(shown: Progress, detail: Detail) -> List<Text> {
 
   rows: List<List<Text>> = shown.credits.map((territory, contact) => [territory, record(contact)])
   heading + indent(unicode.format_table(rows.sorted(), []).lines().map(line => copy line))
+}
+
+fn near_match(shown: NearMatch) -> Text {
+  other = shown.confirmation
+  reason = match shown.reason {
+    :portable_form => "is from {other.call}, another form of the call sign"
+    :time => "is for {moment(other.at)}"
+    :band => "is for {other.band}"
+    :mode => "is for {other.mode.name}"
+    :spelling => "is from {other.call}, so the call sign may be miscopied"
+    :taken => "for {moment(other.at)} validates another contact"
+  }
+
+  "{record(shown.contact)}: the confirmation {reason}"
 }
 
 fn record(shown: Record) -> Text {

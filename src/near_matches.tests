@@ -1,0 +1,59 @@
+import ./helpers { record }
+
+const noon = "2024-03-01 12:00"
+
+fn near(log: [Record], confirmations: [Record]) -> List<NearMatch> {
+  find(pairing.pair_up(log, confirmations, 30m), 30m)
+}
+
+test "a confirmation that differs in one way is a near match" {
+  contact = record("W1AW", noon)
+  for (confirmation, reason) in [
+    (record("W1AW/P", "2024-03-01 12:30"), Reason.portable_form),
+    (record("W1AW", "2024-03-01 12:31"), Reason.time),
+    (record("W1AW", "2024-02-29 11:30"), Reason.time),
+    (record("W1AW", "2024-03-02 12:30"), Reason.time),
+    (record("W1AW", "2024-03-01 12:30", band: :m40), Reason.band),
+    (record("W1AW", noon, mode: :phone), Reason.mode),
+    (record("W1WA", "2024-03-01 11:30"), Reason.spelling),
+  ] {
+    expect near([contact], [confirmation]) == [NearMatch { contact, confirmation, reason }]
+  }
+}
+
+test "one that agrees, or is further off, isn't" {
+  confirmation = each(
+    record("W1AW", noon),
+    record("W1AW", "2024-03-02 12:31"),
+    record("W1AW", noon, :m40, :phone),
+    record("W1AW", "2024-03-01 12:31", :m40),
+    record("W1AW/P", "2024-03-01 12:31"),
+    record("W1AX", noon, :m40),
+    record("K2BC", noon),
+  )
+  expect near([record("W1AW", noon)], [confirmation]).is_empty()
+}
+
+test "a confirmation that validates another contact is only shown if it agrees" {
+  contact = record("W1AW", noon)
+  later = record("W1AW", "2024-03-01 12:10")
+  expect near([contact, later], [later])
+    == [NearMatch { contact, confirmation: later, reason: :taken }]
+
+  other = each(record("W1AW", noon, :m40), record("W1AX", noon))
+  expect near([contact, other], [other]).is_empty()
+}
+
+test "the likeliest reason wins, and then the closest time" {
+  closer = record("W1AW", "2024-03-01 14:00")
+  confirmations = [record("W1AX", noon), record("W1AW", "2024-03-01 09:00"), closer]
+  expect near([record("W1AW", noon)], confirmations).map(each => each.confirmation) == [closer]
+}
+
+test "a tolerance of centuries is no trouble" {
+  contact = record("W1AW", "0000-01-01 00:00")
+  confirmation = record("W1AW", "9999-12-31 23:59", :m40)
+  forever = Duration.from_seconds(Int.max_value())
+  expect find(pairing.pair_up([contact], [confirmation], forever), forever)
+    == [NearMatch { contact, confirmation, reason: :band }]
+}
