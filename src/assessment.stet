@@ -1,6 +1,7 @@
 // The library's entry point: from an operator's records to her awards.
 import time
 import ./awards { Award, Placed, Standing }
+import ./leads { Lead }
 import ./near_matches { NearMatch }
 import ./pairing { Pairing, Tolerance }
 import ./records { Record }
@@ -10,6 +11,7 @@ pub data Assessment {
   pairing: Pairing,
   standings: List<Standing>,  // One for each award, in the order that they were given.
   near_matches: List<NearMatch>,
+  leads: List<Lead>,         // Those that would advance the most awards come first.
   unplaced: List<Unplaced>,  // The contacts that have no territory, in the log's order.
 }
 
@@ -60,10 +62,12 @@ pub fn assess(
   paired = pairing.pair_up(log, confirmations, tolerance)
   confirmed = place_confirmed(atlas, paired)
   standings = offered.map(award => award.standing(confirmed))
+  unconfirmed = paired.unconfirmed.filter_map(contact => place(atlas, contact))
   Assessment {
     pairing: paired,
     standings,
     near_matches: near_matches.find(paired, tolerance),
+    leads: leads.rank(unconfirmed, standings),
     unplaced: find_unplaced(atlas, log),
   }
 }

@@ -4,18 +4,20 @@ import time
 import unicode
 import ./assessment { Assessment }
 import ./awards { Progress, Standing }
+import ./leads { Gain, Lead }
 import ./near_matches { NearMatch }
 import ./pairing { Pairing }
 import ./records { Record }
 import ./territories { Entry, Finding }
 
-pub data Detail { lists_places: Bool = false }
+pub data Detail { lists_places: Bool, most_leads: Size }
 
-pub fn report(found: Assessment, detail: Detail = Detail {}) -> Text {
+pub fn report(found: Assessment, detail: Detail) -> Text {
   unplaced = found.unplaced.map(each => "{record(each.contact)}: {finding(each.finding)}")
   summary(found.pairing)
     + section("Awards", found.standings.flat_map(each => standing(each, detail)))
     + section("Near matches that failed", found.near_matches.map(near_match))
+    + section("Worth confirming", best_leads(found.leads, detail.most_leads))
     + section("Contacts that count for no territory", unplaced)
 }
 
@@ -59,6 +61,25 @@ fn near_match(shown: NearMatch) -> Text {
   }
 
   "{record(shown.contact)}: the confirmation {reason}"
+}
+
+fn best_leads(ranked: [Lead], most: Size) -> List<Text> {
+  var lines = ranked.first_items(most).flat_map(lead)
+  if ranked.size > most {
+    lines.push("and {ranked.size - most} more, which --top shows")
+  }
+
+  lines
+}
+
+fn lead(shown: Lead) -> List<Text> {
+  count = shown.gains.size.with_noun("award", "awards")
+  heading: List<Text> = ["{shown.territory} advances {count}: {shown.gains.map(gain).join(", ")}"]
+  heading + indent(shown.contacts.map(record))
+}
+
+fn gain(shown: Gain) -> Text {
+  "{shown.award} ({shown.categories.join(", ")}{if shown.earns_award { "; earns it" } else { "" }})"
 }
 
 fn record(shown: Record) -> Text {

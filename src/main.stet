@@ -25,6 +25,7 @@ data Report {
   awards: cli.File,  // the awards' conditions, in JSON
   tolerance: Tolerance = pairing.default_tolerance,  // how far two clocks may differ
   places: Bool,  // list each credited place, with its first contact
+  top: Size = 10,  // how many leads to show under "Worth confirming"
 }
 
 data Locate {
@@ -90,7 +91,7 @@ fn report(options: Report) -> Text {
     fail bad_file(options.awards, "{e}")
   }
 
-  display.report(found, display.Detail { lists_places: options.places })
+  display.report(found, display.Detail { lists_places: options.places, most_leads: options.top })
 }
 
 fn locate(text: Str, options: Locate) -> Text {

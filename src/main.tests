@@ -42,6 +42,17 @@ test "--places lists each credit" with scenarios {
   })
 }
 
+test "--top says how many leads it leaves out" with scenarios {
+  with_samples(() => {
+    expect run_command("{report_command} --top 1").stdout.contains("""
+      Worth confirming
+        Hawaii advances 2 awards: Two Bands (40m; earns it), Pacific 2024 (CW)
+          W1AW/KH6 2024-03-02 05:00 40m cw
+        and 2 more, which --top shows
+      """)
+  })
+}
+
 test "--tolerance changes what's confirmed, and a repeated file doesn't" with scenarios {
   with_samples(() => {
     for (options, summary) in [

@@ -1,0 +1,55 @@
+import ./helpers { record }
+
+const conditions = `
+  [
+    {"name": "Any", "categories": [{"name": "Mixed", "needed": 3}]},
+    {"name": "Voice", "categories": [{"name": "Phone", "needed": 1, "modes": ["phone"]}]},
+    {"name": "Bands", "categories": [
+      {"name": "40m", "needed": 2, "bands": ["40m"]},
+      {"name": "20m", "needed": 1, "bands": ["20m"]}
+    ]}
+  ]
+  `
+
+fn placed(territory: Territory, contact: Record) -> Placed { Placed { contact, territory } }
+
+// Japan is confirmed on 20m CW.
+fn leads_for(unconfirmed: [Placed]) -> List<Lead> {
+  japan = placed("Japan", record("JA1A", "2020-01-01 00:00"))
+  rank(unconfirmed, awards.read(conditions).map(award => award.standing([japan])))
+}
+
+const noon = "2024-03-01 12:00"
+
+test "the contact that advances the most awards comes first" {
+  found = leads_for([
+    placed("Canada", record("VE1A", noon)),
+    placed("France", record("F1A", noon, :m40, :phone)),
+    placed("England", record("G1A", noon, :m40)),
+  ])
+  expect found.map(lead => lead.territory) == ["France", "England", "Canada"]
+  expect found[0].gains == [
+    Gain { award: "Any", categories: ["Mixed"], earns_award: false },
+    Gain { award: "Voice", categories: ["Phone"], earns_award: true },
+    Gain { award: "Bands", categories: ["40m"], earns_award: false },
+  ]
+}
+
+test "in a tie, one that would earn an award comes first" {
+  found = leads_for([
+    placed("Canada", record("VE1A", noon)),
+    placed("Japan", record("JA1A", noon, mode: :phone)),
+  ])
+  expect found.map(lead => lead.territory) == ["Japan", "Canada"]
+}
+
+test "a place that's already credited is no lead" {
+  expect leads_for([placed("Japan", record("JA2B", noon))]).is_empty()
+}
+
+test "contacts that would bring the same credits are one lead" {
+  earlier = record("VE1A", "2023-01-01 00:00")
+  later = record("VE2B", noon, :m15)
+  found = leads_for([placed("Canada", earlier), placed("Canada", later)])
+  expect found.map(lead => lead.contacts) == [[later, earlier]]
+}
