@@ -1,3 +1,4 @@
+import ./calls { Call }
 import ./helpers { record }
 import ./territory_table
 
@@ -48,5 +49,94 @@ test "an award can't name a territory that no table has" {
   expect assess_one([], [], "\"territories\": [\"Czechia\", \"{name}\"], ") fails UnknownTerritory {
     award: "Two",
     ..,
+  }
+}
+
+// A small world, and a model of it that's written from the spec and calls none of the code.
+table Station | call: Call | in_1992: Str     | in_1993: Str {
+  prague      | "OK1A"     | "Czechoslovakia" | "Czechia"
+  visitor     | "OK/JA1A"  | "Czechoslovakia" | "Czechia"
+  tokyo       | "JA1A/P"   | "Japan"          | "Japan"
+  excepted    | "OK9X"     | "Czechoslovakia" | "Japan"
+  sailor      | "JA1A/MM"  | ""               | ""
+}
+
+data Drawn { station: Station, is_1993: Bool, is_40m: Bool, is_phone: Bool, is_confirmed: Bool }
+
+fn Drawn.place(self) -> Str {
+  if @is_1993 { @station.in_1993 } else { @station.in_1992 }
+}
+
+fn Drawn.record(self) -> Record {
+  when = if @is_1993 { "1993-01-01 12:00" } else { "1992-12-31 12:00" }
+  record(
+    @station.call,
+    when,
+    if @is_40m { :m40 } else { :m20 },
+    if @is_phone { :phone } else { :cw },
+  )
+}
+
+const model_awards = `
+  [
+    {"name": "Any", "categories": [{"name": "mixed", "needed": 3}]},
+    {"name": "Split", "categories": [
+      {"name": "low", "needed": 2, "bands": ["40m"]},
+      {"name": "voice", "needed": 1, "modes": ["phone"]}
+    ]},
+    {"name": "New", "from": "1993-01-01", "territories": ["Japan"],
+      "categories": [{"name": "recent", "needed": 1}]}
+  ]
+  `
+
+table Goal | award: Str | needed: Int {
+  mixed    | "Any"      | 3
+  low      | "Split"    | 2
+  voice    | "Split"    | 1
+  recent   | "New"      | 1
+}
+
+fn Goal.places(self, confirmed: [Drawn]) -> Set<Territory> {
+  fitting = confirmed.filter(
+    drawn => drawn.place() != "" and match self {
+      :mixed => true
+      :low => drawn.is_40m
+      :voice => drawn.is_phone
+      :recent => drawn.is_1993 and drawn.place() == "Japan"
+    }
+  )
+
+  Set.of(fitting.map(drawn => Territory(drawn.place())))
+}
+
+// How many more places the award needs, over all its categories.
+fn shortfall(award: Str, confirmed: [Drawn]) -> Int {
+  goals = Goal.all.filter(goal => goal.award == award)
+  goals.sum(goal => max(goal.needed - goal.places(confirmed).size, 0))
+}
+
+test "credits, awards and leads match a simple model" (log: List<Drawn>) {
+  confirmed = log.filter(drawn => drawn.is_confirmed)
+  atlas = territory_table.read("{table_text}\n=OK9X,Japan,1993-01-01,")
+  confirmations = confirmed.map(drawn => Record { ..drawn.record(), at: drawn.record().at + 7m })
+  found = assess(log.map(drawn => drawn.record()), confirmations, atlas, awards.read(model_awards))
+
+  credited =
+    found.standings.flat_map(standing => standing.progress.map(each => Set.of(each.credits.keys())))
+  expect credited == Goal.all.map(goal => goal.places(confirmed))
+
+  names = ["Any", "Split", "New"]
+  expect found.standings.map(standing => standing.is_earned())
+    == names.map(name => shortfall(name, confirmed) == 0)
+
+  // Each lead's gains are what would happen if its confirmation arrived.
+  for drawn in log {
+    then = confirmed + [drawn]
+    advanced = names.filter(name => shortfall(name, then) < shortfall(name, confirmed))
+    expected = advanced.map(name => (copy name, shortfall(name, then) == 0))
+    listed = found.leads.filter(lead => lead.contacts.has(drawn.record()))
+    expect listed.flat_map(lead => lead.gains.map(gain => (copy gain.award, gain.earns_award)))
+      == expected
+    expect listed.all(lead => lead.territory == drawn.place() and not lead.gains.is_empty())
   }
 }
