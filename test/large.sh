@@ -1,0 +1,47 @@
+#!/bin/sh
+# Runs the built program on a log as large as a very active station's, whose answer is known.
+set -eu
+
+# There are 338 territories, and a contact each minute. Of every ten contacts, six are confirmed
+# with a small clock difference, and one has a confirmation that's three hours off.
+awk -v contacts=300000 '
+  function prefix(n) { return sprintf("%c%c", 66 + int(n / 26), 65 + n % 26) }
+  function put(file, call, minute, band, mode,   day) {
+    day = int(minute / 1440)
+    printf "<CALL:%d>%s<QSO_DATE:8>%04d%02d%02d<TIME_ON:4>%02d%02d<BAND:3>%s<MODE:%d>%s<EOR>\n",
+      length(call), call, 2000 + int(day / 336), 1 + int(day / 28) % 12, 1 + day % 28,
+      int(minute / 60) % 24, minute % 60, band, length(mode), mode > file
+  }
+  BEGIN {
+    split("80m 40m 20m 15m 10m 17m 12m", bands); split("CW SSB FT8", modes)
+    print "match,territory,from,to" > "t.csv"
+    for (n = 0; n < 338; n++) print prefix(n) ",Place " n ",," > "t.csv"
+    for (n = 0; n < 30000; n++) print "=BA" n "X,Place " n % 338 ",1990-01-01," > "t.csv"
+    for (i = 0; i < contacts; i++) {
+      call = prefix(int(i / 10) % 338) i % 10 prefix(i % 499) (i % 13 ? "" : "/P")
+      band = bands[1 + i % 7]; mode = modes[1 + i % 3]
+      put("log.adi", call, i, band, mode)
+      if (i % 10 < 6) put("qsl.adi", call, i - i % 60 + 30, band, mode)
+      if (i % 10 == 6) put("qsl.adi", call, i - i % 360 + (i + 180) % 360, band, mode)
+    }
+    printf "[{\"name\": \"All\", \"categories\": [{\"name\": \"Mixed\", \"needed\": 338}]}" > "a.json"
+    for (n = 0; n < 35; n++)
+      printf ",{\"name\": \"Band %d\", \"categories\": [{\"name\": \"One\", \"needed\": 339, " \
+        "\"bands\": [\"%s\"]}]}", n, bands[1 + n % 7] > "a.json"
+    print "]" > "a.json"
+  }'
+
+"$PROGRAM" report -l log.adi -c qsl.adi -t t.csv -a a.json > out
+test "$(head -n 1 out)" = '300,000 contacts, 180,000 confirmed. 30,000 confirmations left over.'
+grep -q '^  All: EARNED$' out
+test "$(grep -c '^    One: 338 of 339$' out)" = 35
+test "$(grep -c ': the confirmation is for 20' out)" = 30000
+
+# The hardest case for pairing: one station, over and over within the tolerance.
+awk 'BEGIN {
+  for (i = 0; i < 5400; i++)
+    printf "<CALL:4>BA1A<QSO_DATE:8>20240301<TIME_ON:6>12%02d%02d<BAND:3>20m<MODE:2>CW<EOR>\n",
+      i / 60 % 30 + (i < 1800 ? 30 : 0), i % 60 > (i < 1800 ? "qsl.adi" : "log.adi")
+}'
+"$PROGRAM" report -l log.adi -c qsl.adi -t t.csv -a a.json > out
+test "$(head -n 1 out)" = '3,600 contacts, 1,800 confirmed. 0 confirmations left over.'
