@@ -5,6 +5,8 @@
 - **Does a confirmation from W1AW validate a contact with W1AW/P?** No. A suffix can change the territory (3D2AG is in Fiji, and 3D2AG/P on Rotuma), so call signs have to be the same. It's shown as a near match.
 - **Does an exception for KC4AAA cover DL/KC4AAA?** No. It covers that call sign, with or without notes such as /P. A form that names another place is another call sign, and can have its own exception.
 - **How fine is a mode?** Records are paired and credited by mode group: CW, phone, digital or image. So there can be a digital award, but not one for RTTY alone.
+- **What's a place?** A territory in the tables. Zones, states and grid squares aren't read from the log.
+- **Does the operator's own call sign matter?** No. Every record is taken to be hers, and `STATION_CALLSIGN` isn't read, so an operator whose call signs earn separate awards has to keep separate files.
 
 ## Rules that must always hold
 1. One confirmation validates at most one contact, even if I supply it twice.
@@ -14,3 +16,26 @@
 5. A place counts once in each award category, however often I contacted it.
 6. I get credit for every place where I have a confirmed contact that meets the conditions, and for no other.
 7. I'm only told that I've earned an award when every one of its categories has enough places.
+
+## Other rules
+### Call signs
+- A prefix may stand before or after the home call. If both parts look alike, as in VP2E/K1A, the one that the tables list as a prefix decides. If that doesn't settle it, or there are three such parts, the contact has no territory.
+- A station away from home under an unlisted prefix has no territory, and nor has one that signs /MM or /AM, unless an exception gives it one.
+- A lone digit replaces the call area, so UA1ABC/9 is looked up as UA9. For a United States call it means the mainland.
+- These suffixes don't move a station: P, M, A, B, J, R, T, LH, YL, AE, AG, KT, any word of three or more letters, and any number of two or more digits.
+- Of the prefixes in force on the day, the longest wins. Of the exceptions, the one that keeps the most suffixes wins.
+
+### Confirmations
+- A record isn't a confirmation if its `QSL_RCVD` is other than Y or V, or its `SWL` is Y. In the log, those fields are ignored.
+- Confirmations with the same call sign, band, mode group and time are one confirmation. A contact that's logged twice is two contacts.
+- As many contacts as possible are confirmed, and then by the closest times. The order of the records doesn't matter.
+
+### The report
+- A near match differs in just one way. Each unconfirmed contact shows at most one, the first of these: another portable form, the time (up to 24 hours past the tolerance), the band, the mode, one slip in the call sign, or a confirmation that agrees but validates another contact.
+- A lead is the unconfirmed contacts that would bring the same credits, latest first, and each lead is judged alone. Ties go to the one that would earn more awards, then fill more categories, and then by territory.
+- A credited place is shown with its earliest confirmed contact.
+
+### Refusals
+- One bad record or row stops the run, and nothing is skipped. That includes an unknown mode or band, and a file that ends inside a record. `BAND` wins over `FREQ`.
+- Tables may not put one prefix or exception in two territories on the same day, or have two names that differ only in such things as case.
+- An award may not have an unknown field or an empty list, or name a territory that no table has.
