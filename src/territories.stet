@@ -47,6 +47,11 @@ pub fn Atlas.new() -> Atlas { Atlas {} }
 pub fn Atlas.add(edit self, kind: Kind, entry: Entry) {
   claim if succeeds and kind is :exception { entries_for(@exceptions, entry.pattern).has(entry) }
 
+  // No later row displaces an exception.
+  claim every pattern, entries in old @exceptions {
+    every earlier in entries { entries_for(@exceptions, pattern).has(earlier) }
+  }
+
   // Two spellings of one territory would count as two places.
   if entry.territory is some(name)
       and @spellings.get(unicode.name_key(name)) is some(known_as)
