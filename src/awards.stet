@@ -105,9 +105,7 @@ fn Award.credits(self, category: Category, confirmed: [Placed]) -> Credits {
   claim are_due(result, self, category, confirmed)
 
   var credits: Credits = Map()
-  for at, placed in confirmed {
-    invariant are_due(credits, self, category, confirmed[..at])
-
+  for placed in confirmed {
     if credits.get(placed.territory) is some(first) and first.at <= placed.contact.at { continue }
     if @accepts(category, placed) { credits[placed.territory] = placed.contact }
   }

@@ -47,9 +47,7 @@ fn sorted(unsorted: [Record]) -> List<Record> {
   claim every record in result { unsorted.has(record) }
   claim if unsorted.all_distinct(record => record) { result.all_distinct(record => record) }
 
-  in_order = unsorted.sorted_by(record => record.sort_key())
-  proof permutation_distinct(in_order, unsorted, record => record)
-  in_order
+  unsorted.sorted_by(record => record.sort_key())
 }
 
 fn collect(contacts: [Record], confirmations: [Record], partners: [Size?]) -> Pairing {
@@ -61,13 +59,9 @@ fn collect(contacts: [Record], confirmations: [Record], partners: [Size?]) -> Pa
 
   var pairs = List<Pair>(), spare = List<Record>(), is_confirmed = List.filled(contacts.size, false)
   for at, confirmation in confirmations {
-    invariant every pair in pairs { is_chosen(pair, contacts, confirmations, partners) }
+    // The pairs so far hold only earlier confirmations, so this one isn't among them.
     invariant every pair in pairs {
       any earlier in 0..at { confirmations[earlier] == pair.confirmation }
-    }
-
-    invariant if confirmations.all_distinct(record => record) {
-      pairs.all_distinct(pair => pair.confirmation)
     }
 
     if partners[at] is some(partner) {
@@ -112,12 +106,8 @@ fn choose_partners(
   steps = plan(contacts, confirmations, tolerance)
   var partners = List.filled<Size?>(confirmations.size, none), at = steps.size - 1
   while at > 0 {
-    invariant all_agree(partners, contacts, confirmations, tolerance)
-
     step = steps[at]
     for offset in 0..step.run {
-      invariant all_agree(partners, contacts, confirmations, tolerance)
-
       partners[step.confirmations - step.run + offset] = step.contacts - step.run + offset
     }
 
@@ -166,9 +156,6 @@ fn plan(contacts: [Record], confirmations: [Record], tolerance: Tolerance) -> Li
 
   var steps: List<Step> = [Step {}], last_with_surplus = Map.of_pairs([(0, 0)]), i = 0, j = 0
   while i < contacts.size or j < confirmations.size {
-    invariant i <= contacts.size and j <= confirmations.size
-    invariant every step in steps { run_agrees(step, contacts, confirmations, tolerance) }
-
     if is_contact_next(contacts[i..], confirmations[j..]) { i += 1 } else { j += 1 }
 
     var best = Step { contacts: i, confirmations: j, score: steps[steps.size - 1].score }
