@@ -38,96 +38,94 @@ pub fn pair_up(log: [Record], confirmations: [Record], tolerance: Tolerance) -> 
   // This compares confirmations by what they say, so it covers one that was supplied twice.
   claim result.pairs.all_distinct(pair => pair.confirmation)
 
+  // Each entry of the log is in one pair or else is unconfirmed. None is lost or used twice.
+  claim every record: Record { times_as_contact(result, record) == log.count_of(record) }
+
+  // Likewise each confirmation is in one pair or else is spare, however often it was supplied.
+  claim every record: Record {
+    times_as_confirmation(result, record) == Int(confirmations.has(record))
+  }
+
   contacts = sorted(log)
   distinct = sorted(Set.of(confirmations).keys())
-  collect(contacts, distinct, choose_partners(contacts, distinct, tolerance))
+  prove every record: Record { distinct.count_of(record) == Int(confirmations.has(record)) } by {
+    counted_once(distinct, record)
+  }
+
+  pair_sorted(contacts, distinct, tolerance)
+}
+
+pub spec fn times_as_contact(paired: Pairing, record: Record) -> Int {
+  paired.pairs.count(pair => pair.contact == record) + paired.unconfirmed.count_of(record)
+}
+
+pub spec fn times_as_confirmation(paired: Pairing, record: Record) -> Int {
+  paired.pairs.count(pair => pair.confirmation == record) + paired.spare.count_of(record)
+}
+
+proof fn counted_once(records: [Record], record: Record) {
+  require records.all_distinct(each => each)
+  claim records.count_of(record) == Int(records.has(record))
 }
 
 fn sorted(unsorted: [Record]) -> List<Record> {
-  claim every record in result { unsorted.has(record) }
+  claim every record: Record { result.count_of(record) == unsorted.count_of(record) }
+  claim every record: Record { result.has(record) == unsorted.has(record) }
   claim if unsorted.all_distinct(record => record) { result.all_distinct(record => record) }
 
   unsorted.sorted_by(record => record.sort_key())
 }
 
-fn collect(contacts: [Record], confirmations: [Record], partners: [Size?]) -> Pairing {
-  require partners.size == confirmations.size
-  claim every pair in result.pairs { is_chosen(pair, contacts, confirmations, partners) }
-  claim if confirmations.all_distinct(record => record) {
-    result.pairs.all_distinct(pair => pair.confirmation)
-  }
-
-  var pairs = List<Pair>(), spare = List<Record>(), is_confirmed = List.filled(contacts.size, false)
-  for at, confirmation in confirmations {
-    // The pairs so far hold only earlier confirmations, so this one isn't among them.
-    invariant every pair in pairs {
-      any earlier in 0..at { confirmations[earlier] == pair.confirmation }
-    }
-
-    if partners[at] is some(partner) {
-      pairs.push(Pair { contact: contacts[partner], confirmation })
-      is_confirmed[partner] = true
-    } else {
-      spare.push(confirmation)
-    }
-  }
-
-  var unconfirmed = List<Record>()
-  for at, contact in contacts {
-    if not is_confirmed[at] { unconfirmed.push(contact) }
-  }
-
-  Pairing { pairs, unconfirmed, spare }
-}
-
-spec fn is_chosen(
-  pair: Pair,
-  contacts: [Record],
-  confirmations: [Record],
-  partners: [Size?],
-) -> Bool {
-  any at, confirmation in confirmations {
-    pair.confirmation == confirmation
-      and at < partners.size
-      and partners[at] is some(partner)
-      and partner < contacts.size
-      and pair.contact == contacts[partner]
-  }
-}
-
-// Returns, for each confirmation, the position of the contact that it validates.
-fn choose_partners(
-  contacts: [Record],
-  confirmations: [Record],
-  tolerance: Tolerance,
-) -> List<Size?> {
-  claim all_agree(result, contacts, confirmations, tolerance)
+// Makes a plan, and follows it back from its last step.
+fn pair_sorted(contacts: [Record], confirmations: [Record], tolerance: Tolerance) -> Pairing {
+  claim is_made_of(result, contacts, confirmations, tolerance)
 
   steps = plan(contacts, confirmations, tolerance)
-  var partners = List.filled<Size?>(confirmations.size, none), at = steps.size - 1
-  while at > 0 {
-    step = steps[at]
-    for offset in 0..step.run {
-      partners[step.confirmations - step.run + offset] = step.contacts - step.run + offset
-    }
+  var found = Pairing { pairs: [], unconfirmed: [], spare: [] }
+  var i = contacts.size, j = confirmations.size
+  while i + j > 0 {
+    invariant 0 <= i <= contacts.size and 0 <= j <= confirmations.size
+    invariant steps[i + j].contacts == i
+    invariant is_made_of(found, contacts[i..], confirmations[j..], tolerance)
 
-    at -= max(2 * step.run, 1)
+    run = steps[i + j].run
+    if run > 0 {
+      for back in 0..run {
+        invariant is_made_of(found, contacts[i - back..], confirmations[j - back..], tolerance)
+
+        pair = Pair { contact: contacts[i - back - 1], confirmation: confirmations[j - back - 1] }
+        found.pairs.push(pair)
+      }
+
+      i -= run
+      j -= run
+    } else if steps[i + j - 1].contacts < i {
+      i -= 1
+      found.unconfirmed.push(contacts[i])
+    } else {
+      j -= 1
+      found.spare.push(confirmations[j])
+    }
   }
 
-  partners
+  found.pairs.reverse()
+  found.unconfirmed.reverse()
+  found.spare.reverse()
+  found
 }
 
-spec fn all_agree(
-  partners: [Size?],
+// It has just these records, and its pairs agree.
+spec fn is_made_of(
+  paired: Pairing,
   contacts: [Record],
   confirmations: [Record],
   tolerance: Tolerance,
 ) -> Bool {
-  partners.size == confirmations.size and every at, choice in partners {
-    if choice is some(partner) {
-      partner < contacts.size and agrees(contacts[partner], confirmations[at], tolerance)
+  (every pair in paired.pairs { agrees(pair.contact, pair.confirmation, tolerance) })
+    and every record: Record {
+      times_as_contact(paired, record) == contacts.count_of(record)
+        and times_as_confirmation(paired, record) == confirmations.count_of(record)
     }
-  }
 }
 
 // The best pairing of the first `contacts` contacts with the first `confirmations` confirmations.
@@ -152,10 +150,20 @@ fn Score.beats(self, other: Score) -> Bool {
 // many contacts as confirmations. The shortest run that ends at a step starts at the last step
 // that had the same surplus of contacts, which leaves each step only two choices.
 fn plan(contacts: [Record], confirmations: [Record], tolerance: Tolerance) -> List<Step> {
-  claim every step in result { run_agrees(step, contacts, confirmations, tolerance) }
+  claim is_plan(result, contacts, confirmations, tolerance)
+  claim result.size == contacts.size + confirmations.size + 1
 
   var steps: List<Step> = [Step {}], last_with_surplus = Map.of_pairs([(0, 0)]), i = 0, j = 0
   while i < contacts.size or j < confirmations.size {
+    invariant 0 <= i <= contacts.size
+      and 0 <= j <= confirmations.size
+      and steps.size == i + j + 1
+      and steps[i + j].contacts == i
+    invariant is_plan(steps, contacts, confirmations, tolerance)
+    invariant every surplus, start in last_with_surplus {
+      0 <= start < steps.size and steps[start].contacts - steps[start].confirmations == surplus
+    }
+
     if is_contact_next(contacts[i..], confirmations[j..]) { i += 1 } else { j += 1 }
 
     var best = Step { contacts: i, confirmations: j, score: steps[steps.size - 1].score }
@@ -173,6 +181,21 @@ fn plan(contacts: [Record], confirmations: [Record], tolerance: Tolerance) -> Li
   }
 
   steps
+}
+
+// Each step takes one more record than the one before it, and a run starts at an earlier step.
+spec fn is_plan(
+  steps: [Step],
+  contacts: [Record],
+  confirmations: [Record],
+  tolerance: Tolerance,
+) -> Bool {
+  every at, step in steps {
+    step.contacts + step.confirmations == at
+      and run_agrees(step, contacts, confirmations, tolerance)
+      and steps[at - 2 * step.run].contacts == step.contacts - step.run
+      and (if at > 0 { 0 <= step.contacts - steps[at - 1].contacts <= 1 })
+  }
 }
 
 spec fn run_agrees(
