@@ -1,6 +1,8 @@
 // Decides which confirmation validates which contact.
 import ./records { Record }
 
+part proofs/pairing
+
 // The largest difference between two clocks that's forgiven.
 pub type Tolerance = Duration where it >= 0s, "can't be negative"
 
@@ -46,13 +48,51 @@ pub fn pair_up(log: [Record], confirmations: [Record], tolerance: Tolerance) -> 
     times_as_confirmation(result, record) == Int(confirmations.has(record))
   }
 
+  // No other way to pair them confirms more contacts, or as many with closer times.
+  claim every rival: List<Pair> {
+    if is_allowed(rival, log, confirmations, tolerance) { is_no_better(rival, result.pairs) }
+  }
+
+  // No contact goes unconfirmed while a confirmation that agrees with it is left over.
+  claim every contact in result.unconfirmed {
+    every confirmation in result.spare { not agrees(contact, confirmation, tolerance) }
+  }
+
   contacts = sorted(log)
   distinct = sorted(Set.of(confirmations).keys())
   prove every record: Record { distinct.count_of(record) == Int(confirmations.has(record)) } by {
     counted_once(distinct, record)
   }
 
-  pair_sorted(contacts, distinct, tolerance)
+  found = pair_sorted(contacts, distinct, tolerance)
+  prove every record: Record { found.pairs.count(pair => pair.confirmation == record) <= 1 }
+  proof none_is_used_twice(found.pairs)
+  prove every rival: List<Pair> {
+    if is_allowed(rival, log, confirmations, tolerance) { is_no_better(rival, found.pairs) }
+  } by {
+    none_is_better(rival, contacts, distinct, contacts.size, distinct.size, tolerance)
+  }
+
+  proof nothing_is_left_to_pair(found, contacts, distinct, tolerance)
+  found
+}
+
+// The pairs agree, and use no contact more often than it was logged, and no confirmation twice.
+pub spec fn is_allowed(
+  pairs: [Pair],
+  log: [Record],
+  confirmations: [Record],
+  tolerance: Tolerance,
+) -> Bool {
+  (every pair in pairs { agrees(pair.contact, pair.confirmation, tolerance) })
+    and every record: Record {
+      pairs.count(pair => pair.contact == record) <= log.count_of(record)
+        and pairs.count(pair => pair.confirmation == record) <= Int(confirmations.has(record))
+    }
+}
+
+pub spec fn is_no_better(rival: [Pair], pairs: [Pair]) -> Bool {
+  rival.size < pairs.size or (rival.size == pairs.size and drift(rival) >= drift(pairs))
 }
 
 pub spec fn times_as_contact(paired: Pairing, record: Record) -> Int {
@@ -63,12 +103,16 @@ pub spec fn times_as_confirmation(paired: Pairing, record: Record) -> Int {
   paired.pairs.count(pair => pair.confirmation == record) + paired.spare.count_of(record)
 }
 
-proof fn counted_once(records: [Record], record: Record) {
-  require records.all_distinct(each => each)
-  claim records.count_of(record) == Int(records.has(record))
+spec fn micros_apart(a: Record, b: Record) -> Int {
+  max(a.at.micros() - b.at.micros(), b.at.micros() - a.at.micros())
+}
+
+spec fn drift(pairs: [Pair]) -> Int {
+  pairs.sum(pair => micros_apart(pair.contact, pair.confirmation))
 }
 
 fn sorted(unsorted: [Record]) -> List<Record> {
+  claim is_in_order(result)
   claim every record: Record { result.count_of(record) == unsorted.count_of(record) }
   claim every record: Record { result.has(record) == unsorted.has(record) }
   claim if unsorted.all_distinct(record => record) { result.all_distinct(record => record) }
@@ -78,20 +122,30 @@ fn sorted(unsorted: [Record]) -> List<Record> {
 
 // Makes a plan, and follows it back from its last step.
 fn pair_sorted(contacts: [Record], confirmations: [Record], tolerance: Tolerance) -> Pairing {
+  proved require is_in_order(contacts), is_in_order(confirmations)
   claim is_made_of(result, contacts, confirmations, tolerance)
+  claim optimum(contacts, confirmations, contacts.size, confirmations.size, tolerance)
+    .is_at_most(Merit { pairs: result.pairs.size, drift: drift(result.pairs) })
 
   steps = plan(contacts, confirmations, tolerance)
+  spec planned = merit_of(steps[steps.size - 1].score)
   var found = Pairing { pairs: [], unconfirmed: [], spare: [] }
   var i = contacts.size, j = confirmations.size
   while i + j > 0 {
     invariant 0 <= i <= contacts.size and 0 <= j <= confirmations.size
     invariant steps[i + j].contacts == i
     invariant is_made_of(found, contacts[i..], confirmations[j..], tolerance)
+    invariant merit_of(steps[i + j].score).plus(found.pairs.size, drift(found.pairs)) == planned
 
     run = steps[i + j].run
     if run > 0 {
       for back in 0..run {
         invariant is_made_of(found, contacts[i - back..], confirmations[j - back..], tolerance)
+        invariant merit_of(steps[i + j - 2 * run].score).plus(
+          found.pairs.size + run - back,
+          drift(found.pairs)
+            + run_drift(contacts[i - run..i - back], confirmations[j - run..j - back]),
+        ) == planned
 
         pair = Pair { contact: contacts[i - back - 1], confirmation: confirmations[j - back - 1] }
         found.pairs.push(pair)
@@ -114,20 +168,6 @@ fn pair_sorted(contacts: [Record], confirmations: [Record], tolerance: Tolerance
   found
 }
 
-// It has just these records, and its pairs agree.
-spec fn is_made_of(
-  paired: Pairing,
-  contacts: [Record],
-  confirmations: [Record],
-  tolerance: Tolerance,
-) -> Bool {
-  (every pair in paired.pairs { agrees(pair.contact, pair.confirmation, tolerance) })
-    and every record: Record {
-      times_as_contact(paired, record) == contacts.count_of(record)
-        and times_as_confirmation(paired, record) == confirmations.count_of(record)
-    }
-}
-
 // The best pairing of the first `contacts` contacts with the first `confirmations` confirmations.
 data Step {
   contacts: Size = 0,
@@ -137,10 +177,10 @@ data Step {
   score: Score = Score {},
 }
 
-data Score { pairs: Size = 0, drift_ms: i128 = 0 }
+data Score { pairs: Size = 0, drift_micros: i128 = 0 }
 
 fn Score.beats(self, other: Score) -> Bool {
-  @pairs > other.pairs or (@pairs == other.pairs and @drift_ms < other.drift_ms)
+  @pairs > other.pairs or (@pairs == other.pairs and @drift_micros < other.drift_micros)
 }
 
 // Merges the two sorted lists, and returns a step for each length of the merged list.
@@ -150,21 +190,21 @@ fn Score.beats(self, other: Score) -> Bool {
 // many contacts as confirmations. The shortest run that ends at a step starts at the last step
 // that had the same surplus of contacts, which leaves each step only two choices.
 fn plan(contacts: [Record], confirmations: [Record], tolerance: Tolerance) -> List<Step> {
+  proved require is_in_order(contacts), is_in_order(confirmations)
   claim is_plan(result, contacts, confirmations, tolerance)
   claim result.size == contacts.size + confirmations.size + 1
+  claim are_best(result, contacts, confirmations, tolerance)
 
   var steps: List<Step> = [Step {}], last_with_surplus = Map.of_pairs([(0, 0)]), i = 0, j = 0
   while i < contacts.size or j < confirmations.size {
-    invariant 0 <= i <= contacts.size
-      and 0 <= j <= confirmations.size
-      and steps.size == i + j + 1
-      and steps[i + j].contacts == i
+    invariant 0 <= i <= contacts.size and 0 <= j <= confirmations.size
+    invariant steps.size == i + j + 1 and steps[i + j].contacts == i
     invariant is_plan(steps, contacts, confirmations, tolerance)
-    invariant every surplus, start in last_with_surplus {
-      0 <= start < steps.size and steps[start].contacts - steps[start].confirmations == surplus
-    }
+    invariant are_best(steps, contacts, confirmations, tolerance)
+    invariant finds_last_steps(last_with_surplus, steps)
 
     if is_contact_next(contacts[i..], confirmations[j..]) { i += 1 } else { j += 1 }
+    proof two_choices_are_enough(steps, last_with_surplus, contacts, confirmations, i, j, tolerance)
 
     var best = Step { contacts: i, confirmations: j, score: steps[steps.size - 1].score }
     if last_with_surplus.get(i - j) is some(start) {
@@ -176,43 +216,12 @@ fn plan(contacts: [Record], confirmations: [Record], tolerance: Tolerance) -> Li
       }
     }
 
+    prove optimum(contacts, confirmations, i, j, tolerance).is_at_most(merit_of(best.score))
     last_with_surplus[i - j] = steps.size
     steps.push(best)
   }
 
   steps
-}
-
-// Each step takes one more record than the one before it, and a run starts at an earlier step.
-spec fn is_plan(
-  steps: [Step],
-  contacts: [Record],
-  confirmations: [Record],
-  tolerance: Tolerance,
-) -> Bool {
-  every at, step in steps {
-    step.contacts + step.confirmations == at
-      and run_agrees(step, contacts, confirmations, tolerance)
-      and steps[at - 2 * step.run].contacts == step.contacts - step.run
-      and (if at > 0 { 0 <= step.contacts - steps[at - 1].contacts <= 1 })
-  }
-}
-
-spec fn run_agrees(
-  step: Step,
-  contacts: [Record],
-  confirmations: [Record],
-  tolerance: Tolerance,
-) -> Bool {
-  step.run <= step.contacts <= contacts.size
-    and step.run <= step.confirmations <= confirmations.size
-    and every offset in 0..step.run {
-      agrees(
-        contacts[step.contacts - step.run + offset],
-        confirmations[step.confirmations - step.run + offset],
-        tolerance,
-      )
-    }
 }
 
 fn is_contact_next(contacts: [Record], confirmations: [Record]) -> Bool {
@@ -229,15 +238,19 @@ fn with_run(
   tolerance: Tolerance,
 ) -> Score? {
   require contacts.size == confirmations.size
-  claim if result is not none {
-    every at, contact in contacts { agrees(contact, confirmations[at], tolerance) }
+  claim (result is not none)
+    == every at, contact in contacts { agrees(contact, confirmations[at], tolerance) }
+  claim if result is some(total) {
+    merit_of(total) == merit_of(score).plus(contacts.size, run_drift(contacts, confirmations))
   }
 
-  var drift_ms = score.drift_ms
+  var drift_micros = score.drift_micros
   for at, contact in contacts {
+    invariant drift_micros == score.drift_micros + run_drift(contacts[..at], confirmations[..at])
+
     if not agrees(contact, confirmations[at], tolerance) { return none }
-    drift_ms += contact.gap(confirmations[at]).ms()
+    drift_micros += contact.gap(confirmations[at]).micros()
   }
 
-  Score { pairs: score.pairs + contacts.size, drift_ms }
+  Score { pairs: score.pairs + contacts.size, drift_micros }
 }

@@ -42,6 +42,12 @@ test "a close pair is given up if that confirms one more contact" {
   expect confirmed(log, [at("12:25"), at("12:50")]) == log
 }
 
+test "the closer contact is confirmed, even by less than a millisecond" {
+  noon = at("12:00")
+  closer = Record { ..noon, at: noon.at + 200us }
+  expect confirmed([Record { ..noon, at: noon.at - 700us }, closer], [noon]) == [closer]
+}
+
 type Minute = Int where 0 <= it <= 12
 data Drawn { minute: Minute, is_other_band: Bool }
 type Few = List<Drawn> where it.size <= 6
@@ -77,6 +83,10 @@ fn check_against_search(log: [Drawn], confirmations: [Drawn], tolerance: Int) {
   drift = found.pairs.sum(pair => (pair.contact.at - pair.confirmation.at).abs() / 1m)
   expect (found.pairs.size, drift) == best_possible(log, confirmations, tolerance)
   expect pair_up(contacts.reversed(), cards.reversed(), tolerance * 1m) == found
+
+  for list in [found.pairs.map(pair => pair.contact), found.unconfirmed, found.spare] {
+    expect list == list.sorted_by(r => r.sort_key())
+  }
 
   // No record is lost or repeated.
   all_contacts = found.pairs.map(pair => pair.contact) + found.unconfirmed
