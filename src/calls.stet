@@ -75,13 +75,31 @@ fn is_whole_call(part: Str) -> Bool {
 pub fn forms(call: Call) -> List<Text> {
   claim result.size > 0 and result[0] == call
 
+  // Each form is the one before it less a slash and a note, and the last has no note to drop.
+  claim every at in 1..result.size { without_note(result[at - 1]) == result[at] }
+  claim without_note(result[result.size - 1]) is none
+  claim every later in 0..result.size {
+    every earlier in 0..later { result[later].size < result[earlier].size }
+  }
+
   var found: List<Text> = [call], rest: Str = call
   while rest.cut_last('/') is (shorter, some(suffix)) and is_note(suffix) {
+    invariant found.size > 0 and found[0] == call and found[found.size - 1] == rest
+    invariant every at in 1..found.size { without_note(found[at - 1]) == found[at] }
+    invariant every later in 0..found.size {
+      every earlier in 0..later { found[later].size < found[earlier].size }
+    }
+
+    prove without_note(rest) == shorter
     found.push(shorter)
     rest = shorter
   }
 
   found
+}
+
+spec fn without_note(form: Str) -> Str? {
+  if form.cut_last('/') is (shorter, some(suffix)) and is_note(suffix) { shorter } else { none }
 }
 
 // Whether two call signs have the same home call, as W1AW, W1AW/P and VP2E/W1AW have.

@@ -8,6 +8,19 @@ test "notes don't move a station" {
   expect whereabouts("DL1ABC{note}") == :under("DL1ABC")
 }
 
+test "the notes are a few short ones, long words and numbers" {
+  note = each("P", "M", "A", "B", "J", "R", "T", "LH", "YL", "AE", "AG", "KT", "QRP", "25")
+  expect whereabouts("DL1ABC/{note}") == :under("DL1ABC")
+  expect forms("DL1ABC/{note}") == ["DL1ABC/{note}", "DL1ABC"]
+}
+
+test "any other one or two letters are a prefix" {
+  letters = "ABCDEFGHIJKLMNOPQRSTUVWXYZ".chars.map(letter => "{letter}")
+  suffixes = letters + letters.flat_map(first => letters.map(second => first + second))
+  others = suffixes.filter(suffix => whereabouts(Call("W1AW/{suffix}")) != :under(suffix))
+  expect others.join(" ") == "A B J M P R T AE AG AM KT LH MM YL"
+}
+
 test "a prefix moves a station, on either side of the home call" {
   expect whereabouts(each("KH6/W1AW", "W1AW/KH6", "KH6/W1AW/P", "W1AW/M/KH6")) == :under("KH6")
   expect whereabouts(each("F/G4ABC", "G4ABC/F")) == :under("F")
@@ -28,10 +41,17 @@ test "a digit changes the call area" {
   expect whereabouts("RAEM/3") == :unclear
 }
 
+test "only the last digit is the call area" {
+  expect whereabouts("S51A/3") == :under("S53")
+  expect whereabouts("A61AB/2") == :under("A62")
+}
+
 test "an American call area is on the mainland" {
   expect whereabouts(each("KH6ABC/4", "KG6AB/4", "K1ABC/4")) == :under("K4")
   expect whereabouts("WL7A/6") == :under("W6")
-  expect whereabouts("AH6A/0") == :under("AA0")
+  expect whereabouts("NP4A/2") == :under("N2")
+  expect whereabouts(each("AA1A/0", "AH6A/0", "AL7A/0")) == :under("AA0")
+  expect whereabouts("AM1A/0") == :under("AM0")
 }
 
 test "what the shape doesn't settle isn't guessed" {

@@ -1,7 +1,7 @@
 // Dated tables of prefixes and exceptions, and where they put a call sign on a given day.
 import time { Date }
 import unicode
-import ./calls { Call }
+import ./calls { Call, Whereabouts }
 import ./periods { Period }
 
 pub type Territory = Text where not it.is_blank()
@@ -20,6 +20,14 @@ pub type Atlas {
   // The tables never give two answers for one day, so the order of their rows doesn't matter.
   claim every _, entries in @exceptions { is_consistent(entries) }
   claim every _, entries in @prefixes { is_consistent(entries) }
+
+  // Each row is kept under its own pattern.
+  claim every pattern, entries in @exceptions {
+    every entry in entries { entry.pattern == pattern }
+  }
+  claim every pattern, entries in @prefixes {
+    every entry in entries { entry.pattern == pattern }
+  }
 
 spec fn is_consistent(entries: [Entry]) -> Bool {
   every a in entries {
@@ -42,7 +50,27 @@ Conflict is Shown {
   }
 }
 
-pub fn Atlas.new() -> Atlas { Atlas {} }
+// Whether the tables have this row.
+pub spec fn Atlas.has(self, kind: Kind, entry: Entry) -> Bool {
+  @rows(kind, entry.pattern).has(entry)
+}
+
+// Whether the tables have a row for this pattern on this day.
+pub spec fn Atlas.knows(self, kind: Kind, pattern: Str, date: Date) -> Bool {
+  any entry in @rows(kind, pattern) { entry.period.covers(date) }
+}
+
+pub spec fn Atlas.rows(self, kind: Kind, pattern: Str) -> [Entry] {
+  if kind is :exception { @exceptions.get(pattern) else [] } else { @prefixes.get(pattern) else [] }
+}
+
+pub fn Atlas.new() -> Atlas {
+  claim every kind: Kind {
+    every pattern: Text { result.rows(kind, pattern).is_empty() }
+  }
+
+  Atlas {}
+}
 
 pub fn Atlas.add(edit self, kind: Kind, entry: Entry) {
   claim if succeeds and kind is :exception { entries_for(@exceptions, entry.pattern).has(entry) }
@@ -50,6 +78,15 @@ pub fn Atlas.add(edit self, kind: Kind, entry: Entry) {
   // No later row displaces an exception.
   claim every pattern, entries in old @exceptions {
     every earlier in entries { entries_for(@exceptions, pattern).has(earlier) }
+  }
+
+  // The tables have just the rows that were added, each as the kind that it was given as.
+  claim every other_kind: Kind {
+    every other: Entry {
+      @has(other_kind, other)
+        == ((old self).has(other_kind, other)
+          or (succeeds and other_kind == kind and other == entry))
+    }
   }
 
   // Two spellings of one territory would count as two places.
@@ -111,6 +148,19 @@ pub fn Atlas.locate(self, call: Call, date: Date) -> Finding {
   // No row is used outside its dates.
   claim if result is :by_exception(entry) | :by_prefix(entry) { entry.period.covers(date) }
 
+  // An exception is a row of the tables for one of those forms, and no fuller form has one.
+  claim if result is :by_exception(entry) {
+    @has(:exception, entry)
+      and calls.forms(call).has(entry.pattern)
+      and every form in calls.forms(call) {
+        if @knows(:exception, form, date) { form.size <= entry.pattern.size }
+      }
+  }
+
+  claim if result is not :by_exception(_) {
+    @follows_prefixes(result, calls.whereabouts(call), date)
+  }
+
   for form in calls.forms(call) {
     if in_force(@exceptions, form, date) is some(entry) { return :by_exception(entry) }
   }
@@ -127,6 +177,30 @@ pub fn Atlas.locate(self, call: Call, date: Date) -> Finding {
     }
     :at_sea_or_aloft => :at_sea_or_aloft
     :unclear => :unclear
+  }
+}
+
+// What the prefixes say about a station with these whereabouts.
+spec fn Atlas.follows_prefixes(self, found: Finding, place: Whereabouts, date: Date) -> Bool {
+  match (place, found) {
+    (:under(text), :by_prefix(entry)) => @has(:prefix, entry)
+      and text.starts_with(entry.pattern)
+      and @knows_no_prefix(text, entry.pattern.size, date)
+    (:under(text), :unlisted) => @knows_no_prefix(text, 0, date)
+    (:either(a, b), :by_prefix(entry)) => @has(:prefix, entry)
+      and (entry.pattern == a or entry.pattern == b)
+      and @knows(:prefix, a, date) != @knows(:prefix, b, date)
+    (:either(a, b), :unclear) => @knows(:prefix, a, date) == @knows(:prefix, b, date)
+    (:at_sea_or_aloft, :at_sea_or_aloft) | (:unclear, :unclear) => true
+    else => false
+  }
+}
+
+spec fn Atlas.knows_no_prefix(self, text: Str, longer_than: Int, date: Date) -> Bool {
+  every pattern: Text {
+    if text.starts_with(pattern) and pattern.size > longer_than {
+      not @knows(:prefix, pattern, date)
+    }
   }
 }
 

@@ -47,6 +47,24 @@ test "an exception beats a prefix, on its own days" {
   expect territory_of("DL0BAD") is none
 }
 
+test "of the exceptions in force, the one that keeps the most suffixes wins" {
+  until_1992 = Period { to: day("1992-12-31") }
+  fiji = Entry { pattern: "3D2AG", territory: "Fiji" }
+  rotuma = Entry { pattern: "3D2AG/P", territory: "Rotuma", period: until_1992 }
+  var atlas = Atlas.new()
+  for entry in each([fiji, rotuma], [rotuma, fiji]) { atlas.add(:exception, entry) }
+
+  for (call, date, entry) in [
+    ("3D2AG/P/QRP", "1992-12-31", rotuma),
+    ("3D2AG/P", "1992-12-31", rotuma),
+    ("3D2AG/QRP/P", "1992-12-31", fiji),
+    ("3D2AG", "1992-12-31", fiji),
+    ("3D2AG/P/QRP", "1993-01-01", fiji),
+  ] {
+    expect atlas.locate(Call(call), day(date)) == :by_exception(entry)
+  }
+}
+
 test "an exception doesn't cover other call signs" {
   expect territory_of("KH6XXX") == "Hawaii"
   expect territory_of("DL/KH6XX") == "Germany"
@@ -54,7 +72,8 @@ test "an exception doesn't cover other call signs" {
 
 test "the table tells a prefix from a home call that looks like it" {
   expect territory_of(each("VP2E/K1A", "K1A/VP2E", "W1AW/VP2E")) == "Anguilla"
-  expect sample().locate("DL1ABC/W1AW", day("2020-01-01")) is :unclear
+  expect sample().locate(each("DL1ABC/W1AW", "DL/KH6", "DL/W1AW/KH6"), day("2020-01-01"))
+    is :unclear
 }
 
 test "a station that's away from home isn't credited to its home" {
