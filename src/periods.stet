@@ -19,5 +19,12 @@ pub fn Period.overlaps(self, other: Period) -> Bool {
     if @covers(date) and other.covers(date) { result }
   }
 
+  // Periods that overlap do share a day, as one of their own ends shows.
+  claim if result and (@from else other.from else @to else other.to) is not none {
+    any date in [@from, other.from, @to, other.to] {
+      date is some(day) and @covers(day) and other.covers(day)
+    }
+  }
+
   is_in_order(@from, other.to) and is_in_order(other.from, @to)
 }

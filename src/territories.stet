@@ -29,6 +29,17 @@ pub type Atlas {
     every entry in entries { entry.pattern == pattern }
   }
 
+  // Each territory has one spelling.
+  claim is_spelled_as(@exceptions, @spellings) and is_spelled_as(@prefixes, @spellings)
+
+spec fn is_spelled_as(index: Index, spellings: Map<Text, Territory>) -> Bool {
+  every _, entries in index {
+    every entry in entries {
+      if entry.territory is some(name) { spellings.get(unicode.name_key(name)) == name }
+    }
+  }
+}
+
 spec fn is_consistent(entries: [Entry]) -> Bool {
   every a in entries {
     every b in entries {
@@ -89,6 +100,12 @@ pub fn Atlas.add(edit self, kind: Kind, entry: Entry) {
     }
   }
 
+  // A row is refused just when it respells a territory, or disagrees with a row on some day.
+  claim fails
+    == ((old self).respells(entry) or any other in (old self).rows(kind, entry.pattern) {
+      other.territory != entry.territory and other.period.overlaps(entry.period)
+    })
+
   // Two spellings of one territory would count as two places.
   if entry.territory is some(name)
       and @spellings.get(unicode.name_key(name)) is some(known_as)
@@ -102,6 +119,22 @@ pub fn Atlas.add(edit self, kind: Kind, entry: Entry) {
   }
 
   if entry.territory is some(name) { @spellings[unicode.name_key(name)] = name }
+}
+
+spec fn Atlas.respells(self, entry: Entry) -> Bool {
+  entry.territory is some(name)
+    and @spellings.get(unicode.name_key(name)) is some(known_as)
+    and known_as != name
+}
+
+// No place can count twice under two spellings.
+pub proof fn one_spelling(atlas: Atlas, a: Entry, a_kind: Kind, b: Entry, b_kind: Kind) {
+  require atlas.has(a_kind, a), atlas.has(b_kind, b)
+  claim if a.territory is some(x)
+      and b.territory is some(y)
+      and unicode.name_key(x) == unicode.name_key(y) {
+    x == y
+  }
 }
 
 // Whether any row names this territory, spelled just so.
