@@ -103,7 +103,12 @@ spec fn without_note(form: Str) -> Str? {
 }
 
 // Whether two call signs have the same home call, as W1AW, W1AW/P and VP2E/W1AW have.
-pub fn share_home(a: Call, b: Call) -> Bool { has_home_of(a, b) or has_home_of(b, a) }
+pub fn share_home(a: Call, b: Call) -> Bool {
+  claim never panics
+  claim terminates
+
+  has_home_of(a, b) or has_home_of(b, a)
+}
 
 fn has_home_of(call: Call, other: Call) -> Bool {
   if not call.has('/') { return false }
@@ -115,6 +120,9 @@ fn has_home_of(call: Call, other: Call) -> Bool {
 
 // Whether one character was changed, added or dropped, or two neighbors were swapped.
 pub fn differ_by_one_slip(a: Call, b: Call) -> Bool {
+  claim never panics
+  claim terminates
+
   var x = a.bytes, y = b.bytes
   while not x.is_empty() and x.first() == y.first() {
     x = x[1..]

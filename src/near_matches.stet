@@ -19,53 +19,261 @@ pub type Reason =
 // How far past the tolerance a time is still near. It covers local time and a wrong day.
 const time_reach = 24h
 
-// Each list is in order of time.
-data Candidates {
+// Returns the likeliest near match of each unconfirmed contact that has one, in order of time.
+pub fn find(paired: Pairing, tolerance: Tolerance) -> List<NearMatch> {
+  claim are_right_for(result, paired, tolerance)
+
+  candidates = Candidates.of(paired)
+  contacts = by_time(paired.unconfirmed)
+  var shown = List<NearMatch>()
+  for at, contact in contacts {
+    invariant every each in shown {
+      contacts.has(each.contact) and is_near(each, paired, tolerance)
+    }
+
+    invariant every record: Record {
+      shown.count(each => each.contact == record) <= contacts[..at].count_of(record)
+    }
+
+    invariant every other: NearMatch {
+      if contacts[..at].has(other.contact) and is_near(other, paired, tolerance) {
+        any each in shown { each.contact == other.contact and is_as_likely(each, other) }
+      }
+    }
+
+    if candidates.likeliest(contact, tolerance) is some(near) { shown.push(near) }
+  }
+
+  shown
+}
+
+// Each is a true near match of an unconfirmed contact, and a contact is shown no more often than
+// it's unconfirmed. Every one that has a near match is there, with one that's at least as likely.
+pub spec fn are_right_for(shown: [NearMatch], paired: Pairing, tolerance: Tolerance) -> Bool {
+  (every each in shown {
+    paired.unconfirmed.has(each.contact) and is_near(each, paired, tolerance)
+  })
+    and (every record: Record {
+      shown.count(each => each.contact == record) <= paired.unconfirmed.count_of(record)
+    })
+    and every other: NearMatch {
+      if paired.unconfirmed.has(other.contact) and is_near(other, paired, tolerance) {
+        any each in shown { each.contact == other.contact and is_as_likely(each, other) }
+      }
+    }
+}
+
+spec fn is_near(near: NearMatch, paired: Pairing, tolerance: Tolerance) -> Bool {
+  opaque
+  differs_as_said(near, tolerance)
+    and if near.reason is :taken {
+      paired.pairs.map(pair => pair.confirmation).has(near.confirmation)
+    } else {
+      paired.spare.has(near.confirmation)
+    }
+}
+
+spec fn differs_as_said(near: NearMatch, tolerance: Tolerance) -> Bool {
+  a = near.contact
+  b = near.confirmation
+  gap = (a.at - b.at).abs()
+
+  // Whether the call sign, the time, the band and the mode agree.
+  same = (a.call == b.call, gap <= tolerance, a.band == b.band, a.mode == b.mode)
+  match near.reason {
+    :portable_form => same is (_, true, true, true) and calls.share_home(a.call, b.call)
+    :time => same is (true, false, true, true) and gap <= tolerance + 24h
+    :band => same is (true, true, false, true)
+    :mode => same is (true, true, true, false)
+    :spelling => same is (_, true, true, true)
+      and calls.differ_by_one_slip(a.call, b.call)
+      and not calls.share_home(a.call, b.call)
+    :taken => same is (true, true, true, true)
+  }
+}
+
+// This repeats the order of `Reason` on purpose, so that moving a case there breaks the proof.
+spec fn place_in_order(reason: Reason) -> Int {
+  match reason {
+    :portable_form => 1
+    :time => 2
+    :band => 3
+    :mode => 4
+    :spelling => 5
+    :taken => 6
+  }
+}
+
+spec fn is_as_likely(a: NearMatch, b: NearMatch) -> Bool {
+  place_in_order(a.reason) < place_in_order(b.reason)
+    or (a.reason == b.reason
+      and (a.contact.at - a.confirmation.at).abs() <= (b.contact.at - b.confirmation.at).abs())
+}
+
+// The confirmations, filed so that those near a contact are quick to find.
+type Candidates {
   spare_by_call: Map<Call, List<Record>>,
   spare_by_channel: Map<(Band, Mode), List<Record>>,
   used_by_call: Map<Call, List<Record>>,
+  paired: ProofOnly<Pairing>,
 }
-
-// Returns the likeliest near match of each unconfirmed contact that has one, in order of time.
-pub fn find(paired: Pairing, tolerance: Tolerance) -> List<NearMatch> {
-  spare = paired.spare.sorted_by(record => record.at)
-  used = paired.pairs.map(pair => pair.confirmation).sorted_by(record => record.at)
-  candidates = Candidates {
-    spare_by_call: spare.group_by(record => record.call),
-    spare_by_channel: spare.group_by(record => (record.band, record.mode)),
-    used_by_call: used.group_by(record => record.call),
+  claim every call: Call {
+    is_group(@spare_by_call.get(call) else [], @paired.spare, each => each.call == call)
+  }
+  claim every band: Band {
+    every mode: Mode {
+      is_group(
+        @spare_by_channel.get((band, mode)) else [],
+        @paired.spare,
+        each => each.band == band and each.mode == mode,
+      )
+    }
+  }
+  claim every call: Call {
+    is_group(
+      @used_by_call.get(call) else [],
+      @paired.pairs.map(pair => pair.confirmation),
+      each => each.call == call,
+    )
   }
 
-  contacts = paired.unconfirmed.sorted_by(contact => contact.at)
-  contacts.filter_map(contact => candidates.likeliest(contact, tolerance))
+fn Candidates.of(paired: Pairing) -> Candidates {
+  claim identical(result.paired, paired)
+
+  spare = by_time(paired.spare)
+  used = by_time(paired.pairs.map(pair => pair.confirmation))
+  Candidates {
+    spare_by_call: by_call(spare),
+    spare_by_channel: by_channel(spare),
+    used_by_call: by_call(used),
+    paired: proof_only(paired),
+  }
+}
+
+fn by_time(records: [Record]) -> List<Record> {
+  claim is_by_time(result)
+  claim every record: Record { result.has(record) == records.has(record) }
+  claim every record: Record { result.count_of(record) == records.count_of(record) }
+
+  records.sorted_by(record => record.at)
+}
+
+fn by_call(records: [Record]) -> Map<Call, List<Record>> {
+  proved require is_by_time(records)
+  claim every call: Call {
+    is_group(result.get(call) else [], records, each => each.call == call)
+  }
+
+  records.group_by(record => record.call)
+}
+
+fn by_channel(records: [Record]) -> Map<(Band, Mode), List<Record>> {
+  proved require is_by_time(records)
+  claim every band: Band {
+    every mode: Mode {
+      is_group(
+        result.get((band, mode)) else [],
+        records,
+        each => each.band == band and each.mode == mode,
+      )
+    }
+  }
+
+  records.group_by(record => (record.band, record.mode))
+}
+
+spec fn is_by_time(records: [Record]) -> Bool {
+  every later in 0..records.size {
+    every earlier in 0..later { records[earlier].at <= records[later].at }
+  }
+}
+
+// The group has just the records that belong in it, in order of time.
+spec fn is_group(group: [Record], records: [Record], belongs: fn(Record) -> Bool) -> Bool {
+  is_by_time(group) and every record: Record {
+    group.has(record) == (records.has(record) and belongs(record))
+  }
 }
 
 fn Candidates.likeliest(self, contact: Record, tolerance: Tolerance) -> NearMatch? {
+  claim if result is some(near) {
+    near.contact == contact and is_near(near, @paired, tolerance)
+  }
+
+  claim every other: NearMatch {
+    if other.contact == contact and is_near(other, @paired, tolerance) {
+      result is some(near) and is_as_likely(near, other)
+    }
+  }
+
+  same_call = around(@spare_by_call.get(contact.call) else [], contact, tolerance + time_reach)
+  same_channel =
+    around(@spare_by_channel.get((contact.band, contact.mode)) else [], contact, tolerance)
+  used = around(@used_by_call.get(contact.call) else [], contact, tolerance)
+
   var found = List<NearMatch>()
-  for confirmation in around(
-    @spare_by_call.get(contact.call) else [],
-    contact,
-    tolerance + time_reach,
-  ) {
+  for at, confirmation in same_call {
+    invariant every near: NearMatch {
+      found.has(near)
+        == (near.contact == contact
+          and same_call[..at].has(near.confirmation)
+          and same_call_reason(contact, near.confirmation, tolerance) == near.reason)
+    }
+
     if same_call_reason(contact, confirmation, tolerance) is some(reason) {
       found.push(NearMatch { contact, confirmation, reason })
     }
   }
 
-  for confirmation in around(
-    @spare_by_channel.get((contact.band, contact.mode)) else [],
-    contact,
-    tolerance,
-  ) {
+  prove every near: NearMatch {
+    found.has(near)
+      == (near.contact == contact
+        and near.reason is :time | :band | :mode
+        and is_near(near, @paired, tolerance))
+  }
+
+  spec first = found
+
+  for at, confirmation in same_channel {
+    invariant every near: NearMatch {
+      found.has(near)
+        == (first.has(near)
+          or (near.contact == contact
+            and same_channel[..at].has(near.confirmation)
+            and other_call_reason(contact.call, near.confirmation.call) == near.reason))
+    }
+
     if other_call_reason(contact.call, confirmation.call) is some(reason) {
       found.push(NearMatch { contact, confirmation, reason })
     }
   }
 
-  for confirmation in around(@used_by_call.get(contact.call) else [], contact, tolerance) {
+  prove every near: NearMatch {
+    found.has(near)
+      == (near.contact == contact
+        and near.reason is not :taken
+        and is_near(near, @paired, tolerance))
+  }
+
+  spec second = found
+
+  for at, confirmation in used {
+    invariant every near: NearMatch {
+      found.has(near)
+        == (second.has(near)
+          or (near.contact == contact
+            and used[..at].has(near.confirmation)
+            and near.reason is :taken
+            and pairing.agrees(contact, near.confirmation, tolerance)))
+    }
+
     if pairing.agrees(contact, confirmation, tolerance) {
       found.push(NearMatch { contact, confirmation, reason: :taken })
     }
+  }
+
+  prove every near: NearMatch {
+    found.has(near) == (near.contact == contact and is_near(near, @paired, tolerance))
   }
 
   found.min_by(
@@ -73,10 +281,15 @@ fn Candidates.likeliest(self, contact: Record, tolerance: Tolerance) -> NearMatc
   )
 }
 
-fn around(by_time: [Record], contact: Record, reach: Duration) -> [Record] {
-  first = by_time.partition_point(record => contact.at - record.at > reach)
-  end = by_time.partition_point(record => record.at - contact.at <= reach)
-  by_time[first..end]
+fn around(records: [Record], contact: Record, reach: Duration) -> [Record] {
+  proved require is_by_time(records)
+  claim every record: Record {
+    result.has(record) == (records.has(record) and (contact.at - record.at).abs() <= reach)
+  }
+
+  first = records.partition_point(record => contact.at - record.at > reach)
+  end = records.partition_point(record => record.at - contact.at <= reach)
+  records[first..end]
 }
 
 // Its columns say whether the time, the band and the mode agree.

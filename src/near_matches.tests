@@ -50,6 +50,31 @@ test "the likeliest reason wins, and then the closest time" {
   expect near([record("W1AW", noon)], confirmations).map(each => each.confirmation) == [closer]
 }
 
+test "each reason comes before all the later ones, even if they're closer in time" {
+  contact = record("W1AW", noon)
+  rival = record("W1AW", "2024-03-01 12:01")
+  in_order = [
+    (record("W1AW/P", "2024-03-01 12:20"), Reason.portable_form),
+    (record("W1AW", "2024-03-01 12:40"), Reason.time),
+    (record("W1AW", "2024-03-01 12:15", band: :m40), Reason.band),
+    (record("W1AW", "2024-03-01 12:10", mode: :phone), Reason.mode),
+    (record("W1AX", "2024-03-01 12:05"), Reason.spelling),
+    (rival, Reason.taken),
+  ]
+
+  for at, (confirmation, reason) in in_order {
+    confirmations = in_order[at..].map(each => each.0)
+    expect near([contact, rival], each(confirmations, confirmations.reversed()))
+      == [NearMatch { contact, confirmation, reason }]
+  }
+}
+
+test "near matches are in order of time, and not of call sign" {
+  log = [record("W1AW", noon), record("K1A", "2024-03-01 15:00")]
+  confirmations = log.map(contact => Record { ..contact, band: :m40 })
+  expect near(log, confirmations).map(each => each.contact) == log
+}
+
 test "a tolerance of centuries is no trouble" {
   contact = record("W1AW", "0000-01-01 00:00")
   confirmation = record("W1AW", "9999-12-31 23:59", :m40)
