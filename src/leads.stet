@@ -12,24 +12,43 @@ pub data Lead {
 
 pub data Gain { award: Text, categories: List<Text>, earns_award: Bool }
 
+// What confirming a contact would do. Two awards or categories may have one name, so `advanced`
+// tells them apart by position.
+data Effect { territory: Territory, gains: List<Gain>, advanced: List<Bool> }
+
 // Each lead is judged as if it were the only one to be confirmed.
 pub fn rank(unconfirmed: [Placed], standings: [Standing]) -> List<Lead> {
   claim every at in 1..result.size { result[at - 1].gains.size >= result[at].gains.size }
 
-  var by_effect = Map<(Territory, List<Gain>), List<Record>>()
+  var by_effect = Map<Effect, List<Record>>()
   for placed in reverse unconfirmed.sorted_by(each => each.contact.at) {
     gains = standings.filter_map(standing => gain(standing, placed))
     if gains.is_empty() { continue }
-    by_effect.get_or_insert((placed.territory, gains), []).push(placed.contact)
+    effect = Effect { territory: placed.territory, gains, advanced: advanced_by(placed, standings) }
+    by_effect.get_or_insert(effect, []).push(placed.contact)
   }
 
-  found =
-    by_effect.map((effect, contacts) => Lead { territory: effect.0, gains: effect.1, contacts })
+  found = by_effect.map((effect, contacts) => Lead {
+    territory: effect.territory,
+    gains: effect.gains,
+    contacts,
+  })
+
   found.sorted_by(lead => {
     earned = lead.gains.count(each => each.earns_award)
     categories = lead.gains.sum(each => each.categories.size)
     (-lead.gains.size, -earned, -categories, lead.territory[..])
   })
+}
+
+// Whether it advances each category of each award, in order.
+fn advanced_by(placed: Placed, standings: [Standing]) -> List<Bool> {
+  var advanced = List<Bool>()
+  for standing in standings {
+    for progress in standing.progress { advanced.push(advances(standing, progress, placed)) }
+  }
+
+  advanced
 }
 
 fn gain(standing: Standing, placed: Placed) -> Gain? {

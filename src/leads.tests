@@ -53,3 +53,18 @@ test "contacts that would bring the same credits are one lead" {
   found = leads_for([placed("Canada", earlier), placed("Canada", later)])
   expect found.map(lead => lead.contacts) == [[later, earlier]]
 }
+
+test "contacts that would bring different credits are separate leads, whatever the names" {
+  on_40m = `{"name": "Low", "needed": 2, "bands": ["40m"]}`
+  on_80m = `{"name": "Low", "needed": 2, "bands": ["80m"]}`
+  heading = `{"name": "Bands", "categories": [`
+  offered = awards.read(
+    each("[{heading}{on_40m}, {on_80m}]}]", "[{heading}{on_40m}]}, {heading}{on_80m}]}]")
+  )
+
+  earlier = record("VE1A", "2023-01-01 00:00", :m40)
+  later = record("VE2B", noon, :m80)
+  standings = offered.map(award => award.standing([]))
+  found = rank([placed("Canada", earlier), placed("Canada", later)], standings)
+  expect found.map(lead => lead.contacts) == [[later], [earlier]]
+}
