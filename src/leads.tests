@@ -43,6 +43,20 @@ test "in a tie, one that would earn an award comes first" {
   expect found.map(lead => lead.territory) == ["Japan", "Canada"]
 }
 
+test "then one that would fill more categories comes first, and then it goes by territory" {
+  categories = `{"name": "Mixed", "needed": 9}, {"name": "40m", "needed": 9, "bands": ["40m"]}`
+  offered = awards.read(`[{"name": "Both", "categories": [` + categories + "]}]")
+  unconfirmed = [
+    placed("England", record("G1A", noon)),
+    placed("Japan", record("JA1A", noon, :m40)),
+    placed("Canada", record("VE1A", noon)),
+  ]
+
+  standings = offered.map(award => award.standing([]))
+  found = rank(each(unconfirmed, unconfirmed.reversed()), standings)
+  expect found.map(lead => lead.territory) == ["Japan", "Canada", "England"]
+}
+
 test "a place that's already credited is no lead" {
   expect leads_for([placed("Japan", record("JA2B", noon))]).is_empty()
 }
