@@ -57,18 +57,54 @@ pub fn assess(
     }
   }
 
+  // A contact whose confirmation could validate no other earns its place, in every category whose
+  // conditions it meets.
+  claim if succeeds {
+    every contact in log {
+      if pairing.has_own_confirmation(contact, log, confirmations, tolerance)
+          and atlas.locate(contact.call, time.date(contact.at)).territory() is some(territory) {
+        is_credited(Placed { contact, territory }, result.standings)
+      }
+    }
+  }
+
+  // The rest of the answer is for the same pairing and standings, and the operator's tolerance.
+  claim if succeeds {
+    near_matches.are_right_for(result.near_matches, result.pairing, tolerance)
+  }
+
+  claim if succeeds {
+    result.leads == leads.rank(place_unconfirmed(atlas, result.pairing), result.standings)
+  }
+
+  claim if succeeds { result.unplaced == find_unplaced(atlas, log) }
+
+  // Nothing is refused but an award that names an unlisted territory.
+  claim fails == any award in offered {
+    award.territories is some(named) and any territory in named { not atlas.lists(territory) }
+  }
+
   for award in offered { check_territories(award, atlas) }
 
   paired = pairing.pair_up(log, confirmations, tolerance)
   confirmed = place_confirmed(atlas, paired)
   standings = offered.map(award => award.standing(confirmed))
-  unconfirmed = paired.unconfirmed.filter_map(contact => place(atlas, contact))
   Assessment {
     pairing: paired,
     standings,
     near_matches: near_matches.find(paired, tolerance),
-    leads: leads.rank(unconfirmed, standings),
+    leads: leads.rank(place_unconfirmed(atlas, paired), standings),
     unplaced: find_unplaced(atlas, log),
+  }
+}
+
+spec fn is_credited(placed: Placed, standings: [Standing]) -> Bool {
+  every standing in standings {
+    every each in standing.progress {
+      if awards.meets_conditions(placed, standing.award, each.category) {
+        each.credits.has(placed.territory)
+      }
+    }
   }
 }
 
@@ -99,7 +135,36 @@ fn place_confirmed(atlas: Atlas, paired: Pairing) -> List<Placed> {
   paired.pairs.filter_map(pair => place(atlas, pair.contact))
 }
 
+fn place_unconfirmed(atlas: Atlas, paired: Pairing) -> List<Placed> {
+  claim every placed in result {
+    paired.unconfirmed.has(placed.contact)
+      and atlas.locate(placed.contact.call, time.date(placed.contact.at)).territory()
+        == placed.territory
+  }
+
+  claim every contact in paired.unconfirmed {
+    if atlas.locate(contact.call, time.date(contact.at)).territory() is some(territory) {
+      result.has(Placed { contact, territory })
+    }
+  }
+
+  paired.unconfirmed.filter_map(contact => place(atlas, contact))
+}
+
 fn find_unplaced(atlas: Atlas, log: [Record]) -> List<Unplaced> {
+  // They're just the contacts that have no territory on their own dates.
+  claim every each in result {
+    log.has(each.contact)
+      and each.finding == atlas.locate(each.contact.call, time.date(each.contact.at))
+      and each.finding.territory() is none
+  }
+
+  claim every contact in log {
+    if atlas.locate(contact.call, time.date(contact.at)).territory() is none {
+      result.any(each => each.contact == contact)
+    }
+  }
+
   log.filter_map(contact => {
     finding = atlas.locate(contact.call, contact.date())
     if finding.territory() is none { Unplaced { contact, finding } } else { none }

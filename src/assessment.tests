@@ -44,6 +44,25 @@ test "a contact with no territory is shown, and not credited" {
   expect found.unplaced.map(each => each.finding) == [Finding.at_sea_or_aloft, Finding.unlisted]
 }
 
+test "whether a contact has a territory goes by its own date" {
+  atlas = territory_table.read("match,territory,from,to\nOK,Czechia,1993-01-01,\n")
+  before = record("OK1A", "1992-12-31 23:59")
+  after = record("OK1A", "1993-01-01 00:00")
+  expect assess(each([before, after], [after, before]), [], atlas, []).unplaced
+    == [Unplaced { contact: before, finding: :unlisted }]
+}
+
+test "near matches go by the operator's tolerance" {
+  contact = record("JA1A", "2024-03-01 12:00")
+  later = record("JA1A", "2024-03-01 12:10")
+  other_band = record("JA1A", "2024-03-01 13:00", :m40)
+  expect assess([contact], [later], Atlas.new(), [], 5m).near_matches
+    == [NearMatch { contact, confirmation: later, reason: :time }]
+  expect assess([contact], [other_band], Atlas.new(), [], 2h).near_matches
+    == [NearMatch { contact, confirmation: other_band, reason: :band }]
+  expect assess([contact], [other_band], Atlas.new(), []).near_matches.is_empty()
+}
+
 test "an award can't name a territory that no table has" {
   name = each("Jappan", "japan")
   expect assess_one([], [], "\"territories\": [\"Czechia\", \"{name}\"], ") fails UnknownTerritory {

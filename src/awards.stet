@@ -75,7 +75,7 @@ pub fn Award.standing(self, confirmed: [Placed]) -> Standing {
   Standing { award: self, progress }
 }
 
-// Every category is there, and has just the places that it should.
+// Every category is there, and has just the places that it should, each with its first contact.
 pub spec fn is_right_for(standing: Standing, confirmed: [Placed]) -> Bool {
   standing.progress.size == standing.award.categories.size and every at, each in standing.progress {
     each.category == standing.award.categories[at]
@@ -90,7 +90,9 @@ pub spec fn are_due(
   confirmed: [Placed],
 ) -> Bool {
   (every placed in confirmed {
-    if meets_conditions(placed, award, category) { credits.has(placed.territory) }
+    if meets_conditions(placed, award, category) {
+      credits.get(placed.territory) is some(first) and first.at <= placed.contact.at
+    }
   })
     and every territory, contact in credits {
       any placed in confirmed {

@@ -58,6 +58,13 @@ pub fn pair_up(log: [Record], confirmations: [Record], tolerance: Tolerance) -> 
     every confirmation in result.spare { not agrees(contact, confirmation, tolerance) }
   }
 
+  // So a contact is confirmed if it agrees with a confirmation that no other contact does.
+  claim every contact in log {
+    if has_own_confirmation(contact, log, confirmations, tolerance) {
+      result.pairs.any(pair => pair.contact == contact)
+    }
+  }
+
   contacts = sorted(log)
   distinct = sorted(Set.of(confirmations).keys())
   prove every record: Record { distinct.count_of(record) == Int(confirmations.has(record)) } by {
@@ -89,6 +96,19 @@ pub spec fn is_allowed(
       pairs.count(pair => pair.contact == record) <= log.count_of(record)
         and pairs.count(pair => pair.confirmation == record) <= Int(confirmations.has(record))
     }
+}
+
+pub spec fn has_own_confirmation(
+  contact: Record,
+  log: [Record],
+  confirmations: [Record],
+  tolerance: Tolerance,
+) -> Bool {
+  any confirmation in confirmations {
+    agrees(contact, confirmation, tolerance) and every other in log {
+      other == contact or not agrees(other, confirmation, tolerance)
+    }
+  }
 }
 
 pub spec fn is_no_better(rival: [Pair], pairs: [Pair]) -> Bool {

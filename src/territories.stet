@@ -159,6 +159,9 @@ fn entries_for(index: Index, pattern: Str) -> [Entry] { index.get(pattern) else 
 pub type Finding = by_exception(Entry) | by_prefix(Entry) | at_sea_or_aloft | unclear | unlisted
 
 pub fn Finding.territory(self) -> Territory? {
+  claim result
+    == if self is :by_exception(entry) | :by_prefix(entry) { entry.territory } else { none }
+
   match self {
     :by_exception(entry) | :by_prefix(entry) => entry.territory
     :at_sea_or_aloft | :unclear | :unlisted => none
