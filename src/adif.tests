@@ -57,6 +57,37 @@ test "a bad value is refused, with the line that its record starts on" {
   }
 }
 
+type Day = Int where -25_000 <= it <= 25_000
+type Second = Int where 0 <= it < 86_400
+data Drawn { day: Day, second: Second, band: Band, mode: modes.Mode }
+
+test "any date, time, band and mode is read back as it was written" (drawn: List<Drawn>) {
+  log = drawn.map(each => Record {
+    call: "DL/W1AW",
+    band: each.band,
+    mode: each.mode,
+    at: Moment.from_seconds(each.day * 86_400 + each.second),
+  })
+
+  var file = ""
+  for contact in log {
+    stamp = "{contact.at}".replace("-", "").replace(":", "")
+    for (name, value) in [
+      ("CALL", copy contact.call[..]),
+      ("QSO_DATE", copy stamp[..8]),
+      ("TIME_ON", copy stamp[9..15]),
+      ("BAND", "{contact.band}"),
+      ("MODE", copy contact.mode.name),
+    ] {
+      file.add("<{name}:{value.size}>{value}")
+    }
+
+    file.add("<EOR>")
+  }
+
+  expect read_log(file) == log and read_confirmations(file) == log
+}
+
 test "a damaged file isn't taken for a shorter one" {
   expect read_log("{fields}\n{fields}<EOR>") fails Error { line: 1, problem: :repeated(:call) }
   ending = each(fields, "<CALL:4>W1", "<NAME:99>Ann<EOR>", "{fields} <EOH>", "<NAME:3>Ann", "<CAL")

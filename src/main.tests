@@ -66,6 +66,109 @@ test "--tolerance changes what's confirmed, and a repeated file doesn't" with sc
   })
 }
 
+fn adif_record(call: Str, time_on: Str, mode: Str = "CW") -> Text {
+  "<CALL:{call.size}>{call}<QSO_DATE:8>20240301<TIME_ON:{time_on.size}>{time_on}<BAND:3>20m"
+    + "<MODE:{mode.size}>{mode}<EOR>\n"
+}
+
+test "the report words what the sample doesn't have, and leaves out an empty section"
+    with scenarios {
+  with_samples(() => {
+    write_file("awards.json", "[]")
+    write_file("none.csv", "match,territory,from,to\n=DL0BAD,,,\n")
+    write_file(
+      "log.adi",
+      [
+        adif_record("G1A", "100005"),
+        adif_record("F1A", "1200"),
+        adif_record("DL0BAD", "1400"),
+        adif_record("DL0BAD", "1410"),
+      ].join(""),
+    )
+    write_file(
+      "qsl.adi",
+      [
+        adif_record("G1A", "1000", "SSB"),
+        adif_record("F1B", "1200"),
+        adif_record("DL0BAD", "1412"),
+      ].join(""),
+    )
+    expect run_command("{report_command} -t none.csv").stdout.lines() == [
+      "4 contacts, 1 confirmed. 2 confirmations left over.",
+      "",
+      "Near matches that failed",
+      "  G1A 2024-03-01 10:00:05 20m cw: the confirmation is for phone",
+      "  F1A 2024-03-01 12:00 20m cw: the confirmation is from F1B, so the call sign may be miscopied",
+      "  DL0BAD 2024-03-01 14:00 20m cw: the confirmation for 2024-03-01 14:12 validates another contact",
+      "",
+      "Contacts that count for no territory",
+      "  DL0BAD 2024-03-01 14:00 20m cw: no territory (exception for DL0BAD)",
+      "  DL0BAD 2024-03-01 14:10 20m cw: no territory (exception for DL0BAD)",
+    ]
+  })
+}
+
+test "the report says EARNED only if every category is complete" with scenarios {
+  with_samples(() => {
+    // The sample has three places on 20m, and one on 40m.
+    first = each(2, 3, 4)
+    second = each(1, 2)
+    write_file(
+      "awards.json",
+      """
+        [\{"name": "Both", "categories": [
+          \{"name": "20m", "needed": {first}, "bands": ["20m"]},
+          \{"name": "40m", "needed": {second}, "bands": ["40m"]}
+        ]}]
+        """,
+    )
+    verdict = if first <= 3 and second == 1 { "EARNED" } else { "not yet" }
+    expect run_command(report_command).stdout
+      .contains("  Both: {verdict}\n    20m: 3 of {first}\n    40m: 1 of {second}\n")
+  })
+}
+
+test "every log and every file of confirmations is read" with scenarios {
+  with_samples(() => {
+    write_file("more.adi", adif_record("VE1A", "1800"))
+    expect run_command("{report_command} -l more.adi -c more.adi").stdout
+      .starts_with("11 contacts, 7 confirmed. 3 confirmations left over.\n")
+
+    // The sample's confirmations have a denial, which is still a contact if it's in a log.
+    expect run_command("{report_command} -l qsl.adi").stdout.starts_with("20 contacts, ")
+  })
+}
+
+test "each kind of bad file is refused in words, and no report is printed" with scenarios {
+  with_samples(() => {
+    header = "match,territory,from,to\n"
+    for (flag, contents, message) in [
+      ("-l", "W1AW,20240301", "line 1: this isn't ADIF, as it has no <EOH> or <EOR>"),
+      ("-l", "<CALL:4>W1AW", "line 1: the record is cut short"),
+      ("-l", "<CALL:x>W1AW<EOR>", "line 1: the length of CALL isn't a number"),
+      ("-c", "<CALL:3>K1A<CALL:3>K1A<EOR>", "line 1: the record has CALL twice"),
+      ("-c", "<CALL:3>K1A<QSO_DATE:6>240301<EOR>", `line 1: "240301" isn't a valid QSO_DATE`),
+      ("-t", header + "DK,GERMANY,,", `line 2: "GERMANY" is spelled Germany in an earlier row`),
+      ("-t", header + "D?,Germany,,", `line 2: "D?" is neither a prefix nor = and a call sign`),
+      (
+        "-t",
+        header + "DK,Germany,2020-01-02,2020-01-01",
+        "line 2: the dates end before they begin",
+      ),
+    ] {
+      write_file("bad", contents)
+      expect run_command("{report_command} {flag} bad") == refusal("bad: {message}")
+    }
+
+    write_file("awards.json", sample_awards.replace("Japan", [0xFF]))
+    expect run_command(report_command) == refusal("awards.json: this isn't UTF-8")
+    write_file("awards.json", sample_awards.replace("modes", "mode"))
+    expect run_command(report_command) == refusal(
+      `awards.json: "[2].categories[0]": line 15: mode isn't allowed here. Did you mean modes?`
+    )
+  })
+}
+
 test "report refuses bad input, and says where it is" with scenarios {
   with_samples(() => {
     write_file("bad.adi", "<EOH>\n<CALL:4>W1AW<EOR>")

@@ -14,3 +14,11 @@ code=0
 "$PROGRAM" locate W1AW --on 2024-03-01 -t missing 2> err || code=$?
 test "$code" = 2
 echo 'credits: missing: no such file or folder' | diff - err
+
+# A report that couldn't be written isn't a success.
+if [ -w /dev/full ]; then
+  code=0
+  "$PROGRAM" locate W1AW --on 2024-03-01 -t "$sample/territories.csv" > /dev/full 2> err || code=$?
+  test "$code" = 3
+  grep -q '^credits: the output is incomplete' err
+fi
