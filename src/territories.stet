@@ -201,7 +201,14 @@ pub fn Atlas.locate(self, call: Call, date: Date) -> Finding {
     if in_force(@exceptions, form, date) is some(entry) { return :by_exception(entry) }
   }
 
-  match calls.whereabouts(call) {
+  @locate_by_prefix(calls.whereabouts(call), date)
+}
+
+fn Atlas.locate_by_prefix(self, place: Whereabouts, date: Date) -> Finding {
+  claim @follows_prefixes(result, place, date)
+  claim if result is :by_prefix(entry) { entry.period.covers(date) }
+
+  match place {
     :under(text) => if longest_prefix(@prefixes, text, date) is some(entry) {
       :by_prefix(entry)
     } else {
