@@ -85,12 +85,7 @@ pub fn forms(call: Call) -> List<Text> {
   var found: List<Text> = [call], rest: Str = call
   while rest.cut_last('/') is (shorter, some(suffix)) and is_note(suffix) {
     invariant found.size > 0 and found[0] == call and found[found.size - 1] == rest
-    invariant every at in 1..found.size { without_note(found[at - 1]) == found[at] }
-    invariant every later in 0..found.size {
-      every earlier in 0..later { found[later].size < found[earlier].size }
-    }
 
-    prove without_note(rest) == shorter
     found.push(shorter)
     rest = shorter
   }

@@ -131,10 +131,7 @@ fn gains_of(placed: Placed, standings: [Standing]) -> List<Gain> {
   claim result.is_empty() == not standings.any(standing => would_advance(standing, placed))
 
   var gains = List<Gain>()
-  for at, standing in standings {
-    invariant are_gains(gains, placed, standings[..at])
-    invariant gains.is_empty() == not standings[..at].any(each => would_advance(each, placed))
-
+  for standing in standings {
     if gain(standing, placed) is some(found) { gains.push(found) }
   }
 

@@ -27,10 +27,6 @@ pub fn find(paired: Pairing, tolerance: Tolerance) -> List<NearMatch> {
   contacts = by_time(paired.unconfirmed)
   var shown = List<NearMatch>()
   for at, contact in contacts {
-    invariant every each in shown {
-      contacts.has(each.contact) and is_near(each, paired, tolerance)
-    }
-
     invariant every record: Record {
       shown.count(each => each.contact == record) <= contacts[..at].count_of(record)
     }

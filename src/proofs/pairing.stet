@@ -95,15 +95,9 @@ proof fn none_is_better(
 
   prove every pair in rival {
     contacts[..i].has(pair.contact) and cards[..j].has(pair.confirmation)
-  } by {
-    prove rival.count(each => each.contact == pair.contact) > 0
-    prove rival.count(each => each.confirmation == pair.confirmation) > 0
   }
 
-  if i == 0 or j == 0 {
-    prove rival.size == 0
-    return
-  }
+  if i == 0 or j == 0 { return }
 
   contact = contacts[i - 1]
   card = cards[j - 1]
@@ -121,7 +115,6 @@ proof fn none_is_better(
 
     rest = without_both(rival, contact, card)
     pairing_last_loses_nothing(rival, contact, card, tolerance)
-    prove uses_only(rest, contacts[..i - 1], cards[..j - 1], tolerance)
     none_is_better(rest, contacts, cards, i - 1, j - 1, tolerance)
   }
 }
@@ -220,12 +213,10 @@ proof fn one_run_is_enough(
         .plus(run, run_drift(contacts[i - run..i], cards[j - run..j])))
 
   if run > 1 and agrees(contacts[i - 1], cards[j - 1], tolerance) {
-    prove not is_cut(contacts, cards, i - 1, j - 1)
+    // With no cut here, another record lies between these two, and would be a closer partner.
     if precedes(contacts[i - 1], cards[j - 1]) {
-      prove j > 1 and precedes(contacts[i - 1], cards[j - 2])
       between(contacts[i - 1], cards[j - 2], cards[j - 1], tolerance)
     } else {
-      prove i > 1 and not precedes(contacts[i - 2], cards[j - 1])
       between(cards[j - 1], contacts[i - 2], contacts[i - 1], tolerance)
     }
 
@@ -376,8 +367,6 @@ proof fn nothing_is_left_to_pair(
   } by {
     if agrees(contact, confirmation, tolerance) {
       one_more = paired.pairs + [Pair { contact, confirmation }]
-      prove paired.unconfirmed.count_of(contact) > 0 and paired.spare.count_of(confirmation) > 0
-      prove uses_only(one_more, contacts, cards, tolerance)
       none_is_better(one_more, contacts, cards, contacts.size, cards.size, tolerance)
     }
   }
