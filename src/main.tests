@@ -128,6 +128,25 @@ test "the report says EARNED only if every category is complete" with scenarios 
   })
 }
 
+test "ten leads are shown by default, and only those past them are counted" with scenarios {
+  with_samples(() => {
+    count = each(10, 11)
+    letters = "ABCDEFGHIJK"[..count].chars.map(letter => "{letter}")
+    rows = letters.map(letter => "Q{letter},Place {letter},,\n")
+    write_file("q.csv", "match,territory,from,to\n" + rows.join(""))
+    write_file("log.adi", letters.map(letter => adif_record("Q{letter}1A", "1200")).join(""))
+
+    lines = run_command("{report_command} -t q.csv").stdout.lines().map(line => copy line)
+    expect lines.count(line => line.contains(" advances ")) == 10
+    expect lines.last()
+      == if count == 10 {
+        "    QJ1A 2024-03-01 12:00 20m cw"
+      } else {
+        "  and 1 more, which --top shows"
+      }
+  })
+}
+
 test "every log and every file of confirmations is read" with scenarios {
   with_samples(() => {
     write_file("more.adi", adif_record("VE1A", "1800"))

@@ -32,3 +32,12 @@ expect group_of(each("SSB", "usb", "FM", "DIGITALVOICE")) == :phone
 expect group_of(each("FT8", "RTTY", "DATA", "WSPR")) == :digital
 expect group_of("SSTV") == :image
 expect group_of(each("SBB", "")) is none
+
+test "no mode is in the wrong group, or in two" {
+  expect group_of(each("CW", "PCW")) == :cw
+  expect group_of(each("PHONE", "SSB", "USB", "LSB", "AM", "FM")) == :phone
+  expect group_of(each("DIGITALVOICE", "C4FM", "DMR", "DSTAR", "FREEDV", "M17")) == :phone
+  expect group_of(each("IMAGE", "ATV", "FAX", "SSTV")) == :image
+  expect by_name.count((_, mode) => mode != :digital) == 18
+  expect by_name.size == Mode.all.sum(mode => names(mode).size)
+}
