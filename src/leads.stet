@@ -12,9 +12,9 @@ pub data Lead {
 
 pub data Gain { award: Text, categories: List<Text>, earns_award: Bool }
 
-// What confirming a contact would do. Two awards or categories may have one name, so `advanced`
-// tells them apart by position.
-data Effect { territory: Territory, gains: List<Gain>, advanced: List<Bool> }
+// What confirming a contact would do. Names may repeat, so each category that it would advance is
+// given by its award's position and its own.
+data Effect { territory: Territory, advanced: List<(Size, Size)> }
 
 // Each lead is judged as if it were the only one to be confirmed.
 pub fn rank(unconfirmed: [Placed], standings: [Standing]) -> List<Lead> {
@@ -22,33 +22,51 @@ pub fn rank(unconfirmed: [Placed], standings: [Standing]) -> List<Lead> {
   claim every at in 1..result.size { may_precede(result[at - 1], result[at]) }
   claim are_right_for(result, unconfirmed, standings)
 
-  var by_effect = Map<Effect, List<Record>>()
+  var by_effect = Map<Effect, Lead>()
   by_time = unconfirmed.sorted_by(each => each.contact.at)
   for at, placed in reverse by_time {
-    invariant every effect, contacts in by_effect {
-      is_lead(effect.territory, effect.gains, contacts, unconfirmed, standings)
+    invariant every effect, lead in by_effect {
+      lead.territory == effect.territory
+        and is_lead(lead.territory, lead.gains, lead.contacts, unconfirmed, standings)
+        and are_advanced(
+          effect.advanced,
+          Placed { contact: lead.contacts[0], territory: lead.territory },
+          standings,
+        )
     }
 
     invariant every done in by_time[at..] {
       if standings.any(standing => would_advance(standing, done)) {
-        any effect, contacts in by_effect {
-          effect.territory == done.territory and contacts.has(done.contact)
+        any _, lead in by_effect {
+          lead.territory == done.territory and lead.contacts.has(done.contact)
         }
       }
     }
 
-    gains = gains_of(placed, standings)
-    if gains.is_empty() { continue }
-    effect = Effect { territory: placed.territory, gains, advanced: advanced_by(placed, standings) }
-    by_effect.get_or_insert(effect, []).push(placed.contact)
+    Placed { contact, territory } = placed
+    advanced = advanced_by(placed, standings)
+    if advanced.is_empty() { continue }
+
+    effect = Effect { territory, advanced }
+    if edit by_effect.get(effect) is some(lead) {
+      proof same_gains(
+        lead.gains,
+        effect.advanced,
+        Placed { contact: lead.contacts[0], territory },
+        placed,
+        standings,
+      )
+      lead.contacts.push(contact)
+    } else {
+      by_effect[effect] = Lead {
+        territory,
+        gains: gains_of(placed, standings),
+        contacts: [contact],
+      }
+    }
   }
 
-  found = by_effect.map((effect, contacts) => Lead {
-    territory: effect.territory,
-    gains: effect.gains,
-    contacts,
-  })
-
+  found = by_effect.values()
   found.sorted_by(lead => {
     earned = lead.gains.count(each => each.earns_award)
     categories = lead.gains.sum(each => each.categories.size)
@@ -138,14 +156,80 @@ fn gains_of(placed: Placed, standings: [Standing]) -> List<Gain> {
   gains
 }
 
-// Whether it advances each category of each award, in order.
-fn advanced_by(placed: Placed, standings: [Standing]) -> List<Bool> {
-  var advanced = List<Bool>()
-  for standing in standings {
-    for progress in standing.progress { advanced.push(advances(standing, progress, placed)) }
+fn advanced_by(placed: Placed, standings: [Standing]) -> List<(Size, Size)> {
+  claim are_advanced(result, placed, standings)
+  claim result.is_empty() == not standings.any(standing => would_advance(standing, placed))
+
+  var advanced = List<(Size, Size)>()
+  for award, standing in standings {
+    invariant are_advanced(advanced, placed, standings[..award])
+      and advanced.all(each => each.0 < award)
+
+    for category, progress in standing.progress {
+      invariant are_advanced(advanced, placed, standings[..award])
+      invariant advanced.all(each => each.0 < award or (each.0 == award and each.1 < category))
+      invariant every done in 0..category {
+        advanced.any(each => each.0 == award and each.1 == done)
+          == would_fill(standing, standing.progress[done], placed)
+      }
+
+      if advances(standing, progress, placed) { advanced.push((award, category)) }
+    }
   }
 
   advanced
+}
+
+spec fn are_advanced(advanced: [(Size, Size)], placed: Placed, standings: [Standing]) -> Bool {
+  every award, standing in standings {
+    every category, progress in standing.progress {
+      advanced.any(each => each.0 == award and each.1 == category)
+        == would_fill(standing, progress, placed)
+    }
+  }
+}
+
+// Two contacts that advance the same categories have the same gains.
+proof fn same_gains(
+  gains: [Gain],
+  advanced: [(Size, Size)],
+  a: Placed,
+  b: Placed,
+  standings: [Standing],
+) {
+  require are_advanced(advanced, a, standings), are_advanced(advanced, b, standings)
+  require are_gains(gains, a, standings)
+  claim are_gains(gains, b, standings)
+
+  prove every standing in standings {
+    every progress in standing.progress {
+      would_fill(standing, progress, a) == would_fill(standing, progress, b)
+    }
+  }
+
+  prove identical(
+    standings.filter(standing => would_advance(standing, a)),
+    standings.filter(standing => would_advance(standing, b)),
+  )
+
+  advancing = standings.filter(standing => would_advance(standing, a))
+  prove every at, each in gains { is_gain(each, advancing[at], b) } by {
+    same_gain(each, advancing[at], a, b)
+  }
+}
+
+proof fn same_gain(found: Gain, standing: Standing, a: Placed, b: Placed) {
+  require is_gain(found, standing, a)
+  require every each in standing.progress {
+    would_fill(standing, each, a) == would_fill(standing, each, b)
+  }
+
+  claim is_gain(found, standing, b)
+
+  prove identical(
+    standing.progress.filter(each => would_fill(standing, each, a)),
+    standing.progress.filter(each => would_fill(standing, each, b)),
+  )
 }
 
 fn gain(standing: Standing, placed: Placed) -> Gain? {
