@@ -3,6 +3,7 @@
 ## Open questions about the spec
 - **How small is a small clock difference?** Up to and including 30 minutes, unless the operator sets another tolerance.
 - **Does a confirmation from W1AW validate a contact with W1AW/P?** No. A suffix can change the territory (3D2AG is in Fiji, and 3D2AG/P on Rotuma), so call signs have to be the same. It's shown as a near match.
+- **If a confirmation agrees with two contacts, should it go to the one that brings a new place?** No. Pairing goes by times alone, so with a contact on each side of the midnight when a prefix changes hands, the closer one gets it, or the earlier in a tie. The other is shown as a near match.
 - **Does an exception for KC4AAA cover DL/KC4AAA?** No. It covers that call sign, with or without notes such as /P. A form that names another place is another call sign, and can have its own exception.
 - **How fine is a mode?** Records are paired and credited by mode group: CW, phone, digital or image. So there can be a digital award, but not one for RTTY alone.
 - **What's a place?** A territory in the tables. Zones, states and grid squares aren't read from the log.
@@ -33,6 +34,7 @@
 ### The report
 - A near match differs in just one way. Each unconfirmed contact shows at most one, the first of these: another portable form, the time (up to 24 hours past the tolerance), the band, the mode, one slip in the call sign, or a confirmation that agrees but validates another contact.
 - A lead is the unconfirmed contacts that would bring the same credits, latest first, and each lead is judged alone. Ties go to the one that would earn more awards, then fill more categories, and then by territory.
+- Awards or categories may share a name, and are still counted apart, so two leads can have the same heading.
 - A credited place is shown with its earliest confirmed contact.
 
 ### Refusals

@@ -46,20 +46,41 @@ The result also has `pairing`, `near_matches`, `leads` and `unplaced`. For one s
 
 ## What's proved
 
-These hold whenever the library returns an answer.
+These hold for every input, whenever the library returns an answer. They start from the values that it's given, and end at the values that it returns, so they don't cover reading files or printing.
 
+**Pairing**
 - One confirmation validates at most one contact, even if it's supplied twice.
 - A pair has the same call sign, band and mode group, and times within the tolerance.
-- An exception for a call sign, on its dates, decides the territory whatever the prefixes say. No row of a table is used outside its dates.
+- Each entry of the log is in just one pair, or else is unconfirmed. Each confirmation is in just one pair, or else is left over.
+- No other pairing confirms more contacts, or as many with clock differences that add up to less. So no contact goes unconfirmed while a confirmation that agrees with it is left over.
+
+**Territories**
+- The tables hold just the rows that were added, and never put one prefix or exception in two territories on one day. No territory has two spellings that differ only in such things as case.
+- An exception for a call sign, on its dates, decides the territory whatever the prefixes say. As final notes such as /P are dropped, the fullest form that has an exception wins. Which suffixes are notes is only tested.
+- Otherwise the longest prefix in force decides, for the part of the call sign that names the place. Picking that part is only tested.
+- The row that's used is in the tables, and is in force on that day.
+
+**Credits**
 - Every credit has a contact in the log and a confirmation that agrees with it, and is for the territory that's found for that call sign on the contact's own date.
-- A category has just the places of the paired contacts that meet its conditions. Each counts once, as credits are kept in a map by place.
+- A category has just the places of the paired contacts that meet its conditions, each with the earliest of them. Each counts once, as credits are kept in a map by place.
+- If a contact has a territory, and a confirmation that agrees with no other contact, its place is credited in every category whose conditions it meets.
 - An award is earned exactly when each of its categories has the number needed.
-- A contact is judged to advance an award exactly when it would bring a new place to a category that's still short. Leads with more awards come first.
+- An assessment is refused just when an award names a territory that isn't listed. Looking that name up is only tested.
+
+**The rest of an assessment**
+- A near match is for an unconfirmed contact, and differs in just the way that it says, by the operator's tolerance. Every unconfirmed contact that has one is shown with the first kind in NOTES.md's order, and the closest in time of that kind. Whether two call signs share a home call or differ by one slip is only tested.
+- The leads have just the unconfirmed contacts that would bring a new place to a category that's still short. Each names the awards and categories that it would advance, and says rightly whether it would earn each award. Leads are in order of awards advanced, awards earned, categories filled and territory.
+- The contacts that are shown with no territory are just those that have none on their own dates.
 
 ## What's only tested
 
-- That pairing confirms as many contacts as possible, with the closest times. It's compared with a search of every pairing.
-- Interpreting portable call signs, and choosing the longest prefix.
-- That the right leads are listed, and which would earn an award. Whole assessments are compared with a simple model.
-- Near matches, reading the files, and printing the report.
-- Size: a test runs 300,000 contacts. Measured by hand, two million took 9 seconds and 770 MB.
+- Interpreting portable call signs, and the lists of bands and modes. Those lists haven't been compared with the ADIF standard.
+- That the order of the records doesn't matter, and which of two equally good pairings is chosen.
+- That contacts which would bring the same credits make one lead, latest first, and the order of the near matches and of the contacts with no territory.
+- Reading the files, the command's options, and printing the report, including the word EARNED.
+- Whole assessments are also compared with a simple model that tries every pairing, on small logs where confirmations compete and go wrong.
+- Size: a test runs 300,000 contacts. Measured by hand, two million took about 10 seconds and 760 MB.
+
+## What's checked at run time
+
+A call sign, a range of dates, a tolerance and an award's conditions are checked as they're read or built. Some indexes and sums are guarded and not proved, so a bug in one would stop the run and not give a wrong answer.

@@ -33,6 +33,11 @@ test "one confirmation validates only the closest contact, even if it's supplied
   expect confirmed([at("12:00"), at("12:20"), at("12:40")], confirmations) == [at("12:20")]
 }
 
+test "of two contacts that are equally close, the earlier is confirmed" {
+  log = each([at("12:00"), at("12:20")], [at("12:20"), at("12:00")])
+  expect confirmed(log, [at("12:10")]) == [at("12:00")]
+}
+
 test "a contact that's logged twice is confirmed once" {
   expect pair_up([at("12:00"), at("12:00")], [at("12:00")], 0s).unconfirmed == [at("12:00")]
 }
