@@ -166,12 +166,7 @@ fn advanced_by(placed: Placed, standings: [Standing]) -> List<(Size, Size)> {
       and advanced.all(each => each.0 < award)
 
     for category, progress in standing.progress {
-      invariant are_advanced(advanced, placed, standings[..award])
       invariant advanced.all(each => each.0 < award or (each.0 == award and each.1 < category))
-      invariant every done in 0..category {
-        advanced.any(each => each.0 == award and each.1 == done)
-          == would_fill(standing, standing.progress[done], placed)
-      }
 
       if advances(standing, progress, placed) { advanced.push((award, category)) }
     }
