@@ -94,3 +94,11 @@ test "a damaged file isn't taken for a shorter one" {
   expect read_log("{fields}<EOR>\n{ending}") fails Error { line: 2, problem: :unfinished_record }
   expect read_log("call,date\nW1AW,20240301\n") fails Error { line: 1, problem: :not_adif }
 }
+
+test "a length that's too long doesn't turn a denial into a confirmation" {
+  // The first was written with CR LF, and the second in UTF-8, before the file was converted.
+  latin_1: [u8; 4] = ['J', 0xF6, 'r', 'g']
+  overlong = each(concat(["<NOTES:8>one\ntwo"]), concat(["<NAME:5>", latin_1]))
+  file = concat([fields, overlong, each("<QSL_RCVD:1>N", "<SWL:1>Y"), "<EOR>"])
+  expect read_confirmations(file) fails Error { line: 1, .. }
+}
