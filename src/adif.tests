@@ -102,3 +102,67 @@ test "a length that's too long doesn't turn a denial into a confirmation" {
   file = concat([fields, overlong, each("<QSL_RCVD:1>N", "<SWL:1>Y"), "<EOR>"])
   expect read_confirmations(file) fails Error { line: 1, .. }
 }
+
+table Extra | text: Str {
+  name      | "<NAME:3>Ann"
+  brackets  | "<COMMENT:9>1 < 2 > 0"
+  open_tag  | "<COMMENT:7><CALL:3"
+  quoted    | "<NOTES:18><SWL:1>Y\r\n<EOR> <3"
+  frequency | "<FREQ:6>14.025"
+  received  | "<QSL_RCVD:1>Y"
+  denied    | "<QSL_RCVD:1>N"
+  listener  | "<SWL:1>Y"
+}
+
+type Extras = List<Extra> where it.size <= 4
+
+// The fields of a record, with each of these before and after the required ones.
+fn written(before: Extras, after: Extras) -> List<Str> {
+  required = fields.words().list()
+  var parts: List<Str> = before.map(extra => extra.text) + required
+  parts += after.map(extra => extra.text)
+  parts + ["<EOR>"]
+}
+
+fn has_repeats(extras: [Extra]) -> Bool {
+  [Extra.frequency, Extra.listener].any(once => extras.count(extra => extra == once) > 1)
+    or extras.count(extra => extra is :received | :denied) > 1
+}
+
+test "whatever a skipped field holds, its record is read" (before: Extras, after: Extras) {
+  extras = before + after
+  if has_repeats(extras) { return }
+
+  file = written(before, after).join(each("", " ", "\r\n"))
+  expect read_log(file) == [w1aw()]
+  expect read_confirmations(file).size == Int(not extras.any(extra => extra is :denied | :listener))
+}
+
+// A length that ends just where another field does can't be noticed, as that's a sound record with
+// a longer value.
+test "no length that ends inside another field changes what's read" (
+  before: Extras,
+  after: Extras,
+  pick: u8,
+) {
+  if has_repeats(before + after) { return }
+
+  parts = written(before, after)
+  gap = each("", " ")
+  sound = read_confirmations(parts.join(gap))
+  at = Int(pick) % (parts.size - 1)
+  (name, rest) = parts[at].cut(':')
+  value = (rest else panic("it has a length")).cut('>').1 else panic("it has a value")
+
+  var swallowed = gap.size
+  for next in parts[at + 1..] {
+    for inside in 1..next.size {
+      var damaged = parts.map(part => copy part)
+      damaged[at] = "{name}:{value.size + swallowed + inside}>{value}"
+      found = read_confirmations(damaged.join(gap)) catch _ { continue }
+      expect found == sound
+    }
+
+    swallowed += next.size + gap.size
+  }
+}
