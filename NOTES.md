@@ -39,5 +39,6 @@
 
 ### Refusals
 - One bad record or row stops the run, and nothing is skipped. That includes an unknown mode or band, and a file that ends inside a record. `BAND` wins over `FREQ`.
+- A length that ends inside another field is refused, unless only skipped fields are affected. One that swallows whole fields can't be noticed.
 - Tables may not put one prefix or exception in two territories on the same day, or have two names that differ only in such things as case.
 - An award may not have an unknown field or an empty list, or name a territory that no table has.

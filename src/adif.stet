@@ -15,6 +15,7 @@ pub type Problem =
   | not_adif
   | unfinished_record
   | bad_length(Field)
+  | overlong(tag: Text)
   | repeated(Field)
   | missing(Field)
   | invalid(Field, Text)
@@ -25,6 +26,7 @@ Error is Shown {
       :not_adif => "this isn't ADIF, as it has no <EOH> or <EOR>"
       :unfinished_record => "the record is cut short"
       :bad_length(field) => "the length of {field.tag()} isn't a number"
+      :overlong(tag) => "the length of {tag} runs into another field"
       :repeated(field) => "the record has {field.tag()} twice"
       :missing(field) => "the record has no {field.tag()}"
       :invalid(field, value) => "{value} isn't a valid {field.tag()}"
@@ -97,6 +99,8 @@ fn next_section(file: [u8], edit at: Int) -> Section? {
 // `name` is in lower case. `start..end` is where the tag is, with its angle brackets.
 data Tag { name: Text, length: Size?, start: Size, end: Size }
 
+fn Tag.is_read(self) -> Bool { @name == "eor" or Field.from_name(@name) is not none }
+
 // Any text may stand between fields, even a stray angle bracket.
 fn next_tag(file: [u8], from: Size) -> Tag? {
   first_open = from + try file[from..].find('<')
@@ -111,7 +115,10 @@ fn parse_length(digits: [u8]) -> Size? { Size.of(try digits.parse_digits(10)) }
 
 // Keeps the value at the front of `rest` if it's one that we read, and returns its length.
 fn read_field(edit fields: Fields, tag: Tag, rest: [u8]) -> Size {
-  if tag.length is some(length) and length > rest.size { fail Problem.unfinished_record }
+  if tag.length is some(length) {
+    if length > rest.size { fail Problem.unfinished_record }
+    if is_harmful_overrun(tag, rest, length) { fail Problem.overlong(tag.name.upper_ascii()) }
+  }
 
   field = Field.from_name(tag.name) else return tag.length else 0
   size = tag.length else fail Problem.bad_length(field)
@@ -122,6 +129,24 @@ fn read_field(edit fields: Fields, tag: Tag, rest: [u8]) -> Size {
   }
 
   size
+}
+
+// Whether the value at the front of `rest` ends inside another field, in a way that could change
+// what's read. Lengths go wrong when a file's line endings or encoding are converted, and a denial
+// that lost its QSL_RCVD that way would pass for a confirmation.
+fn is_harmful_overrun(tag: Tag, rest: [u8], length: Size) -> Bool {
+  if not rest[..length].has('<') { return false }
+
+  var at = 0, costs_a_field = tag.is_read()
+  while at < length and next_tag(rest, at) is some(inner) and inner.start < length {
+    costs_a_field = costs_a_field or inner.is_read()
+    at = inner.end + (inner.length else 0)
+  }
+
+  if at <= length { return false }
+
+  // What's left of the other field would be searched for tags, so it mustn't quote one.
+  costs_a_field or rest[length..].first_items(at - length).has('<')
 }
 
 fn to_record(fields: Fields) -> Record {

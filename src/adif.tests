@@ -100,7 +100,15 @@ test "a length that's too long doesn't turn a denial into a confirmation" {
   latin_1: [u8; 4] = ['J', 0xF6, 'r', 'g']
   overlong = each(concat(["<NOTES:8>one\ntwo"]), concat(["<NAME:5>", latin_1]))
   file = concat([fields, overlong, each("<QSL_RCVD:1>N", "<SWL:1>Y"), "<EOR>"])
-  expect read_confirmations(file) fails Error { line: 1, .. }
+  expect read_confirmations(file) fails Error { line: 1, problem: :overlong(_) }
+}
+
+test "a length that runs into a skipped field is forgiven, unless that field quotes a tag" {
+  expect read_log("{fields}<NOTES:8>one\ntwo<NAME:3>Ann<EOR>") == [w1aw()]
+  expect read_confirmations("<QSL_RCVD:1>N<NAME:4>Ann<NOTES:5><EOR>{fields}<EOR>") fails Error {
+    line: 1,
+    problem: :overlong("NAME"),
+  }
 }
 
 table Extra | text: Str {

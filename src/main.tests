@@ -165,6 +165,7 @@ test "each kind of bad file is refused in words, and no report is printed" with 
       ("-l", "W1AW,20240301", "line 1: this isn't ADIF, as it has no <EOH> or <EOR>"),
       ("-l", "<CALL:4>W1AW", "line 1: the record is cut short"),
       ("-l", "<CALL:x>W1AW<EOR>", "line 1: the length of CALL isn't a number"),
+      ("-c", "<NAME:4>Ann<SWL:1>Y<EOR>", "line 1: the length of NAME runs into another field"),
       ("-c", "<CALL:3>K1A<CALL:3>K1A<EOR>", "line 1: the record has CALL twice"),
       ("-c", "<CALL:3>K1A<QSO_DATE:6>240301<EOR>", `line 1: "240301" isn't a valid QSO_DATE`),
       ("-t", header + "DK,GERMANY,,", `line 2: "GERMANY" is spelled Germany in an earlier row`),
