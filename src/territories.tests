@@ -104,3 +104,22 @@ test "a territory has one spelling" {
     "Germany",
   )
 }
+
+test "a call area moves a station whose call sign has a long number, or none" {
+  var atlas = Atlas.new()
+  for (pattern, territory) in [
+    ("EA", "Spain"),
+    ("EA8", "Canary Islands"),
+    ("R", "European Russia"),
+    ("R9", "Asiatic Russia"),
+    ("C2", "Nauru"),
+    ("C4", "Cyprus"),
+  ] {
+    atlas.add(:prefix, Entry { pattern, territory })
+  }
+
+  date = day("2020-01-01")
+  expect atlas.locate("EA100AB/8", date).territory() == "Canary Islands"
+  expect atlas.locate("R900AB/1", date).territory() == "European Russia"
+  expect atlas.locate("C4A/2", date).territory() == "Cyprus"
+}
