@@ -46,6 +46,19 @@ test "only the last digit is the call area" {
   expect whereabouts("A61AB/2") == :under("A62")
 }
 
+// Each call sign is built from its parts, so the answer is known without taking it apart.
+test "a call area follows the country's prefix, whatever number the home call has" {
+  country = each("B", "F", "G", "I", "M", "R", "EA", "FO", "RA", "C4", "S5", "9A", "2E", "3DA")
+  number = each("1", "9", "75", "100", "2024")
+  area = each("0", "8")
+  expect whereabouts("{country}{number}{each("A", "ABC")}/{area}") == :under("{country}{area}")
+}
+
+test "a digit in the country's prefix is never taken for the call area" {
+  country = each("A6", "C4", "E7", "H2", "P3", "S5", "T7", "Z3")
+  expect whereabouts("{country}{each("A", "ABC")}/2") == :under("{country}2")
+}
+
 test "an American call area is on the mainland" {
   expect whereabouts(each("KH6ABC/4", "KG6AB/4", "K1ABC/4")) == :under("K4")
   expect whereabouts("WL7A/6") == :under("W6")
