@@ -22,7 +22,7 @@
 ### Call signs
 - A prefix may stand before or after the home call. If both parts look alike, as in VP2E/K1A, the one that the tables list as a prefix decides. If that doesn't settle it, or there are three such parts, the contact has no territory.
 - A station away from home under an unlisted prefix has no territory, and nor has one that signs /MM or /AM, unless an exception gives it one.
-- A lone digit replaces the call area, so UA1ABC/9 is looked up as UA9. For a United States call it means the mainland.
+- A lone digit replaces the call's whole number, so UA1ABC/9 and UA100AB/9 are looked up as UA9. A digit in a country's own prefix stays, so S51A/3 is S53 and C4A/2 is C42. For a United States call it means the mainland.
 - These suffixes don't move a station: P, M, A, B, J, R, T, LH, YL, AE, AG, KT, any word of three or more letters, and any number of two or more digits.
 - Of the prefixes in force on the day, the longest wins. Of the exceptions, the one that keeps the most suffixes wins.
 

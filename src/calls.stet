@@ -45,14 +45,26 @@ fn whereabouts_of_two(first: Str, second: Str) -> Whereabouts {
   }
 }
 
-// A lone digit replaces the home call's own, so UA1ABC/9 is in UA9.
+// A lone digit replaces the home call's own number, so UA1ABC/9 and UA100AB/9 are in UA9.
 fn in_call_area(home: Str, area: Str) -> Whereabouts {
   // In the United States it means the mainland, so KH6ABC/4 isn't in KH4, which is Midway.
   if home[0] is 'K' | 'N' | 'W' { return :under("{home[..1]}{area}") }
   if home.size > 1 and home[0] == 'A' and home[1] is 'A'..='L' { return :under("AA{area}") }
 
-  digit_at = home.bytes.find_last_where(byte => byte.is_digit()) else return :unclear
-  :under("{home[..digit_at]}{area}")
+  country = country_prefix(home) else return :unclear
+  :under("{country}{area}")
+}
+
+// Returns what stands before the call's number. A country has all the call signs that begin with
+// one of a few letters, and otherwise its prefix has two characters at least, as S5 and C4 have.
+fn country_prefix(home: Str) -> Str? {
+  shortest = if home[0] is 'B' | 'F' | 'G' | 'I' | 'K' | 'M' | 'N' | 'R' | 'W' { 1 } else { 2 }
+  for at in shortest..home.size {
+    if home[at].is_digit() { return home[..at] }
+  }
+
+  // A call such as C4A has no number of its own.
+  if home.size > 1 and home[1].is_digit() { home[..2] } else { none }
 }
 
 const short_notes: [Str] = ["P", "M", "A", "B", "J", "R", "T", "LH", "YL", "AE", "AG", "KT"]

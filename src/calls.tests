@@ -41,7 +41,7 @@ test "a digit changes the call area" {
   expect whereabouts("RAEM/3") == :unclear
 }
 
-test "only the last digit is the call area" {
+test "a country's prefix may end in a digit" {
   expect whereabouts("S51A/3") == :under("S53")
   expect whereabouts("A61AB/2") == :under("A62")
 }
