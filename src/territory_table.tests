@@ -35,3 +35,28 @@ test "a second table can't contradict the first" {
     problem: :conflict(:overlap("DL")),
   }
 }
+
+// No line may go unread, so a table needs its header however few rows it has.
+test "a table is read just when its first line names every column" {
+  names = [
+    each("match", " match ", "=DL1A"),
+    each("territory", "Germany"),
+    each("from", "2020-01-01"),
+    each("to", ""),
+  ]
+
+  rows = each("", "\n", "\nF,France,,\n", "\nF,France,,\nG,England,,")
+  is_read = {
+    _ = read(names.join(",") + rows)
+    true
+  } catch _ {
+    false
+  }
+
+  expect is_read == (names.map(name => name.trim()) == ["match", "territory", "from", "to"])
+}
+
+test "an empty table has no line to lose, and other columns are allowed" {
+  text = each("", "\n", "\u{feff}", "note,to,from,territory,match\n")
+  expect read(text).locate("DL1A", Date { year: 2020, month: 6, day: 1 }) is :unlisted
+}
