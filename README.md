@@ -15,7 +15,7 @@ The first run prints [sample/report.txt](sample/report.txt), and the second `DL/
 [sample/](sample) has one of each. Its table is made up, and no real prefix list comes with the program. All dates and times are in UTC. A range of dates includes both ends, and either may be left out.
 
 - **The log and the confirmations** are ADIF (.adi). A record needs `CALL`, `QSO_DATE`, `TIME_ON`, `MODE`, and `BAND` or `FREQ`. In both files `CALL` is the other station, as in a confirmation service's download.
-- **A territory table** is CSV, with the columns `match,territory,from,to`. A match is a prefix such as `KH6`, or an exception such as `=KH6XX`. An empty territory means that it counts for none.
+- **A territory table** is CSV, with a header that names the columns `match,territory,from,to`. A match is a prefix such as `KH6`, or an exception such as `=KH6XX`. An empty territory means that it counts for none.
 - **The awards** are a JSON list. An award has a `name` and `categories`, and may be limited by `from`, `to` and `territories`. A category has a `name` and the number of places `needed`, and may be limited by `bands` and `modes` (`cw`, `phone`, `digital`, `image`). An award is earned when all its categories are complete.
 
 [NOTES.md](NOTES.md) has the finer rules, and the questions that the spec left open.

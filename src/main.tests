@@ -252,6 +252,7 @@ test "a reader that goes away ends the tool with 141" with scenarios {
 test "a table of one row and no header isn't passed over" with scenarios {
   with_samples(() => {
     write_file("mine.csv", "=DL1XYZ,France,2024-01-01,\n")
-    expect run_command("locate DL1XYZ --on 2024-03-01 -t t.csv -t mine.csv").exit_code == 2
+    expect run_command("locate DL1XYZ --on 2024-03-01 -t t.csv -t mine.csv")
+      == refusal("mine.csv: line 1: the header has no column named match")
   })
 }

@@ -25,7 +25,10 @@ test "a row that makes no sense is refused, with its line" {
 }
 
 test "a misspelled date column isn't taken for open dates" {
-  expect read("match,territory,from,until\nDL,Germany,,1990-01-01\n") fails csv.RecordError { .. }
+  expect read("match,territory,from,until\nDL,Germany,,1990-01-01\n") fails Error {
+    line: 1,
+    problem: :missing_column("to"),
+  }
 }
 
 test "a second table can't contradict the first" {
