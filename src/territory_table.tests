@@ -63,3 +63,9 @@ test "an empty table has no line to lose, and other columns are allowed" {
   text = each("", "\n", "\u{feff}", "note,to,from,territory,match\n")
   expect read(text).locate("DL1A", Date { year: 2020, month: 6, day: 1 }) is :unlisted
 }
+
+test "a place doesn't count twice under names that look the same" {
+  pasted = each("United\u{a0}States", "United  States", "United States\u{200b}")
+  rows = "match,territory,from,to\nK,United States,,\nW,{pasted},,\n"
+  expect read(rows) fails Error { line: 3, problem: :conflict(:respelled(_, "United States")) }
+}
