@@ -123,3 +123,41 @@ test "a call area moves a station whose call sign has a long number, or none" {
   expect atlas.locate("R900AB/1", date).territory() == "European Russia"
   expect atlas.locate("C4A/2", date).territory() == "Cyprus"
 }
+
+// These are written out, so that the test doesn't share the code's idea of what can't be seen.
+const spaces: [Str] = [" ", "  ", "\t", "\u{a0}", "\u{2009}", "\u{202f}", "\u{3000}"]
+const unseen: [Str] = ["", "\u{ad}", "\u{200b}", "\u{200d}", "\u{200e}", "\u{2060}", "\u{feff}"]
+
+test "no change of case, spacing or unseen characters makes a second place" (picks: [u8; 12]) {
+  name = "São Tomé Is"
+  var respelled = ""
+  for at, letter in name.char_list() {
+    pick = Int(picks[at])
+    respelled.add(unseen[pick % unseen.size])
+    respelled.add(
+      if letter == ' ' {
+        copy spaces[pick / 8 % spaces.size]
+      } else if pick >= 128 {
+        unicode.upper("{letter}")
+      } else {
+        "{letter}"
+      }
+    )
+  }
+
+  respelled.add(spaces[Int(picks[11]) % spaces.size])
+  var atlas = Atlas.new()
+  atlas.add(:prefix, Entry { pattern: "S9", territory: Territory(name) })
+  second = Entry { pattern: "CR5", territory: Territory(respelled) }
+  expect atlas.add(each(:prefix, :exception), second) fails Conflict.respelled(_, _)
+}
+
+test "names that read differently are different places" {
+  var atlas = Atlas.new()
+  names: List<Territory> = ["Niger", "Nigeria", "Zone 1 1", "Zone 11", "Zone 1.1", "日本", "中国"]
+  for at, name in names {
+    atlas.add(:prefix, Entry { pattern: "Q{at}", territory: name })
+  }
+
+  expect names.all(name => atlas.lists(name))
+}
