@@ -40,5 +40,5 @@
 ### Refusals
 - One bad record or row stops the run, and nothing is skipped. That includes an unknown mode or band, and a file that ends inside a record. `BAND` wins over `FREQ`.
 - A length that ends inside another field is refused, unless only skipped fields are affected. One that swallows whole fields can't be noticed.
-- Tables may not put one prefix or exception in two territories on the same day, or have two names that differ only in such things as case.
+- Tables may not put one prefix or exception in two territories on the same day, or have two names that differ only in case, in the kind or number of spaces, in characters that can't be seen, or in how an accent was typed.
 - An award may not have an unknown field or an empty list, or name a territory that no table has.

@@ -6,6 +6,17 @@ import ./periods { Period }
 
 pub type Territory = Text where not it.is_blank()
 
+// Two names have one key if they differ only in case, in spacing, in characters that can't be seen,
+// or in how an accented letter was typed.
+pub fn spelling_key(name: Str) -> Text {
+  var visible = ""
+  for character in name.chars {
+    if not unicode.is_default_ignorable(character) { visible.push_char(character) }
+  }
+
+  unicode.name_key(unicode.words(visible).join(" "))
+}
+
 // One row of a table. An entry with no territory marks an operation that counts for none.
 pub data Entry { pattern: Call, territory: Territory?, period: Period = Period {} }
 
@@ -15,7 +26,7 @@ type Index = Map<Text, List<Entry>>
 pub type Atlas {
   exceptions: Index = Map(),
   prefixes: Index = Map(),
-  spellings: Map<Text, Territory> = Map(),  // Each territory, under its `unicode.name_key`.
+  spellings: Map<Text, Territory> = Map(),  // Each territory, under its `spelling_key`.
 }
   // The tables never give two answers for one day, so the order of their rows doesn't matter.
   claim every _, entries in @exceptions { is_consistent(entries) }
@@ -35,7 +46,7 @@ pub type Atlas {
 spec fn is_spelled_as(index: Index, spellings: Map<Text, Territory>) -> Bool {
   every _, entries in index {
     every entry in entries {
-      if entry.territory is some(name) { spellings.get(unicode.name_key(name)) == name }
+      if entry.territory is some(name) { spellings.get(spelling_key(name)) == name }
     }
   }
 }
@@ -108,7 +119,7 @@ pub fn Atlas.add(edit self, kind: Kind, entry: Entry) {
 
   // Two spellings of one territory would count as two places.
   if entry.territory is some(name)
-      and @spellings.get(unicode.name_key(name)) is some(known_as)
+      and @spellings.get(spelling_key(name)) is some(known_as)
       and known_as != name {
     fail Conflict.respelled(name, known_as)
   }
@@ -118,12 +129,12 @@ pub fn Atlas.add(edit self, kind: Kind, entry: Entry) {
     :prefix => insert(edit @prefixes, entry)
   }
 
-  if entry.territory is some(name) { @spellings[unicode.name_key(name)] = name }
+  if entry.territory is some(name) { @spellings[spelling_key(name)] = name }
 }
 
 spec fn Atlas.respells(self, entry: Entry) -> Bool {
   entry.territory is some(name)
-    and @spellings.get(unicode.name_key(name)) is some(known_as)
+    and @spellings.get(spelling_key(name)) is some(known_as)
     and known_as != name
 }
 
@@ -132,14 +143,14 @@ pub proof fn one_spelling(atlas: Atlas, a: Entry, a_kind: Kind, b: Entry, b_kind
   require atlas.has(a_kind, a), atlas.has(b_kind, b)
   claim if a.territory is some(x)
       and b.territory is some(y)
-      and unicode.name_key(x) == unicode.name_key(y) {
+      and spelling_key(x) == spelling_key(y) {
     x == y
   }
 }
 
 // Whether any row names this territory, spelled just so.
 pub fn Atlas.lists(self, territory: Str) -> Bool {
-  @spellings.get(unicode.name_key(territory)) is some(known_as) and known_as == territory
+  @spellings.get(spelling_key(territory)) is some(known_as) and known_as == territory
 }
 
 fn insert(edit index: Index, entry: Entry) {
