@@ -256,3 +256,10 @@ test "a table of one row and no header isn't passed over" with scenarios {
       == refusal("mine.csv: line 1: the header has no column named match")
   })
 }
+
+test "a second file of awards doesn't silently displace the first" with scenarios {
+  with_samples(() => {
+    write_file("more.json", "[]")
+    expect run_command("{report_command} -a more.json").exit_code == 2
+  })
+}
