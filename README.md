@@ -8,7 +8,7 @@ A library, and a small command, that match a radio amateur's contacts with other
     tmp/credits report -l sample/log.adi -c sample/confirmations.adi -t sample/territories.csv -a sample/awards.json
     tmp/credits locate DL/W1AW/P --on 2024-03-01 -t sample/territories.csv
 
-The first run prints [sample/report.txt](sample/report.txt), and the second `DL/W1AW/P: Germany (prefix DL)`. `-l`, `-c` and `-t` may be repeated. `report` also takes `--tolerance 10m` (30 minutes by default), `--places` to list each credit, and `--top N` to show more than ten leads. The exit code is 2 for bad input, and 3 if output was lost.
+The first run prints [sample/report.txt](sample/report.txt), and the second `DL/W1AW/P: Germany (prefix DL)`. `-l`, `-c` and `-t` may be repeated, and a second value for any other option is refused. `report` also takes `--tolerance 10m` (30 minutes by default), `--places` to list each credit, and `--top N` to show more than ten leads. The exit code is 2 for bad input, and 3 if output was lost.
 
 ## The files
 

@@ -108,7 +108,7 @@ fn run(command: Command) -> Text {
 }
 
 fn main() -> u8 {
-  command = cli.read<Command>("credits") catch e { return cli.report(e) }
+  command = cli.read<Command>("credits", reject_repeats: true) catch e { return cli.report(e) }
   output = run(command) catch e {
     return io.report(2, "credits: {system.unquoted_line(e.message)}")
   }

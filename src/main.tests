@@ -260,6 +260,7 @@ test "a table of one row and no header isn't passed over" with scenarios {
 test "a second file of awards doesn't silently displace the first" with scenarios {
   with_samples(() => {
     write_file("more.json", "[]")
-    expect run_command("{report_command} -a more.json").exit_code == 2
+    expect run_command("{report_command} -a more.json")
+      == refusal("--awards was given twice (see --help)")
   })
 }
