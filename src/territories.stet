@@ -43,6 +43,9 @@ pub type Atlas {
   // Each territory has one spelling.
   claim is_spelled_as(@exceptions, @spellings) and is_spelled_as(@prefixes, @spellings)
 
+  // No spelling is kept that no row has.
+  claim every _, name in @spellings { @has_row_for(name) }
+
 spec fn is_spelled_as(index: Index, spellings: Map<Text, Territory>) -> Bool {
   every _, entries in index {
     every entry in entries {
@@ -75,6 +78,12 @@ Conflict is Shown {
 // Whether the tables have this row.
 pub spec fn Atlas.has(self, kind: Kind, entry: Entry) -> Bool {
   @rows(kind, entry.pattern).has(entry)
+}
+
+pub spec fn Atlas.has_row_for(self, territory: Str) -> Bool {
+  any kind: Kind {
+    any entry: Entry { @has(kind, entry) and entry.territory == territory }
+  }
 }
 
 // Whether the tables have a row for this pattern on this day.
@@ -150,6 +159,8 @@ pub proof fn one_spelling(atlas: Atlas, a: Entry, a_kind: Kind, b: Entry, b_kind
 
 // Whether any row names this territory, spelled just so.
 pub fn Atlas.lists(self, territory: Str) -> Bool {
+  claim result == @has_row_for(territory)
+
   @spellings.get(spelling_key(territory)) is some(known_as) and known_as == territory
 }
 
