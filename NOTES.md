@@ -1,12 +1,15 @@
 # Notes
 
 ## Open questions about the spec
+- **Is a record with no `QSL_RCVD` a confirmation?** Yes, and so is one where it's empty, since a service's download may leave it out. So a logger's export that marks only the confirmed contacts, given as confirmations, confirms every contact. A service's own fields, such as `LOTW_QSL_RCVD` and `APP_EQSL_SWL`, aren't read. The alternative is to require Y or V.
+- **Is an unknown suffix of one or two letters a place?** Yes, so DL1ABC/FF (a nature reserve) and LU1ABC/F (a province) count for France, and G4ABC/MM2 for Scotland, unless each has an exception. The alternative is more notes, or no territory unless the tables list just that suffix.
+- **If two services confirm one contact with slightly different times, is that one confirmation?** No, it's two. The second can validate another contact with that station within the tolerance, which only brings a further credit across a midnight when a prefix or an award's dates change. Merging them could lose a real second confirmation.
 - **How small is a small clock difference?** Up to and including 30 minutes, unless the operator sets another tolerance.
 - **Does a confirmation from W1AW validate a contact with W1AW/P?** No. A suffix can change the territory (3D2AG is in Fiji, and 3D2AG/P on Rotuma), so call signs have to be the same. It's shown as a near match.
-- **If a confirmation agrees with two contacts, should it go to the one that brings a new place?** No. Pairing goes by times alone, so with a contact on each side of the midnight when a prefix changes hands, the closer one gets it, or the earlier in a tie. The other is shown as a near match.
-- **Does an exception for KC4AAA cover DL/KC4AAA?** No. It covers that call sign, with or without notes such as /P. A form that names another place is another call sign, and can have its own exception.
+- **If a confirmation agrees with two contacts, should it go to the one that brings a new place?** No. Pairing goes by times alone, so with a contact on each side of the midnight when a prefix changes hands or an award begins, the closer one gets it, or the earlier in a tie. The other is shown as a near match.
+- **Does an exception for KC4AAA cover DL/KC4AAA?** No. It covers that call sign, with or without final notes such as /P. Any other form is another call sign, and can have its own exception. That includes KC4AAA/4, and the same parts in another order, so an exception for W1AW/KH6 covers neither KH6/W1AW nor W1AW/P/KH6.
 - **How fine is a mode?** Records are paired and credited by mode group: CW, phone, digital or image. So there can be a digital award, but not one for RTTY alone.
-- **What's a place?** A territory in the tables. Zones, states and grid squares aren't read from the log.
+- **What's a place?** A territory in the tables. Zones, states and grid squares aren't read from the log. Names that differ in an accent or in punctuation, such as Curaçao and Curacao, are two places.
 - **Does the operator's own call sign matter?** No. Every record is taken to be hers, and `STATION_CALLSIGN` isn't read, so an operator whose call signs earn separate awards has to keep separate files.
 
 ## Rules that must always hold
@@ -21,8 +24,9 @@
 ## Other rules
 ### Call signs
 - A prefix may stand before or after the home call. If both parts look alike, as in VP2E/K1A, the one that the tables list as a prefix decides. If that doesn't settle it, or there are three such parts, the contact has no territory.
+- A part that ends in a digit is taken for a prefix. So a home call such as JY1 or TM100 may need an exception when it's abroad: W4/JY1 has no territory, and VP2E/JY1 is looked up as JY1.
 - A station away from home under an unlisted prefix has no territory, and nor has one that signs /MM or /AM, unless an exception gives it one.
-- A lone digit replaces the call's whole number, so UA1ABC/9 and UA100AB/9 are looked up as UA9. A digit in a country's own prefix stays, so S51A/3 is S53 and C4A/2 is C42. For a United States call it means the mainland.
+- A lone digit replaces the call's whole number, so UA1ABC/9 and UA100AB/9 are looked up as UA9. A digit in a country's own prefix stays, so S51A/3 is S53 and C4A/2 is C42. The letters after the number are dropped even in the home area, so UA9XYZ/9 isn't under UA9X. For a United States call it means the mainland.
 - These suffixes don't move a station: P, M, A, B, J, R, T, LH, YL, AE, AG, KT, any word of three or more letters, and any number of two or more digits.
 - Of the prefixes in force on the day, the longest wins. Of the exceptions, the one that keeps the most suffixes wins.
 
@@ -32,7 +36,7 @@
 - As many contacts as possible are confirmed, and then by the closest times. The order of the records doesn't matter.
 
 ### The report
-- A near match differs in just one way. Each unconfirmed contact shows at most one, the first of these: another portable form, the time (up to 24 hours past the tolerance), the band, the mode, one slip in the call sign, or a confirmation that agrees but validates another contact.
+- A near match differs in just one way. Each unconfirmed contact shows at most one, the first of these: another portable form, the time (up to 24 hours past the tolerance), the band, the mode, one slip in the call sign, or a confirmation that agrees but validates another contact. All but the last are looked for only among the confirmations that are left over.
 - A lead is the unconfirmed contacts that would bring the same credits, latest first, and each lead is judged alone. Ties go to the one that would earn more awards, then fill more categories, and then by territory.
 - Awards or categories may share a name, and are still counted apart, so two leads can have the same heading.
 - A credited place is shown with its earliest confirmed contact.
@@ -41,4 +45,5 @@
 - One bad record or row stops the run, and nothing is skipped. That includes an unknown mode or band, and a file that ends inside a record. `BAND` wins over `FREQ`.
 - A length that ends inside another field is refused, unless only skipped fields are affected. One that swallows whole fields can't be noticed.
 - Tables may not put one prefix or exception in two territories on the same day, or have two names that differ only in case, in the kind or number of spaces, in characters that can't be seen, or in how an accent was typed.
+- A CSV table may not have a prefix with a slash, since it would never apply. `Atlas.add` doesn't check for one.
 - An award may not have an unknown field or an empty list, or name a territory that no table has.

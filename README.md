@@ -55,7 +55,7 @@ These hold for every input, whenever the library returns an answer. They start f
 - No other pairing confirms more contacts, or as many with clock differences that add up to less. So no contact goes unconfirmed while a confirmation that agrees with it is left over.
 
 **Territories**
-- The tables hold just the rows that were added, and never put one prefix or exception in two territories on one day. No territory has two spellings that differ only in such things as case.
+- The tables hold just the rows that were added, and never put one prefix or exception in two territories on one day. No territory has two spellings that are alike. That names are alike when they differ only in case, spacing or unseen characters is only tested.
 - An exception for a call sign, on its dates, decides the territory whatever the prefixes say. As final notes such as /P are dropped, the fullest form that has an exception wins. Which suffixes are notes is only tested.
 - Otherwise the longest prefix in force decides, for the part of the call sign that names the place. Picking that part is only tested.
 - The row that's used is in the tables, and is in force on that day.
@@ -65,10 +65,10 @@ These hold for every input, whenever the library returns an answer. They start f
 - A category has just the places of the paired contacts that meet its conditions, each with the earliest of them. Each counts once, as credits are kept in a map by place.
 - If a contact has a territory, and a confirmation that agrees with no other contact, its place is credited in every category whose conditions it meets.
 - An award is earned exactly when each of its categories has the number needed.
-- An assessment is refused just when an award names a territory that isn't listed. Looking that name up is only tested.
+- An assessment is refused just when an award names a territory that no row of the tables has.
 
 **The rest of an assessment**
-- A near match is for an unconfirmed contact, and differs in just the way that it says, by the operator's tolerance. Every unconfirmed contact that has one is shown with the first kind in NOTES.md's order, and the closest in time of that kind. Whether two call signs share a home call or differ by one slip is only tested.
+- A near match is for an unconfirmed contact, and differs in just the way that it says, by the operator's tolerance. Its confirmation is left over, or else agrees but validates another contact. Every unconfirmed contact that has one is shown with the first kind in NOTES.md's order, and the closest in time of that kind. Whether two call signs share a home call or differ by one slip is only tested.
 - The leads have just the unconfirmed contacts that would bring a new place to a category that's still short. Each names the awards and categories that it would advance, and says rightly whether it would earn each award. Leads are in order of awards advanced, awards earned, categories filled and territory.
 - The contacts that are shown with no territory are just those that have none on their own dates.
 
@@ -79,7 +79,7 @@ These hold for every input, whenever the library returns an answer. They start f
 - That contacts which would bring the same credits make one lead, latest first, and the order of the near matches and of the contacts with no territory.
 - Reading the files, the command's options, and printing the report, including the word EARNED.
 - Whole assessments are also compared with a simple model that tries every pairing, on small logs where confirmations compete and go wrong.
-- Size: a test runs 300,000 contacts. Measured by hand, two million took about 10 seconds and 760 MB.
+- Size: a test runs 300,000 contacts. Measured by hand, two million took about 10 seconds and 760 MB. Time also grows with the awards: 300,000 mostly unconfirmed contacts took 30 to 40 seconds for 1,100 categories that each list 170 territories.
 
 ## What's checked at run time
 
