@@ -66,9 +66,9 @@ test "--tolerance changes what's confirmed, and a repeated file doesn't" with sc
   })
 }
 
-fn adif_record(call: Str, time_on: Str, mode: Str = "CW") -> Text {
+fn adif_record(call: Str, time_on: Str, mode: Str = "CW", marks: Str = "") -> Text {
   "<CALL:{call.size}>{call}<QSO_DATE:8>20240301<TIME_ON:{time_on.size}>{time_on}<BAND:3>20m"
-    + "<MODE:{mode.size}>{mode}<EOR>\n"
+    + "<MODE:{mode.size}>{mode}{marks}<EOR>\n"
 }
 
 test "the report words what the sample doesn't have, and leaves out an empty section"
@@ -262,5 +262,134 @@ test "a second file of awards doesn't silently displace the first" with scenario
     write_file("more.json", "[]")
     expect run_command("{report_command} -a more.json")
       == refusal("--awards was given twice (see --help)")
+  })
+}
+
+const received = "<QSL_RCVD:1>Y"
+
+const seven_places = """
+  match,territory,from,to
+  DL,Germany,,
+  F,France,,
+  G,England,,
+  MM,Scotland,,
+  JA,Japan,,
+  VE,Canada,,
+  W,United States,,
+  """
+
+// There's one award, for any `needed` of the seven places.
+fn with_seven_places(needed: Int, scene: fn()) {
+  scenarios.run(main, autostart: false, () => {
+    write_file("t.csv", seven_places)
+    write_award("\{\"name\": \"Mixed\", \"needed\": {needed}}")
+    scene()
+  })
+}
+
+fn write_award(category: Str) {
+  write_file("awards.json", `[{"name": "Places", "categories": [` + category + "]}]")
+}
+
+fn write_records(name: Str, entries: [Text]) { write_file(name, entries.join("")) }
+
+fn printed(text: Str) -> CommandResult { CommandResult { stdout: "{text}\n" } }
+
+test "a logger's export confirms only the contacts that it marks" with scenarios {
+  with_seven_places(2, () => {
+    write_records("log.adi", [
+      adif_record("DL1ABC", "1000", marks: received),
+      adif_record("JA1AAA", "1100"),
+      adif_record("F5DDD", "1200", marks: "<QSL_RCVD:0>"),
+    ])
+    expect run_command("report -l log.adi -c log.adi -t t.csv -a awards.json") == printed("""
+      3 contacts, 1 confirmed. 0 confirmations left over.
+
+      Awards
+        Places: not yet
+          Mixed: 1 of 2
+
+      Worth confirming
+        France advances 1 award: Places (Mixed; earns it)
+          F5DDD 2024-03-01 12:00 20m cw
+        Japan advances 1 award: Places (Mixed; earns it)
+          JA1AAA 2024-03-01 11:00 20m cw
+      """)
+  })
+}
+
+test "a service's own fields count in the confirmations, and not in the log" with scenarios {
+  with_seven_places(3, () => {
+    write_records("log.adi", [
+      adif_record("DL1ABC", "1000"),
+      adif_record("JA1AAA", "1100"),
+      adif_record("F5DDD", "1200", marks: "<LOTW_QSL_RCVD:1>Y"),
+      adif_record("G4CCC", "1300"),
+    ])
+    write_records("qsl.adi", [
+      adif_record("DL1ABC", "1000", marks: "<QSL_RCVD:1>N <LOTW_QSL_RCVD:1>Y"),
+      adif_record("JA1AAA", "1100", marks: "<EQSL_QSL_RCVD:1>v"),
+      adif_record("F5DDD", "1200", marks: "<LOTW_QSL_RCVD:1>N"),
+      adif_record("G4CCC", "1300", marks: "<EQSL_QSL_RCVD:1>Y <APP_EQSL_SWL:1>y"),
+      adif_record("W1AW", "1400"),
+    ])
+    expect run_command("{report_command} --places") == printed("""
+      4 contacts, 2 confirmed. 0 confirmations left over.
+
+      Awards
+        Places: not yet
+          Mixed: 2 of 3
+            Germany  DL1ABC 2024-03-01 10:00 20m cw
+            Japan    JA1AAA 2024-03-01 11:00 20m cw
+
+      Worth confirming
+        England advances 1 award: Places (Mixed; earns it)
+          G4CCC 2024-03-01 13:00 20m cw
+        France advances 1 award: Places (Mixed; earns it)
+          F5DDD 2024-03-01 12:00 20m cw
+      """)
+  })
+}
+
+const no_marks =
+  "line 1: no record has QSL_RCVD, LOTW_QSL_RCVD or EQSL_QSL_RCVD to say whether it's confirmed"
+
+test "the sample's log doesn't confirm itself" with scenarios {
+  with_samples(() => {
+    expect run_command("report -l log.adi -c log.adi -t t.csv -a awards.json")
+      == refusal("log.adi: {no_marks}")
+  })
+}
+
+test "a file with no marks is refused, even beside one that has some" with scenarios {
+  with_seven_places(2, () => {
+    write_records("log.adi", [adif_record("DL1ABC", "1000"), adif_record("JA1AAA", "1100")])
+    write_file("qsl.adi", adif_record("DL1ABC", "1000", marks: received))
+    write_records("unmarked.adi", [
+      adif_record("JA1AAA", "1100"),
+      adif_record("F5DDD", "1200", marks: "<QSL_RCVD:0>"),
+    ])
+    expect run_command("{report_command} -c unmarked.adi") == refusal("unmarked.adi: {no_marks}")
+  })
+}
+
+test "three marks are one confirmation, and a file may have only denials or nothing"
+    with scenarios {
+  with_seven_places(1, () => {
+    marks = "<QSL_RCVD:1>Y <LOTW_QSL_RCVD:1>Y <EQSL_QSL_RCVD:1>Y"
+    write_records("log.adi", [adif_record("DL1ABC", "1000"), adif_record("DL1ABC", "1010")])
+    write_file("qsl.adi", adif_record("DL1ABC", "1000", marks: marks))
+    write_file("none.adi", "Nothing new\n<EOH>\n")
+    write_file("denied.adi", adif_record("DL1ABC", "1010", marks: "<EQSL_QSL_RCVD:1>N"))
+    expect run_command("{report_command} -c none.adi -c denied.adi") == printed("""
+      2 contacts, 1 confirmed. 0 confirmations left over.
+
+      Awards
+        Places: EARNED
+          Mixed: 1 of 1
+
+      Near matches that failed
+        DL1ABC 2024-03-01 10:10 20m cw: the confirmation for 2024-03-01 10:00 validates another contact
+      """)
   })
 }
