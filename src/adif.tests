@@ -111,15 +111,18 @@ test "a length that runs into a skipped field is forgiven, unless that field quo
   }
 }
 
-table Extra | text: Str {
-  name      | "<NAME:3>Ann"
-  brackets  | "<COMMENT:9>1 < 2 > 0"
-  open_tag  | "<COMMENT:7><CALL:3"
-  quoted    | "<NOTES:18><SWL:1>Y\r\n<EOR> <3"
-  frequency | "<FREQ:6>14.025"
-  received  | "<QSL_RCVD:1>Y"
-  denied    | "<QSL_RCVD:1>N"
-  listener  | "<SWL:1>Y"
+table Extra     | text: Str {
+  name          | "<NAME:3>Ann"
+  brackets      | "<COMMENT:9>1 < 2 > 0"
+  open_tag      | "<COMMENT:7><CALL:3"
+  quoted        | "<NOTES:18><SWL:1>Y\r\n<EOR> <3"
+  frequency     | "<FREQ:6>14.025"
+  received      | "<QSL_RCVD:1>Y"
+  denied        | "<QSL_RCVD:1>N"
+  by_lotw       | "<LOTW_QSL_RCVD:1>Y"
+  by_eqsl       | "<EQSL_QSL_RCVD:1>Y"
+  listener      | "<SWL:1>Y"
+  eqsl_listener | "<APP_EQSL_SWL:1>Y"
 }
 
 type Extras = List<Extra> where it.size <= 4
@@ -133,9 +136,13 @@ fn written(before: Extras, after: Extras) -> List<Str> {
 }
 
 fn has_repeats(extras: [Extra]) -> Bool {
-  [Extra.frequency, Extra.listener].any(once => extras.count(extra => extra == once) > 1)
-    or extras.count(extra => extra is :received | :denied) > 1
+  [Extra.frequency, :by_lotw, :by_eqsl, :listener, :eqsl_listener].any(
+    once => extras.count(extra => extra == once) > 1
+  ) or extras.count(extra => extra is :received | :denied) > 1
 }
+
+// With this at its front, a file has a mark whatever becomes of the next record's.
+const denied_record = "<QSL_RCVD:1>N<EOR>"
 
 test "whatever a skipped field holds, its record is read" (before: Extras, after: Extras) {
   extras = before + after
@@ -143,7 +150,10 @@ test "whatever a skipped field holds, its record is read" (before: Extras, after
 
   file = written(before, after).join(each("", " ", "\r\n"))
   expect read_log(file) == [w1aw()]
-  expect read_confirmations(file).size == Int(not extras.any(extra => extra is :denied | :listener))
+
+  is_received = extras.any(extra => extra is :received | :by_lotw | :by_eqsl)
+  is_listener = extras.any(extra => extra is :listener | :eqsl_listener)
+  expect read_confirmations(denied_record + file).size == Int(is_received and not is_listener)
 }
 
 // A length that ends just where another field does can't be noticed, as that's a sound record with
@@ -155,9 +165,13 @@ test "no length that ends inside another field changes what's read" (
 ) {
   if has_repeats(before + after) { return }
 
-  parts = written(before, after)
+  // Most damage only shows in a record that's marked as received.
+  has_status = (before + after).any(extra => extra is :received | :denied)
+  var parts = written(before, after)
+  if not has_status and each(false, true) { parts.insert(0, Extra.received.text) }
+
   gap = each("", " ")
-  sound = read_confirmations(parts.join(gap))
+  sound = read_confirmations(denied_record + parts.join(gap))
   at = Int(pick) % (parts.size - 1)
   (name, rest) = parts[at].cut(':')
   value = (rest else panic("it has a length")).cut('>').1 else panic("it has a value")
@@ -167,10 +181,60 @@ test "no length that ends inside another field changes what's read" (
     for inside in 1..next.size {
       var damaged = parts.map(part => copy part)
       damaged[at] = "{name}:{value.size + swallowed + inside}>{value}"
-      found = read_confirmations(damaged.join(gap)) catch _ { continue }
+      found = read_confirmations(denied_record + damaged.join(gap)) catch _ { continue }
       expect found == sound
     }
 
     swallowed += next.size + gap.size
+  }
+}
+
+// What a record may have in a field, and what that means in a mark and in a listener's flag.
+table Answer     | value: Str? | is_mark: Bool | is_received: Bool | is_listener: Bool {
+  absent         | none        | false         | false             | false
+  empty          | ""          | false         | false             | false
+  blank          | " "         | false         | false             | false
+  no             | "N"         | true          | false             | false
+  requested      | "R"         | true          | false             | false
+  ignored        | "i"         | true          | false             | false
+  word           | "YES"       | true          | false             | false
+  yes            | "Y"         | true          | true              | true
+  small_yes      | "y"         | true          | true              | true
+  verified       | "V"         | true          | true              | false
+  small_verified | "v"         | true          | true              | false
+}
+
+data Status { marks: [Answer; 3], flags: [Answer; 2], has_small_tags: Bool }
+type Statuses = List<Status> where it.size <= 4
+
+fn Status.written(self) -> Text {
+  names = ["QSL_RCVD", "LOTW_QSL_RCVD", "EQSL_QSL_RCVD", "SWL", "APP_EQSL_SWL"]
+  var text = ""
+  for at, answer in @marks[..] + @flags[..] {
+    name = if @has_small_tags { names[at].lower_ascii() } else { copy names[at] }
+    if answer.value is some(value) { text.add("<{name}:{value.size}>{value}") }
+  }
+
+  text
+}
+
+test "the confirmations are just the records that say so, and aren't from listeners" (
+  statuses: Statuses,
+) {
+  var file = copy each("", "Exported <EOH>"), confirmed = List<Record>()
+  for at, status in statuses {
+    call = calls.Call("W{at}AW")
+    file.add("{fields.replace("W1AW", call)}{status.written()}<EOR>")
+    if status.marks.any(mark => mark.is_received)
+        and not status.flags.any(flag => flag.is_listener) {
+      confirmed.push(Record { ..w1aw(), call })
+    }
+  }
+
+  expect read_log(file).size == statuses.size
+  if statuses.is_empty() or statuses.any(status => status.marks.any(mark => mark.is_mark)) {
+    expect read_confirmations(file) == confirmed
+  } else {
+    expect read_confirmations(file) fails error and "{error}".contains("QSL_RCVD")
   }
 }
