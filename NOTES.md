@@ -1,7 +1,6 @@
 # Notes
 
 ## Open questions about the spec
-- **Is a record with no `QSL_RCVD` a confirmation?** Yes, and so is one where it's empty, since a service's download may leave it out. So a logger's export that marks only the confirmed contacts, given as confirmations, confirms every contact. A service's own fields, such as `LOTW_QSL_RCVD` and `APP_EQSL_SWL`, aren't read. The alternative is to require Y or V.
 - **Is an unknown suffix of one or two letters a place?** Yes, so DL1ABC/FF (a nature reserve) and LU1ABC/F (a province) count for France, and G4ABC/MM2 for Scotland, unless each has an exception. The alternative is more notes, or no territory unless the tables list just that suffix.
 - **If two services confirm one contact with slightly different times, is that one confirmation?** No, it's two. The second can validate another contact with that station within the tolerance, which only brings a further credit across a midnight when a prefix or an award's dates change. Merging them could lose a real second confirmation.
 - **How small is a small clock difference?** Up to and including 30 minutes, unless the operator sets another tolerance.
@@ -20,6 +19,7 @@
 5. A place counts once in each award category, however often I contacted it.
 6. I get credit for every place where I have a confirmed contact that meets the conditions, and for no other.
 7. I'm only told that I've earned an award when every one of its categories has enough places.
+8. A contact is only confirmed by a record that says that a confirmation was received, and that isn't a listener's report.
 
 ## Other rules
 ### Call signs
@@ -31,7 +31,8 @@
 - Of the prefixes in force on the day, the longest wins. Of the exceptions, the one that keeps the most suffixes wins.
 
 ### Confirmations
-- A record isn't a confirmation if its `QSL_RCVD` is other than Y or V, or its `SWL` is Y. In the log, those fields are ignored.
+- An empty mark is absent, and case doesn't matter. One Y or V is enough, whatever the other marks say, and a record is one confirmation however many it has.
+- A record that isn't a confirmation isn't counted as left over, and its call sign, time, band and mode aren't checked. In the log, marks and listeners' flags mean nothing.
 - Confirmations with the same call sign, band, mode group and time are one confirmation. A contact that's logged twice is two contacts.
 - As many contacts as possible are confirmed, and then by the closest times. The order of the records doesn't matter.
 
@@ -43,6 +44,8 @@
 
 ### Refusals
 - One bad record or row stops the run, and nothing is skipped. That includes an unknown mode or band, and a file that ends inside a record. `BAND` wins over `FREQ`.
+- Each file of confirmations is judged alone for having no marks. One with no records, or only denials, is read.
+- A record may not repeat a field that's read. The three marks and the two listeners' flags count as read, here and in the next rule, even in the log.
 - A length that ends inside another field is refused, unless only skipped fields are affected. One that swallows whole fields can't be noticed.
 - Tables may not put one prefix or exception in two territories on the same day, or have two names that differ only in case, in the kind or number of spaces, in characters that can't be seen, or in how an accent was typed.
 - A CSV table may not have a prefix with a slash, since it would never apply. `Atlas.add` doesn't check for one.

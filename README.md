@@ -15,6 +15,7 @@ The first run prints [sample/report.txt](sample/report.txt), and the second `DL/
 [sample/](sample) has one of each. Its table is made up, and no real prefix list comes with the program. All dates and times are in UTC. A range of dates includes both ends, and either may be left out.
 
 - **The log and the confirmations** are ADIF (.adi). A record needs `CALL`, `QSO_DATE`, `TIME_ON`, `MODE`, and `BAND` or `FREQ`. In both files `CALL` is the other station, as in a confirmation service's download.
+- **A confirmation** is a record with Y or V in one of its marks, `QSL_RCVD`, `LOTW_QSL_RCVD` and `EQSL_QSL_RCVD`, unless Y in `SWL` or `APP_EQSL_SWL` flags it as a listener's report. Other records are passed over, so a logger's export can serve as both files. A file of confirmations that has records, and no mark in any of them, is refused.
 - **A territory table** is CSV, with a header that names the columns `match,territory,from,to`. A match is a prefix such as `KH6`, or an exception such as `=KH6XX`. An empty territory means that it counts for none.
 - **The awards** are a JSON list. An award has a `name` and `categories`, and may be limited by `from`, `to` and `territories`. A category has a `name` and the number of places `needed`, and may be limited by `bands` and `modes` (`cw`, `phone`, `digital`, `image`). An award is earned when all its categories are complete.
 
@@ -77,6 +78,7 @@ These hold for every input, whenever the library returns an answer. They start f
 - Interpreting portable call signs, and the lists of bands and modes. Those lists haven't been compared with the ADIF standard.
 - That the order of the records doesn't matter, and which of two equally good pairings is chosen.
 - That contacts which would bring the same credits make one lead, latest first, and the order of the near matches and of the contacts with no territory.
+- Which records are confirmations, by their marks and listeners' flags. `assess` takes every confirmation that it's given as received.
 - Reading the files, the command's options, and printing the report, including the word EARNED.
 - Whole assessments are also compared with a simple model that tries every pairing, on small logs where confirmations compete and go wrong.
 - Size: a test runs 300,000 contacts. Measured by hand, two million took about 10 seconds and 760 MB. Time also grows with the awards: 300,000 mostly unconfirmed contacts took 30 to 40 seconds for 1,100 categories that each list 170 territories.

@@ -7,12 +7,24 @@ import ./modes
 import ./records { Record }
 
 // The fields that are read. All others are skipped.
-pub type Field = call | qso_date | time_on | band | freq | mode | qsl_rcvd | swl
+pub type Field =
+  | call
+  | qso_date
+  | time_on
+  | band
+  | freq
+  | mode
+  | qsl_rcvd
+  | lotw_qsl_rcvd
+  | eqsl_qsl_rcvd
+  | swl
+  | app_eqsl_swl
 
 pub data Error { line: Int, problem: Problem }
 
 pub type Problem =
   | not_adif
+  | no_marks
   | unfinished_record
   | bad_length(Field)
   | overlong(tag: Text)
@@ -24,6 +36,8 @@ Error is Shown {
   fn text(self) -> LogLine {
     reason: LogLine = match @problem {
       :not_adif => "this isn't ADIF, as it has no <EOH> or <EOR>"
+      :no_marks =>
+        "no record has QSL_RCVD, LOTW_QSL_RCVD or EQSL_QSL_RCVD to say whether it's confirmed"
       :unfinished_record => "the record is cut short"
       :bad_length(field) => "the length of {field.tag()} isn't a number"
       :overlong(tag) => "the length of {tag} runs into another field"
@@ -42,12 +56,27 @@ type Fields = Map<Field, Text>
 
 pub fn read_log(file: [u8]) -> List<Record> { read_records(file, _ => true) }
 
-pub fn read_confirmations(file: [u8]) -> List<Record> { read_records(file, is_confirmation) }
+// A file whose records have no marks at all is refused, since it would confirm nothing in silence.
+pub fn read_confirmations(file: [u8]) -> List<Record> {
+  var has_records = false, has_marks = false
+  found = read_records(file, fields => {
+    has_records = true
+    has_marks = has_marks or marks.any(mark => fields.has(mark))
+    is_confirmation(fields)
+  })
 
-// A service's download may also list contacts that nobody has confirmed, and listeners' reports.
+  if has_records and not has_marks { fail Error { line: 1, problem: :no_marks } }
+  found
+}
+
+// Each mark says whether a confirmation was received by one route.
+const marks: [Field] = [:qsl_rcvd, :lotw_qsl_rcvd, :eqsl_qsl_rcvd]
+const listener_flags: [Field] = [:swl, :app_eqsl_swl]
+
+// A download or an export may also list contacts that nobody has confirmed, and listeners' reports.
 fn is_confirmation(fields: Fields) -> Bool {
-  is_received = (fields.get(:qsl_rcvd) else "Y").upper_ascii() is "Y" | "V"
-  is_received and (fields.get(:swl) else "N").upper_ascii() != "Y"
+  marks.any(mark => fields.get(mark) is some("Y" | "y" | "V" | "v"))
+    and not listener_flags.any(flag => fields.get(flag) is some("Y" | "y"))
 }
 
 fn read_records(file: [u8], is_wanted: fn(Fields) -> Bool) -> List<Record> {

@@ -30,14 +30,19 @@ test "the band wins over the frequency" {
 }
 
 test "a record that says it isn't a confirmation isn't one" {
-  denial = each("<QSL_RCVD:1>N", "<QSL_RCVD:1>R", "<QSL_RCVD:1>I", "<SWL:1>y")
+  denial = each("<QSL_RCVD:1>N", "<QSL_RCVD:1>R", "<QSL_RCVD:1>I", "<QSL_RCVD:1>Y<SWL:1>y")
   expect read_confirmations("{fields}{denial}<EOR>").is_empty()
   expect read_log("{fields}{denial}<EOR>") == [w1aw()]
 }
 
-test "any other record in the confirmations is one" {
-  status = each("", "<QSL_RCVD:1>Y", "<QSL_RCVD:1>v", "<SWL:1>N")
+test "a record that's marked as received is a confirmation" {
+  status = each("<QSL_RCVD:1>Y", "<QSL_RCVD:1>v", "<QSL_RCVD:1>Y<SWL:1>N")
   expect read_confirmations("{fields}{status}<EOR>") == [w1aw()]
+}
+
+test "neither a listener's flag nor a quoted mark is a mark" {
+  status = each("", "<SWL:1>N", "<SWL:1>y", "<APP_EQSL_SWL:1>N", "<NOTES:13><QSL_RCVD:1>Y")
+  expect read_confirmations("{fields}{status}<EOR>") fails Error { line: 1, problem: :no_marks }
 }
 
 test "a bad value is refused, with the line that its record starts on" {
@@ -82,7 +87,7 @@ test "any date, time, band and mode is read back as it was written" (drawn: List
       file.add("<{name}:{value.size}>{value}")
     }
 
-    file.add("<EOR>")
+    file.add("<QSL_RCVD:1>Y<EOR>")
   }
 
   expect read_log(file) == log and read_confirmations(file) == log
@@ -95,11 +100,18 @@ test "a damaged file isn't taken for a shorter one" {
   expect read_log("call,date\nW1AW,20240301\n") fails Error { line: 1, problem: :not_adif }
 }
 
-test "a length that's too long doesn't turn a denial into a confirmation" {
+test "a length that's too long doesn't hide a mark or a listener's flag" {
   // The first was written with CR LF, and the second in UTF-8, before the file was converted.
   latin_1: [u8; 4] = ['J', 0xF6, 'r', 'g']
   overlong = each(concat(["<NOTES:8>one\ntwo"]), concat(["<NAME:5>", latin_1]))
-  file = concat([fields, overlong, each("<QSL_RCVD:1>N", "<SWL:1>Y"), "<EOR>"])
+  hidden = each(
+    "<QSL_RCVD:1>N",
+    "<LOTW_QSL_RCVD:1>N",
+    "<EQSL_QSL_RCVD:1>Y",
+    "<SWL:1>Y",
+    "<APP_EQSL_SWL:1>Y",
+  )
+  file = concat([fields, overlong, hidden, "<EOR>"])
   expect read_confirmations(file) fails Error { line: 1, problem: :overlong(_) }
 }
 

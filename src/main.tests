@@ -66,6 +66,8 @@ test "--tolerance changes what's confirmed, and a repeated file doesn't" with sc
   })
 }
 
+const received = "<QSL_RCVD:1>Y"
+
 fn adif_record(call: Str, time_on: Str, mode: Str = "CW", marks: Str = "") -> Text {
   "<CALL:{call.size}>{call}<QSO_DATE:8>20240301<TIME_ON:{time_on.size}>{time_on}<BAND:3>20m"
     + "<MODE:{mode.size}>{mode}{marks}<EOR>\n"
@@ -88,9 +90,9 @@ test "the report words what the sample doesn't have, and leaves out an empty sec
     write_file(
       "qsl.adi",
       [
-        adif_record("G1A", "1000", "SSB"),
-        adif_record("F1B", "1200"),
-        adif_record("DL0BAD", "1412"),
+        adif_record("G1A", "1000", "SSB", received),
+        adif_record("F1B", "1200", marks: received),
+        adif_record("DL0BAD", "1412", marks: received),
       ].join(""),
     )
     expect run_command("{report_command} -t none.csv").stdout.lines() == [
@@ -149,7 +151,7 @@ test "ten leads are shown by default, and only those past them are counted" with
 
 test "every log and every file of confirmations is read" with scenarios {
   with_samples(() => {
-    write_file("more.adi", adif_record("VE1A", "1800"))
+    write_file("more.adi", adif_record("VE1A", "1800", marks: received))
     expect run_command("{report_command} -l more.adi -c more.adi").stdout
       .starts_with("11 contacts, 7 confirmed. 3 confirmations left over.\n")
 
@@ -167,7 +169,11 @@ test "each kind of bad file is refused in words, and no report is printed" with 
       ("-l", "<CALL:x>W1AW<EOR>", "line 1: the length of CALL isn't a number"),
       ("-c", "<NAME:4>Ann<SWL:1>Y<EOR>", "line 1: the length of NAME runs into another field"),
       ("-c", "<CALL:3>K1A<CALL:3>K1A<EOR>", "line 1: the record has CALL twice"),
-      ("-c", "<CALL:3>K1A<QSO_DATE:6>240301<EOR>", `line 1: "240301" isn't a valid QSO_DATE`),
+      (
+        "-c",
+        "<CALL:3>K1A<QSO_DATE:6>240301{received}<EOR>",
+        `line 1: "240301" isn't a valid QSO_DATE`,
+      ),
       ("-t", header + "DK,GERMANY,,", `line 2: "GERMANY" is spelled Germany in an earlier row`),
       ("-t", header + "D?,Germany,,", `line 2: "D?" is neither a prefix nor = and a call sign`),
       (
@@ -191,7 +197,7 @@ test "each kind of bad file is refused in words, and no report is printed" with 
 
 test "report refuses bad input, and says where it is" with scenarios {
   with_samples(() => {
-    write_file("bad.adi", "<EOH>\n<CALL:4>W1AW<EOR>")
+    write_file("bad.adi", "<EOH>\n<CALL:4>W1AW{received}<EOR>")
     expect run_command("{report_command} -c bad.adi")
       == refusal("bad.adi: line 2: the record has no QSO_DATE")
     write_file("awards.json", sample_awards.replace("Japan", "Nippon"))
@@ -264,8 +270,6 @@ test "a second file of awards doesn't silently displace the first" with scenario
       == refusal("--awards was given twice (see --help)")
   })
 }
-
-const received = "<QSL_RCVD:1>Y"
 
 const seven_places = """
   match,territory,from,to

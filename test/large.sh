@@ -8,9 +8,10 @@ awk -v contacts=300000 '
   function prefix(n) { return sprintf("%c%c", 66 + int(n / 26), 65 + n % 26) }
   function put(file, call, minute, band, mode,   day) {
     day = int(minute / 1440)
-    printf "<CALL:%d>%s<QSO_DATE:8>%04d%02d%02d<TIME_ON:4>%02d%02d<BAND:3>%s<MODE:%d>%s<EOR>\n",
+    printf "<CALL:%d>%s<QSO_DATE:8>%04d%02d%02d<TIME_ON:4>%02d%02d<BAND:3>%s<MODE:%d>%s%s<EOR>\n",
       length(call), call, 2000 + int(day / 336), 1 + int(day / 28) % 12, 1 + day % 28,
-      int(minute / 60) % 24, minute % 60, band, length(mode), mode > file
+      int(minute / 60) % 24, minute % 60, band, length(mode), mode,
+      (file == "qsl.adi" ? "<QSL_RCVD:1>Y" : "") > file
   }
   BEGIN {
     split("80m 40m 20m 15m 10m 17m 12m", bands); split("CW SSB FT8", modes)
@@ -40,7 +41,8 @@ test "$(grep -c ': the confirmation is for 20' out)" = 30000
 # The hardest case for pairing: one station, over and over within the tolerance.
 awk 'BEGIN {
   for (i = 0; i < 5400; i++)
-    printf "<CALL:4>BA1A<QSO_DATE:8>20240301<TIME_ON:6>12%02d%02d<BAND:3>20m<MODE:2>CW<EOR>\n",
+    printf "<CALL:4>BA1A<QSO_DATE:8>20240301<TIME_ON:6>12%02d%02d<BAND:3>20m<MODE:2>CW" \
+      "<QSL_RCVD:1>Y<EOR>\n",
       i / 60 % 30 + (i < 1800 ? 30 : 0), i % 60 > (i < 1800 ? "qsl.adi" : "log.adi")
 }'
 "$PROGRAM" report -l log.adi -c qsl.adi -t t.csv -a a.json > out
