@@ -397,3 +397,40 @@ test "three marks are one confirmation, and a file may have only denials or noth
       """)
   })
 }
+
+test "a suffix that isn't a place earns none" with scenarios {
+  with_seven_places(5, () => {
+    signs = "DL1ABC/FF G4ABC/MM2 W1AW/GE/P W1AW/DL W1AW/VE3 FG/W1AW MM3/W1AW".words().list()
+    write_records(
+      "log.adi",
+      List.filled_by(signs.size, at => adif_record(signs[at], "1{at}00", marks: received)),
+    )
+    expect run_command("report -l log.adi -c log.adi -t t.csv -a awards.json --places")
+      == printed("""
+        7 contacts, 7 confirmed. 0 confirmations left over.
+
+        Awards
+          Places: not yet
+            Mixed: 4 of 5
+              Canada    W1AW/VE3 2024-03-01 14:00 20m cw
+              France    FG/W1AW 2024-03-01 15:00 20m cw
+              Germany   W1AW/DL 2024-03-01 13:00 20m cw
+              Scotland  MM3/W1AW 2024-03-01 16:00 20m cw
+
+        Contacts that count for no territory
+          DL1ABC/FF 2024-03-01 10:00 20m cw: no territory (no prefix is listed for that date)
+          G4ABC/MM2 2024-03-01 11:00 20m cw: no territory (at sea or in the air)
+          W1AW/GE/P 2024-03-01 12:00 20m cw: no territory (no prefix is listed for that date)
+        """)
+  })
+}
+
+test "a suffix whose prefix has lapsed doesn't fall back on its first letter" with scenarios {
+  with_seven_places(1, () => {
+    write_file("t.csv", "{seven_places}\nFF,French West Africa,,1960-08-06\n")
+    expect run_command("locate W1AW/FF --on 1960-08-06 -t t.csv")
+      == printed("W1AW/FF: French West Africa (prefix FF)")
+    expect run_command("locate W1AW/FF --on {each("1960-08-07", "2024-03-01")} -t t.csv")
+      == printed("W1AW/FF: no territory (no prefix is listed for that date)")
+  })
+}
