@@ -219,6 +219,14 @@ pub fn Atlas.locate(self, call: Call, date: Date) -> Finding {
     @follows_prefixes(result, calls.whereabouts(call), date)
   }
 
+  // A two-letter suffix never earns a place by its first letter alone. A prefix of one character
+  // is only used if it begins the call sign, or a suffix of another shape.
+  claim if result is :by_prefix(entry) and entry.pattern.size == 1 {
+    any at, part in call.split('/').list() {
+      part.starts_with(entry.pattern) and not (at > 0 and part.bytes is ['A'..='Z', 'A'..='Z'])
+    }
+  }
+
   for form in calls.forms(call) {
     if in_force(@exceptions, form, date) is some(entry) { return :by_exception(entry) }
   }

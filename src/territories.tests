@@ -161,3 +161,53 @@ test "names that read differently are different places" {
 
   expect names.all(name => atlas.lists(name))
 }
+
+// Each prefix is for a territory of its own name.
+fn listing(prefixes: [Text]) -> Atlas {
+  var atlas = Atlas.new()
+  for prefix in prefixes {
+    atlas.add(:prefix, Entry { pattern: Call(prefix), territory: Territory(prefix) })
+  }
+
+  atlas
+}
+
+const letters: List<Text> = "ABCDEFGHIJKLMNOPQRSTUVWXYZ".chars.map(letter => "{letter}")
+
+test "a suffix of any two letters is a place just while those very letters are listed" {
+  last_day = day("1999-12-31")
+  next_day = day("2000-01-01")
+  first = each(letters)
+  for second in letters {
+    pair = Call(first + second)
+    if pair is "AE" | "AG" | "AM" | "KT" | "LH" | "MM" | "YL" { continue }
+
+    var atlas = listing([first, "9A"])
+    entry = Entry { pattern: pair, territory: "Listed", period: Period { to: last_day } }
+    atlas.add(:prefix, entry)
+    for suffixes in ["{pair}", "{pair}/P", "QRP/{pair}"] {
+      expect atlas.locate(Call("9A1A/{suffixes}"), last_day) == :by_prefix(entry)
+      expect atlas.locate(Call("9A1A/{suffixes}"), next_day) == :unlisted
+    }
+
+    expect atlas.locate(Call("{pair}/9A1A"), next_day).territory() == first
+    atlas.add(:exception, Entry { pattern: Call("9A1A/{pair}"), territory: "9A" })
+    expect atlas.locate(Call("9A1A/{pair}/P"), next_day).territory() == "9A"
+  }
+}
+
+test "a suffix of any other shape goes by its longest listed prefix" {
+  suffix = each("F", "F5", "FF5", "4X", "MM0", "MM4", "MM12", "AM1")
+  atlas = listing(letters + ["4"])
+  expect atlas.locate(Call("LU1ABC/{suffix}"), day("2020-01-01")).territory() == suffix[..1]
+}
+
+test "a ship's region makes no difference, wherever the suffix stands" {
+  var atlas = listing(letters + ["MM", "MM1", "MM2", "MM3"])
+  atlas.add(:exception, Entry { pattern: "G4ABC", territory: "F" })
+  ship = "{each("G4ABC", "DL/G4ABC", "G4ABC/P", "G4ABC/4", "JY1")}/MM{each("", "1", "2", "3")}"
+  expect atlas.locate(Call(ship + each("", "/QRP", "/DL")), day("2020-01-01")) == :at_sea_or_aloft
+
+  atlas.add(:exception, Entry { pattern: Call(ship), territory: "K" })
+  expect atlas.locate(Call("{ship}/P"), day("2020-01-01")).territory() == "K"
+}
