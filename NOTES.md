@@ -1,7 +1,6 @@
 # Notes
 
 ## Open questions about the spec
-- **Is an unknown suffix of one or two letters a place?** Yes, so DL1ABC/FF (a nature reserve) and LU1ABC/F (a province) count for France, and G4ABC/MM2 for Scotland, unless each has an exception. The alternative is more notes, or no territory unless the tables list just that suffix.
 - **If two services confirm one contact with slightly different times, is that one confirmation?** No, it's two. The second can validate another contact with that station within the tolerance, which only brings a further credit across a midnight when a prefix or an award's dates change. Merging them could lose a real second confirmation.
 - **How small is a small clock difference?** Up to and including 30 minutes, unless the operator sets another tolerance.
 - **Does a confirmation from W1AW validate a contact with W1AW/P?** No. A suffix can change the territory (3D2AG is in Fiji, and 3D2AG/P on Rotuma), so call signs have to be the same. It's shown as a near match.
@@ -20,12 +19,13 @@
 6. I get credit for every place where I have a confirmed contact that meets the conditions, and for no other.
 7. I'm only told that I've earned an award when every one of its categories has enough places.
 8. A contact is only confirmed by a record that says that a confirmation was received, and that isn't a listener's report.
+9. A two-letter suffix never earns me a place by its first letter alone.
 
 ## Other rules
 ### Call signs
 - A prefix may stand before or after the home call. If both parts look alike, as in VP2E/K1A, the one that the tables list as a prefix decides. If that doesn't settle it, or there are three such parts, the contact has no territory.
 - A part that ends in a digit is taken for a prefix. So a home call such as JY1 or TM100 may need an exception when it's abroad: W4/JY1 has no territory, and VP2E/JY1 is looked up as JY1.
-- A station away from home under an unlisted prefix has no territory, and nor has one that signs /MM or /AM, unless an exception gives it one.
+- A station away from home under an unlisted prefix has no territory, and nor has one that signs /MM, /MM1, /MM2, /MM3 or /AM, unless an exception gives it one.
 - A lone digit replaces the call's whole number, so UA1ABC/9 and UA100AB/9 are looked up as UA9. A digit in a country's own prefix stays, so S51A/3 is S53 and C4A/2 is C42. The letters after the number are dropped even in the home area, so UA9XYZ/9 isn't under UA9X. For a United States call it means the mainland.
 - These suffixes don't move a station: P, M, A, B, J, R, T, LH, YL, AE, AG, KT, any word of three or more letters, and any number of two or more digits.
 - Of the prefixes in force on the day, the longest wins. Of the exceptions, the one that keeps the most suffixes wins.

@@ -19,6 +19,8 @@ The first run prints [sample/report.txt](sample/report.txt), and the second `DL/
 - **A territory table** is CSV, with a header that names the columns `match,territory,from,to`. A match is a prefix such as `KH6`, or an exception such as `=KH6XX`. An empty territory means that it counts for none.
 - **The awards** are a JSON list. An award has a `name` and `categories`, and may be limited by `from`, `to` and `territories`. A category has a `name` and the number of places `needed`, and may be limited by `bands` and `modes` (`cw`, `phone`, `digital`, `image`). An award is earned when all its categories are complete.
 
+A call sign can't settle what its suffix means. A suffix of two letters names a place only if the tables list those very letters as a prefix on that day, so W1AW/DL is in Germany, and DL1ABC/FF has no territory. That rule doesn't reach a suffix of one letter: LU1ABC/F, in a province of Argentina, counts for France unless it has an exception.
+
 [NOTES.md](NOTES.md) has the finer rules, and the questions that the spec left open.
 
 ## The library
@@ -58,7 +60,8 @@ These hold for every input, whenever the library returns an answer. They start f
 **Territories**
 - The tables hold just the rows that were added, and never put one prefix or exception in two territories on one day. No territory has two spellings that are alike. That names are alike when they differ only in case, spacing or unseen characters is only tested.
 - An exception for a call sign, on its dates, decides the territory whatever the prefixes say. As final notes such as /P are dropped, the fullest form that has an exception wins. Which suffixes are notes is only tested.
-- Otherwise the longest prefix in force decides, for the part of the call sign that names the place. Picking that part is only tested.
+- Otherwise the longest prefix in force decides, for the part of the call sign that names the place. Where that part has to be listed just as it is, it decides exactly when it's listed on that day. Picking that part, and which of those rules it gets, is only tested.
+- A two-letter suffix never earns a place by its first letter alone.
 - The row that's used is in the tables, and is in force on that day.
 
 **Credits**

@@ -16,6 +16,7 @@ pub fn parse(text: Str) -> Call? { Call.of(text.trim().upper_ascii()) }
 
 pub type Whereabouts =
   | under(Text)         // The station is in the territory of this text's longest listed prefix.
+  | exactly(Text)       // It's in this very prefix's territory, and a shorter prefix won't do.
   | either(Text, Text)  // One is a prefix and the other the home call, but they look alike.
   | at_sea_or_aloft
   | unclear
@@ -25,7 +26,9 @@ pub fn whereabouts(call: Call) -> Whereabouts {
 
   // The first part is never a note: in MM/W1AW, MM is Scotland.
   suffixes = parts[1..]
-  if suffixes.any(suffix => suffix is "MM" | "AM") { return :at_sea_or_aloft }
+  if suffixes.any(suffix => suffix is "MM" | "MM1" | "MM2" | "MM3" | "AM") {
+    return :at_sea_or_aloft
+  }
 
   first = parts[0]
   match suffixes.filter(suffix => not is_note(suffix)) {
@@ -39,6 +42,8 @@ fn whereabouts_of_two(first: Str, second: Str) -> Whereabouts {
   if second.size == 1 and second[0].is_digit() { return in_call_area(first, second) }
 
   match (is_whole_call(first), is_whole_call(second)) {
+    // Two letters may not be a place at all: DL1ABC/FF is in a nature reserve, and not France (F).
+    (true, false) if second.bytes is ['A'..='Z', 'A'..='Z'] => :exactly(second)
     (true, false) => :under(second)
     (false, true) => :under(first)
     else => :either(first, second)

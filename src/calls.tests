@@ -14,10 +14,14 @@ test "the notes are a few short ones, long words and numbers" {
   expect forms("DL1ABC/{note}") == ["DL1ABC/{note}", "DL1ABC"]
 }
 
-test "any other one or two letters are a prefix" {
+test "any other letter is a prefix, and any other two have to be listed as they are" {
   letters = "ABCDEFGHIJKLMNOPQRSTUVWXYZ".chars.map(letter => "{letter}")
   suffixes = letters + letters.flat_map(first => letters.map(second => first + second))
-  others = suffixes.filter(suffix => whereabouts(Call("W1AW/{suffix}")) != :under(suffix))
+  others = suffixes.filter(suffix => {
+    place: Whereabouts = if suffix.size == 1 { :under(suffix) } else { :exactly(suffix) }
+    whereabouts(Call("W1AW/{suffix}")) != place
+  })
+
   expect others.join(" ") == "A B J M P R T AE AG AM KT LH MM YL"
 }
 

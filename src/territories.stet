@@ -244,6 +244,11 @@ fn Atlas.locate_by_prefix(self, place: Whereabouts, date: Date) -> Finding {
     } else {
       :unlisted
     }
+    :exactly(text) => if in_force(@prefixes, text, date) is some(entry) {
+      :by_prefix(entry)
+    } else {
+      :unlisted
+    }
     :either(a, b) => match (in_force(@prefixes, a, date), in_force(@prefixes, b, date)) {
       (some(entry), none) | (none, some(entry)) => :by_prefix(entry)
       else => :unclear
@@ -260,6 +265,8 @@ spec fn Atlas.follows_prefixes(self, found: Finding, place: Whereabouts, date: D
       and text.starts_with(entry.pattern)
       and @knows_no_prefix(text, entry.pattern.size, date)
     (:under(text), :unlisted) => @knows_no_prefix(text, 0, date)
+    (:exactly(text), :by_prefix(entry)) => @has(:prefix, entry) and entry.pattern == text
+    (:exactly(text), :unlisted) => not @knows(:prefix, text, date)
     (:either(a, b), :by_prefix(entry)) => @has(:prefix, entry)
       and (entry.pattern == a or entry.pattern == b)
       and @knows(:prefix, a, date) != @knows(:prefix, b, date)
