@@ -434,3 +434,34 @@ test "a suffix whose prefix has lapsed doesn't fall back on its first letter" wi
       == printed("W1AW/FF: no territory (no prefix is listed for that date)")
   })
 }
+
+test "OFDM and numbered PSK and MFSK modes are digital" with scenarios {
+  with_seven_places(3, () => {
+    write_award(`{"name": "Digital", "needed": 3, "modes": ["digital"]}`)
+    write_records("log.adi", [
+      adif_record("DL1ABC", "1000", "PSK250"),
+      adif_record("JA1AAA", "1100", "ofdm"),
+      adif_record("F5DDD", "1200", "MFSK32"),
+    ])
+    write_records("qsl.adi", [
+      adif_record("DL1ABC", "1000", "bpsk250", received),
+      adif_record("JA1AAA", "1100", "DATA", received),
+      adif_record("F5DDD", "1200", "QPSK500", received),
+    ])
+    expect run_command(report_command) == printed("""
+      3 contacts, 3 confirmed. 0 confirmations left over.
+
+      Awards
+        Places: EARNED
+          Digital: 3 of 3
+      """)
+  })
+}
+
+test "a slip in a mode's number is refused" with scenarios {
+  with_seven_places(1, () => {
+    write_file("log.adi", adif_record("DL1ABC", "1000", "PSK25O"))
+    write_file("qsl.adi", adif_record("DL1ABC", "1000", "PSK", received))
+    expect run_command(report_command) == refusal(`log.adi: line 1: "PSK25O" isn't a valid MODE`)
+  })
+}
