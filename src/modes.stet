@@ -41,3 +41,27 @@ test "no mode is in the wrong group, or in two" {
   expect by_name.count((_, mode) => mode != :digital) == 18
   expect by_name.size == Mode.all.sum(mode => names(mode).size)
 }
+
+test "PSK and MFSK are digital with any number, in any case" (number: u32, small_letters: u8) {
+  family = each("PSK", "BPSK", "QPSK", "MFSK")
+  at = Int(small_letters) % (family.size + 1)
+  expect group_of("{family[..at].lower_ascii()}{family[at..]}{each("", "0")}{number}") == :digital
+}
+
+test "a number doesn't make any other name a mode" (number: u32) {
+  expect group_of("{each("", "PKS", "8PSK", "XPSK", "OFDM", "CW", "SSB")}{number}") is none
+
+  family = each("PSK", "BPSK", "QPSK", "MFSK")
+  for rest in [
+    "{number}O",
+    "{number}.5",
+    "-{number}",
+    "+{number}",
+    " {number}",
+    "{number}\u{663}",
+  ] {
+    expect group_of(family + rest) is none
+  }
+}
+
+expect group_of(each("BPSK", "QPSK")) is none
