@@ -36,6 +36,9 @@
 - Confirmations with the same call sign, band, mode group and time are one confirmation. A contact that's logged twice is two contacts.
 - As many contacts as possible are confirmed, and then by the closest times. The order of the records doesn't matter.
 
+### Modes
+- OFDM is digital, and so is PSK, BPSK, QPSK or MFSK followed by digits alone, in any case. BPSK and QPSK need at least one digit.
+
 ### The report
 - A near match differs in just one way. Each unconfirmed contact shows at most one, the first of these: another portable form, the time (up to 24 hours past the tolerance), the band, the mode, one slip in the call sign, or a confirmation that agrees but validates another contact. All but the last are looked for only among the confirmations that are left over.
 - A lead is the unconfirmed contacts that would bring the same credits, latest first, and each lead is judged alone. Ties go to the one that would earn more awards, then fill more categories, and then by territory.
