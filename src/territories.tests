@@ -211,3 +211,13 @@ test "a ship's region makes no difference, wherever the suffix stands" {
   atlas.add(:exception, Entry { pattern: Call(ship), territory: "K" })
   expect atlas.locate(Call("{ship}/P"), day("2020-01-01")).territory() == "K"
 }
+
+test "a prefix with a slash is refused, and leaves the tables as they were" {
+  var atlas = sample()
+  rotuma = Entry { pattern: "3D2AG/P", territory: "Rotuma" }
+  expect atlas.add(:prefix, rotuma) fails _
+  expect atlas == sample() and not atlas.lists("Rotuma")
+
+  atlas.add(:exception, rotuma)
+  expect atlas.locate("3D2AG/P", day("2020-01-01")) == :by_exception(rotuma)
+}
