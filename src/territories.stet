@@ -40,6 +40,9 @@ pub type Atlas {
     every entry in entries { entry.pattern == pattern }
   }
 
+  // No prefix spans two parts of a call sign.
+  claim every pattern, _ in @prefixes { not pattern.has('/') }
+
   // Each territory has one spelling.
   claim is_spelled_as(@exceptions, @spellings) and is_spelled_as(@prefixes, @spellings)
 
@@ -119,6 +122,8 @@ pub fn Atlas.add(edit self, kind: Kind, entry: Entry) {
           or (succeeds and other_kind == kind and other == entry))
     }
   }
+
+  claim if fails { identical(self, old self) }
 
   // A row is refused just when it respells a territory, or disagrees with a row on some day.
   claim fails

@@ -221,3 +221,19 @@ test "a prefix with a slash is refused, and leaves the tables as they were" {
   atlas.add(:exception, rotuma)
   expect atlas.locate("3D2AG/P", day("2020-01-01")) == :by_exception(rotuma)
 }
+
+test "a row is accepted just when it would apply to the call sign that it spells" (
+  picks: List<u8>,
+) {
+  pieces = ["/", "/P", "/MM", "F", "4", "KH6", "3D2AG"]
+  pattern = calls.parse(picks.map(pick => pieces[Int(pick) % pieces.size]).join("")) else return
+  entry = Entry { pattern, territory: "Rotuma" }
+  kind = each(Kind.all)
+  var atlas = Atlas.new()
+  atlas.add(kind, entry) catch _ {
+    expect kind is :prefix and pattern.has('/') and atlas == Atlas.new()
+    return
+  }
+
+  expect atlas.locate(pattern, day("2020-01-01")).territory() == "Rotuma"
+}
