@@ -51,5 +51,5 @@
 - A record may not repeat a field that's read. The three marks and the two listeners' flags count as read, here and in the next rule, even in the log.
 - A length that ends inside another field is refused, unless only skipped fields are affected. One that swallows whole fields can't be noticed.
 - Tables may not put one prefix or exception in two territories on the same day, or have two names that differ only in case, in the kind or number of spaces, in characters that can't be seen, or in how an accent was typed.
-- A CSV table may not have a prefix with a slash, since it would never apply. `Atlas.add` doesn't check for one.
+- A prefix may not have a slash, in a CSV table or through `Atlas.add`, since it would never apply. An exception may.
 - An award may not have an unknown field or an empty list, or name a territory that no table has.

@@ -175,6 +175,7 @@ test "each kind of bad file is refused in words, and no report is printed" with 
         `line 1: "240301" isn't a valid QSO_DATE`,
       ),
       ("-t", header + "DK,GERMANY,,", `line 2: "GERMANY" is spelled Germany in an earlier row`),
+      ("-t", header + "fr/g,Glorioso,,", "line 2: fr/g is neither a prefix nor = and a call sign"),
       ("-t", header + "D?,Germany,,", `line 2: "D?" is neither a prefix nor = and a call sign`),
       (
         "-t",

@@ -67,13 +67,20 @@ spec fn is_consistent(entries: [Entry]) -> Bool {
 
 pub type Kind = exception | prefix
 
-pub type Conflict = overlap(pattern: Text) | respelled(name: Text, known_as: Text)
+// A prefix is compared with one part of a call sign, so one with a slash would never apply.
+pub fn Kind.allows(self, pattern: Call) -> Bool { self is :exception or not pattern.has('/') }
+
+pub type Conflict =
+  | overlap(pattern: Text)
+  | respelled(name: Text, known_as: Text)
+  | slash_in_prefix(pattern: Text)
 
 Conflict is Shown {
   fn text(self) -> LogLine {
     match self {
       :overlap(pattern) => "an earlier row puts {pattern} elsewhere on some of these days"
       :respelled(name, known_as) => "{name} is spelled {known_as} in an earlier row"
+      :slash_in_prefix(pattern) => "{pattern} has a slash, so it can only be an exception"
     }
   }
 }
@@ -125,11 +132,16 @@ pub fn Atlas.add(edit self, kind: Kind, entry: Entry) {
 
   claim if fails { identical(self, old self) }
 
-  // A row is refused just when it respells a territory, or disagrees with a row on some day.
+  // A row is refused just when it's a prefix with a slash, respells a territory, or disagrees with
+  // a row on some day.
   claim fails
-    == ((old self).respells(entry) or any other in (old self).rows(kind, entry.pattern) {
-      other.territory != entry.territory and other.period.overlaps(entry.period)
-    })
+    == ((kind is :prefix and entry.pattern.has('/'))
+      or (old self).respells(entry)
+      or any other in (old self).rows(kind, entry.pattern) {
+        other.territory != entry.territory and other.period.overlaps(entry.period)
+      })
+
+  if not kind.allows(entry.pattern) { fail Conflict.slash_in_prefix(entry.pattern) }
 
   // Two spellings of one territory would count as two places.
   if entry.territory is some(name)

@@ -215,7 +215,7 @@ test "a ship's region makes no difference, wherever the suffix stands" {
 test "a prefix with a slash is refused, and leaves the tables as they were" {
   var atlas = sample()
   rotuma = Entry { pattern: "3D2AG/P", territory: "Rotuma" }
-  expect atlas.add(:prefix, rotuma) fails _
+  expect atlas.add(:prefix, rotuma) fails Conflict.slash_in_prefix("3D2AG/P")
   expect atlas == sample() and not atlas.lists("Rotuma")
 
   atlas.add(:exception, rotuma)

@@ -52,9 +52,7 @@ fn missing_column(header: [Text]) -> Text? {
 fn add_row(edit atlas: Atlas, row: Row) {
   kind: Kind = if row.pattern.starts_with("=") { :exception } else { :prefix }
   pattern = calls.parse(row.pattern.trim_prefix("=")) else fail Problem.bad_pattern(row.pattern)
-
-  // A prefix is compared with one part of a call sign, so one with a slash would never apply.
-  if kind is :prefix and pattern.has('/') { fail Problem.bad_pattern(row.pattern) }
+  if not kind.allows(pattern) { fail Problem.bad_pattern(row.pattern) }
   if not periods.is_in_order(row.from, row.to) { fail Problem.backward_dates }
 
   period = Period { from: row.from, to: row.to }
