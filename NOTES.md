@@ -1,14 +1,7 @@
 # Notes
 
 ## Open questions about the spec
-- **If two services confirm one contact with slightly different times, is that one confirmation?** No, it's two. The second can validate another contact with that station within the tolerance, which only brings a further credit across a midnight when a prefix or an award's dates change. Merging them could lose a real second confirmation.
-- **How small is a small clock difference?** Up to and including 30 minutes, unless the operator sets another tolerance.
-- **Does a confirmation from W1AW validate a contact with W1AW/P?** No. A suffix can change the territory (3D2AG is in Fiji, and 3D2AG/P on Rotuma), so call signs have to be the same. It's shown as a near match.
-- **If a confirmation agrees with two contacts, should it go to the one that brings a new place?** No. Pairing goes by times alone, so with a contact on each side of the midnight when a prefix changes hands or an award begins, the closer one gets it, or the earlier in a tie. The other is shown as a near match.
-- **Does an exception for KC4AAA cover DL/KC4AAA?** No. It covers that call sign, with or without final notes such as /P. Any other form is another call sign, and can have its own exception. That includes KC4AAA/4, and the same parts in another order, so an exception for W1AW/KH6 covers neither KH6/W1AW nor W1AW/P/KH6.
-- **How fine is a mode?** Records are paired and credited by mode group: CW, phone, digital or image. So there can be a digital award, but not one for RTTY alone.
-- **What's a place?** A territory in the tables. Zones, states and grid squares aren't read from the log. Names that differ in an accent or in punctuation, such as Curaçao and Curacao, are two places.
-- **Does the operator's own call sign matter?** No. Every record is taken to be hers, and `STATION_CALLSIGN` isn't read, so an operator whose call signs earn separate awards has to keep separate files.
+There are none.
 
 ## Rules that must always hold
 1. One confirmation validates at most one contact, even if I supply it twice.
@@ -29,14 +22,24 @@
 - A lone digit replaces the call's whole number, so UA1ABC/9 and UA100AB/9 are looked up as UA9. A digit in a country's own prefix stays, so S51A/3 is S53 and C4A/2 is C42. The letters after the number are dropped even in the home area, so UA9XYZ/9 isn't under UA9X. For a United States call it means the mainland.
 - These suffixes don't move a station: P, M, A, B, J, R, T, LH, YL, AE, AG, KT, any word of three or more letters, and any number of two or more digits.
 - Of the prefixes in force on the day, the longest wins. Of the exceptions, the one that keeps the most suffixes wins.
+- An exception covers its call sign, with or without final notes such as /P. Any other form is another call sign, and can have its own exception. So one for KC4AAA covers neither DL/KC4AAA nor KC4AAA/4, and one for W1AW/KH6 covers neither KH6/W1AW nor W1AW/P/KH6.
+- Every record is taken to be the operator's, and `STATION_CALLSIGN` isn't read, so an operator whose call signs earn separate awards has to keep separate files.
+
+### Places
+- A place is a territory in the tables. Zones, states and grid squares aren't read from the log. Names that differ in an accent or in punctuation, such as Curaçao and Curacao, are two places.
 
 ### Confirmations
 - An empty mark is absent, and case doesn't matter. One Y or V is enough, whatever the other marks say, and a record is one confirmation however many it has.
 - A record that isn't a confirmation isn't counted as left over, and its call sign, time, band and mode aren't checked. In the log, marks and listeners' flags mean nothing.
 - Confirmations with the same call sign, band, mode group and time are one confirmation. A contact that's logged twice is two contacts.
+- Two records at different times are two confirmations, even if two services sent them for one contact. The second can validate another contact with that station within the tolerance.
+- Clocks may differ by up to and including 30 minutes, unless the operator sets another tolerance.
+- Call signs have to be the same, since a suffix can change the territory (3D2AG is in Fiji, and 3D2AG/P on Rotuma). A confirmation from W1AW is only a near match for a contact with W1AW/P, and so is one from G4ABC/MM for G4ABC/MM2.
 - As many contacts as possible are confirmed, and then by the closest times. The order of the records doesn't matter.
+- Pairing goes by times alone, and not by which contact would bring a new place. With a contact on each side of the midnight when a prefix changes hands or an award begins, the closer one gets the confirmation, or the earlier in a tie. The other is shown as a near match.
 
 ### Modes
+- Records are paired and credited by mode group: CW, phone, digital or image. So there can be a digital award, but not one for RTTY alone.
 - OFDM is digital, and so is PSK, BPSK, QPSK or MFSK followed by digits alone, in any case. BPSK and QPSK need at least one digit.
 
 ### The report
