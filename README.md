@@ -61,8 +61,8 @@ These hold for every input, whenever the library returns an answer. They start f
 - The tables hold just the rows that were added, and never put one prefix or exception in two territories on one day. No territory has two spellings that are alike. That names are alike when they differ only in case, spacing or unseen characters is only tested.
 - No prefix in the tables has a slash, and a row that `Atlas.add` refuses leaves them unchanged.
 - An exception for a call sign, on its dates, decides the territory whatever the prefixes say. As final notes such as /P are dropped, the fullest form that has an exception wins. Which suffixes are notes is only tested.
-- Otherwise the longest prefix in force decides, for the part of the call sign that names the place. Where that part has to be listed just as it is, it decides exactly when it's listed on that day. Picking that part, and which of those rules it gets, is only tested.
-- A two-letter suffix never earns a place by its first letter alone.
+- Otherwise the longest prefix in force decides, for the part of the call sign that names the place. If that part is a two-letter suffix, it decides just when those very letters are listed on that day. Picking that part, and telling whether it's such a suffix, is only tested.
+- A two-letter suffix never earns a place by its first letter alone. Where another part of the call sign begins with the same letter, as in F5ABC/FF, that's only tested.
 - The row that's used is in the tables, and is in force on that day.
 
 **Credits**
