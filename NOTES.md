@@ -1,18 +1,20 @@
 # Notes
 
 ## Open questions about the spec
-There are none.
+- A contact may be logged twice, to the second, with different places, as for a station on the line between two grids. If only one confirmation arrives, which entry does it validate? The places mustn't decide, so for now the entries' positions in the log do. The credits are the same either way, but the other entry is the one that's judged as a lead.
 
 ## Rules that must always hold
 1. One confirmation validates at most one contact, even if I supply it twice.
 2. A contact is only confirmed by a record of the same call sign, band and mode, at nearly the same time.
 3. A contact's territory is the one that its call sign had on the day of the contact.
 4. An exception for a call sign always beats a prefix.
-5. A place counts once in each award category, however often I contacted it.
-6. I get credit for every place where I have a confirmed contact that meets the conditions, and for no other.
+5. A place of any kind counts once in each award category, however often I contacted it.
+6. I get credit for every place that a confirmed contact brings, if it meets the conditions, and for no other.
 7. I'm only told that I've earned an award when every one of its categories has enough places.
 8. A contact is only confirmed by a record that says that a confirmation was received, and that isn't a listener's report.
 9. A two-letter suffix never earns me a place by its first letter alone.
+10. A state, zone or grid is only credited when the confirmation that validates the contact gives it.
+11. What `STATE`, `CQZ` and `GRIDSQUARE` say never changes which contacts are confirmed.
 
 ## Other rules
 ### Call signs
@@ -26,16 +28,20 @@ There are none.
 - Every record is taken to be the operator's, and `STATION_CALLSIGN` isn't read, so an operator whose call signs earn separate awards has to keep separate files.
 
 ### Places
-- A place is a territory in the tables. Zones, states and grid squares aren't read from the log. Names that differ in an accent or in punctuation, such as Curaçao and Curacao, are two places.
+- A place is a territory in the tables, a state, a CQ zone or a grid square, and an award counts one kind. Territories whose names differ in an accent or in punctuation, such as Curaçao and Curacao, are two places.
+- A state's letters are A to Z, and a zone may have any number of leading zeros. Spaces around a value are dropped, in an award's `places` too, where a place that's listed twice counts once.
+- Within an award for states, one code is one place, whichever of its territories it's in. Nothing checks that a state, zone or grid lies in the contact's territory.
+- A contact with no territory, for whatever reason, never brings a state or a zone. It can bring a grid, unless the award lists `territories`.
 
 ### Confirmations
 - An empty mark is absent, and case doesn't matter. One Y or V is enough, whatever the other marks say, and a record is one confirmation however many it has.
 - A record that isn't a confirmation isn't counted as left over, and its call sign, time, band and mode aren't checked. In the log, marks and listeners' flags mean nothing.
-- Confirmations with the same call sign, band, mode group and time are one confirmation. A contact that's logged twice is two contacts.
-- Two records at different times are two confirmations, even if two services sent them for one contact. The second can validate another contact with that station within the tolerance.
+- Confirmations with the same call sign, band, mode group and time are one confirmation, even across files. It gives whatever places any of them gives, but none of a kind on which two disagree, however many others agree. A value that doesn't fit disagrees with nothing.
+- A contact that's logged twice is two contacts.
+- Two records at different times are two confirmations, even if two services sent them for one contact. The second can validate another contact with that station within the tolerance, and lends no places to the first.
 - Clocks may differ by up to and including 30 minutes, unless the operator sets another tolerance.
 - Call signs have to be the same, since a suffix can change the territory (3D2AG is in Fiji, and 3D2AG/P on Rotuma). A confirmation from W1AW is only a near match for a contact with W1AW/P, and so is one from G4ABC/MM for G4ABC/MM2.
-- As many contacts as possible are confirmed, and then by the closest times. The order of the records doesn't matter.
+- As many contacts as possible are confirmed, and then by the closest times. The order of the records doesn't matter, except between two entries of the log that differ only in their places.
 - Pairing goes by times alone, and not by which contact would bring a new place. With a contact on each side of the midnight when a prefix changes hands or an award begins, the closer one gets the confirmation, or the earlier in a tie. The other is shown as a near match.
 
 ### Modes
@@ -44,15 +50,18 @@ There are none.
 
 ### The report
 - A near match differs in just one way. Each unconfirmed contact shows at most one, the first of these: another portable form, the time (up to 24 hours past the tolerance), the band, the mode, one slip in the call sign, or a confirmation that agrees but validates another contact. All but the last are looked for only among the confirmations that are left over.
-- A lead is the unconfirmed contacts that would bring the same credits, latest first, and each lead is judged alone. Ties go to the one that would earn more awards, then fill more categories, and then by territory.
+- A lead is the unconfirmed contacts that would bring the same credits, latest first, and each lead is judged alone. Ties go to the one that would earn more awards, then fill more categories, and then by the text of its places, as in `Hawaii + HI + Zone 31`.
+- A lead goes by the places in the log, and its heading has just those that would advance an award, in the order territory, state, zone, grid.
+- "Confirmed without the place" has a line for each place in the log that the contact's confirmation doesn't give, if it would advance an award as a lead does. The lines are in order of time, call sign, band and mode, and then state, zone, grid. `--top` doesn't limit them.
 - Awards or categories may share a name, and are still counted apart, so two leads can have the same heading.
-- A credited place is shown with its earliest confirmed contact.
+- A credited place is shown with the earliest confirmed contact that brings it. An award's `places` that have no credit are shown as missing, even in a category that's complete.
 
 ### Refusals
 - One bad record or row stops the run, and nothing is skipped. That includes an unknown mode or band, and a file that ends inside a record. `BAND` wins over `FREQ`.
 - Each file of confirmations is judged alone for having no marks. One with no records, or only denials, is read.
-- A record may not repeat a field that's read. The three marks and the two listeners' flags count as read, here and in the next rule, even in the log.
+- A record may not repeat a field that's read. The three marks, the two listeners' flags and the three places count as read, here and in the next rule, in any record of either file.
 - A length that ends inside another field is refused, unless only skipped fields are affected. One that swallows whole fields can't be noticed.
 - Tables may not put one prefix or exception in two territories on the same day, or have two names that differ only in case, in the kind or number of spaces, in characters that can't be seen, or in how an accent was typed.
 - A prefix may not have a slash, in a CSV table or through `Atlas.add`, since it would never apply. An exception may.
-- An award may not have an unknown field or an empty list, or name a territory that no table has.
+- A state, zone or grid that doesn't fit is taken as absent, and one in a file's header is passed over.
+- An award may not have an unknown field or an empty list, or name a territory that no table has. It may not count states without `territories`, or have `places` that don't fit its kind, or any if it counts territories. `counts` is in lower case.
