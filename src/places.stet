@@ -1,0 +1,52 @@
+// The kinds of place that awards count, and the states, zones and grid squares that records give.
+
+// Several places are always shown in this order.
+pub type Kind = territories | states | zones | grids
+
+// A place's name as it's shown, such as Hawaii, HI, Zone 31 or BL11. Within a kind, each place has
+// just one.
+pub type Place = Text
+
+// What one record gives. A log may have millions of records, so this holds no Text.
+pub type Places { state: State? = none, zone: Zone? = none, grid: Grid? = none }
+
+type State = [u8; 3]  // It's padded with spaces.
+type Zone = u8 where 1 <= it <= 40
+type Grid = [u8; 4]
+
+// Takes values as they're written in ADIF. One that doesn't fit is taken as absent.
+pub fn Places.new(state: Str = "", zone: Str = "", grid: Str = "") -> Places {
+  Places {
+    state: parse_state(state.trim()),
+    zone: parse_zone(zone.trim()),
+    grid: parse_grid(grid.trim()),
+  }
+}
+
+fn parse_state(text: [u8]) -> State? {
+  if not (1 <= text.size <= 3 and text.all(byte => byte.is_letter() or byte.is_digit())) {
+    return none
+  }
+
+  var state: State = [' '; 3]
+  for at, byte in text { state[at] = byte.upper_ascii() }
+  state
+}
+
+fn parse_zone(text: [u8]) -> Zone? { Zone.of(try text.parse_digits(10)) }
+
+fn parse_grid(text: [u8]) -> Grid? {
+  [first, second, third, fourth, ..] = text else return none
+  grid = [first.upper_ascii(), second.upper_ascii(), third, fourth]
+  if grid is ['A'..='R', 'A'..='R', '0'..='9', '0'..='9'] { grid } else { none }
+}
+
+// A record gives no territory, as that comes from its call sign.
+pub fn Places.get(self, kind: Kind) -> Place? {
+  match kind {
+    :territories => none
+    :states => @state.map(state => state.trim().utf8_lossy())
+    :zones => @zone.map(zone => "Zone {Int(zone).zero_pad(2)}")
+    :grids => @grid.map(grid => grid.utf8_lossy())
+  }
+}
