@@ -1,4 +1,5 @@
 // Decides which confirmation validates which contact.
+import ./places { Places }
 import ./records { Record }
 
 part proofs/pairing
@@ -25,32 +26,35 @@ pub fn agrees(contact: Record, confirmation: Record, tolerance: Tolerance) -> Bo
       and contact.at - confirmation.at <= tolerance
       and confirmation.at - contact.at <= tolerance)
 
-  contact.gap(confirmation) <= tolerance and Record { ..confirmation, at: contact.at } == contact
+  contact.gap(confirmation) <= tolerance
+    and Record { ..confirmation, at: contact.at }.repeats(contact)
 }
 
 // Confirms as many contacts as can be confirmed, and of the ways to do that, takes the one whose
-// clock differences add up to the least. The order of the records doesn't matter.
+// clock differences add up to the least. Places play no part. The order of the records doesn't
+// matter, except that it decides between two entries of the log that differ only in their places.
 pub fn pair_up(log: [Record], confirmations: [Record], tolerance: Tolerance) -> Pairing {
   claim every pair in result.pairs {
     log.has(pair.contact)
-      and confirmations.has(pair.confirmation)
+      and is_merged(pair.confirmation, confirmations)
       and agrees(pair.contact, pair.confirmation, tolerance)
   }
 
-  // This compares confirmations by what they say, so it covers one that was supplied twice.
-  claim result.pairs.all_distinct(pair => pair.confirmation)
+  // This compares confirmations by what they say, so it covers one that was supplied twice, even
+  // with other places.
+  claim result.pairs.all_distinct(pair => pair.confirmation.sort_key())
 
   // Each entry of the log is in one pair or else is unconfirmed. None is lost or used twice.
   claim every record: Record { times_as_contact(result, record) == log.count_of(record) }
 
   // Likewise each confirmation is in one pair or else is spare, however often it was supplied.
   claim every record: Record {
-    times_as_confirmation(result, record) == Int(confirmations.has(record))
+    times_as_confirmation(result, record) == Int(merge(confirmations).has(record))
   }
 
   // No other way to pair them confirms more contacts, or as many with closer times.
   claim every rival: List<Pair> {
-    if is_allowed(rival, log, confirmations, tolerance) { is_no_better(rival, result.pairs) }
+    if is_allowed(rival, log, merge(confirmations), tolerance) { is_no_better(rival, result.pairs) }
   }
 
   // No contact goes unconfirmed while a confirmation that agrees with it is left over.
@@ -61,13 +65,13 @@ pub fn pair_up(log: [Record], confirmations: [Record], tolerance: Tolerance) -> 
   // So a contact is confirmed if it agrees with a confirmation that no other contact does.
   claim every contact in log {
     if has_own_confirmation(contact, log, confirmations, tolerance) {
-      result.pairs.any(pair => pair.contact == contact)
+      result.pairs.any(pair => pair.contact.repeats(contact))
     }
   }
 
   contacts = sorted(log)
-  distinct = sorted(Set.of(confirmations).keys())
-  prove every record: Record { distinct.count_of(record) == Int(confirmations.has(record)) } by {
+  distinct = merge(confirmations)
+  prove every record: Record { distinct.count_of(record) == Int(distinct.has(record)) } by {
     counted_once(distinct, record)
   }
 
@@ -75,13 +79,32 @@ pub fn pair_up(log: [Record], confirmations: [Record], tolerance: Tolerance) -> 
   prove every record: Record { found.pairs.count(pair => pair.confirmation == record) <= 1 }
   proof none_is_used_twice(found.pairs)
   prove every rival: List<Pair> {
-    if is_allowed(rival, log, confirmations, tolerance) { is_no_better(rival, found.pairs) }
+    if is_allowed(rival, log, distinct, tolerance) { is_no_better(rival, found.pairs) }
   } by {
     none_is_better(rival, contacts, distinct, contacts.size, distinct.size, tolerance)
   }
 
   proof nothing_is_left_to_pair(found, contacts, distinct, tolerance)
   found
+}
+
+// Makes one confirmation of the records that are the same but for their places.
+pub fn merge(confirmations: [Record]) -> List<Record> {
+  claim is_in_order(result) and result.all_distinct(record => record.sort_key())
+  claim every merged in result { is_merged(merged, confirmations) }
+  claim every record in confirmations { result.any(merged => merged.repeats(record)) }
+
+  in_order = sorted(confirmations)
+  in_order.chunks_by(record => record.sort_key()).map(copies => Record {
+    ..copies[0],
+    places: Places.agreed(copies.map(record => record.places)),
+  })
+}
+
+// It was supplied, and gives just the places that its copies agree on.
+pub spec fn is_merged(merged: Record, confirmations: [Record]) -> Bool {
+  copies = confirmations.filter(record => record.repeats(merged))
+  copies.size > 0 and merged.places.is_agreed_by(copies.map(record => record.places))
 }
 
 // The pairs agree, and use no contact more often than it was logged, and no confirmation twice.
@@ -106,7 +129,7 @@ pub spec fn has_own_confirmation(
 ) -> Bool {
   any confirmation in confirmations {
     agrees(contact, confirmation, tolerance) and every other in log {
-      other == contact or not agrees(other, confirmation, tolerance)
+      other.repeats(contact) or not agrees(other, confirmation, tolerance)
     }
   }
 }
@@ -135,7 +158,6 @@ fn sorted(unsorted: [Record]) -> List<Record> {
   claim is_in_order(result)
   claim every record: Record { result.count_of(record) == unsorted.count_of(record) }
   claim every record: Record { result.has(record) == unsorted.has(record) }
-  claim if unsorted.all_distinct(record => record) { result.all_distinct(record => record) }
 
   unsorted.sorted_by(record => record.sort_key())
 }

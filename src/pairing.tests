@@ -116,3 +116,56 @@ test "no pairing is better, for every choice among five times" {
     }
   }
 }
+
+fn with_state(time: Str, state: Str) -> Record { Record { ..at(time), places: Places(state) } }
+
+test "a confirmation that's supplied with different places is still one" {
+  zoned = Record { ..at("12:00"), places: Places("OR", "3") }
+  supplied = [with_state("12:00", "WA"), at("12:00"), zoned, with_state("12:00", "WA")]
+  expect pair_up([at("12:00"), at("12:10")], each(supplied, supplied.reversed()), 30m) == Pairing {
+    pairs: [
+      Pair {
+        contact: at("12:00"),
+        confirmation: Record { ..at("12:00"), places: Places(zone: "3") },
+      },
+    ],
+    unconfirmed: [at("12:10")],
+    spare: [],
+  }
+}
+
+test "the closer confirmation validates a contact, though the other has its place" {
+  contact = with_state("12:00", "WA")
+  closer = with_state("12:01", each("", "OR"))
+  expect pair_up([contact], [with_state("12:05", "WA"), closer], 30m).pairs
+    == [Pair { contact, confirmation: closer }]
+}
+
+type State = absent | id | wa
+type Stated = List<(Drawn, State)> where it.size <= 6
+
+fn stated(drawn: Stated) -> List<Record> {
+  drawn.map(((each, state)) => Record { ..each.record(), places: Places(state.name) })
+}
+
+fn bare(record: Record) -> Record { Record { ..record, places: Places() } }
+
+test "places never change the pairing" (log: Stated, confirmations: Stated, tolerance: Minute) {
+  found = pair_up(stated(log), stated(confirmations), tolerance * 1m)
+  expect pair_up(stated(log).map(bare), stated(confirmations).map(bare), tolerance * 1m)
+    == Pairing {
+      pairs: found.pairs.map(pair => Pair {
+        contact: bare(pair.contact),
+        confirmation: bare(pair.confirmation),
+      }),
+      unconfirmed: found.unconfirmed.map(bare),
+      spare: found.spare.map(bare),
+    }
+}
+
+test "nor do they decide which entry is confirmed, of a contact that's logged twice" {
+  card = with_state(each("11:59", "12:00", "12:01"), each("", "ID", "WA"))
+  log = [with_state("12:00", "ID"), with_state("12:00", "WA")]
+  position = log.find(confirmed(log, [card])[0]) else panic("it's logged")
+  expect confirmed(log.reversed(), [card]) == [log.reversed()[position]]
+}

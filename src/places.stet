@@ -50,3 +50,40 @@ pub fn Places.get(self, kind: Kind) -> Place? {
     :grids => @grid.map(grid => grid.utf8_lossy())
   }
 }
+
+pub Places is Shown {
+  fn text(self) -> Text { "{Kind.all.filter_map(kind => @get(kind))}" }
+}
+
+// What several records give together: whatever any gives, but no kind on which two disagree.
+pub fn Places.agreed(all: [Places]) -> Places {
+  claim result.is_agreed_by(all)
+
+  Places {
+    state: undisputed(all, each => each.state),
+    zone: undisputed(all, each => each.zone),
+    grid: undisputed(all, each => each.grid),
+  }
+}
+
+pub spec fn Places.is_agreed_by(self, all: [Places]) -> Bool {
+  is_undisputed(@state, all, each => each.state)
+    and is_undisputed(@zone, all, each => each.zone)
+    and is_undisputed(@grid, all, each => each.grid)
+}
+
+spec fn is_undisputed<T: Exact>(found: T?, all: [Places], value: fn(Places) -> T?) -> Bool {
+  if found is none {
+    every a in all {
+      value(a) is none or any b in all { value(b) is not none and value(b) != value(a) }
+    }
+  } else {
+    (any each in all { value(each) == found })
+      and every each in all { value(each) is none or value(each) == found }
+  }
+}
+
+fn undisputed<T: Plain + Equal>(all: [Places], value: fn(Places) -> T?) -> T? {
+  first = value(try all.first_where(each => value(each) is not none))
+  if all.all(each => value(each) is none or value(each) == first) { first } else { none }
+}

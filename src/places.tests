@@ -27,3 +27,18 @@ test "each kind has its own value" {
   expect Kind.all.map(kind => given.get(kind) else "none") == ["none", "10", "Zone 25", "PM95"]
   expect Kind.all.all(kind => Places().get(kind) is none)
 }
+
+test "records together give what any gives, unless two disagree" {
+  expect Places.agreed([Places("CT", grid: "FN31pr"), Places(), Places("??", "05", "fn31")])
+    == Places("CT", "5", "FN31")
+
+  washington = Places("WA", "3")
+  oregon = Places("OR", "03")
+  expect Places.agreed(
+    each(
+      [washington, washington, oregon],
+      [washington, oregon, washington],
+      [oregon, washington, washington],
+    )
+  ) == Places(zone: "3")
+}

@@ -62,7 +62,7 @@ spec fn optimum(
 proof fn between(low: Record, middle: Record, high: Record, tolerance: Tolerance) {
   require precedes(low, middle), precedes(middle, high)
   require agrees(low, high, tolerance) or agrees(high, low, tolerance)
-  claim middle == Record { ..low, at: middle.at } and low.at <= middle.at <= high.at
+  claim middle.repeats(Record { ..low, at: middle.at }) and low.at <= middle.at <= high.at
 }
 
 spec fn uses_only(
