@@ -4,6 +4,7 @@ import time { Date, TimeOfDay }
 import ./bands { Band }
 import ./calls
 import ./modes
+import ./places { Places }
 import ./records { Record }
 
 // The fields that are read. All others are skipped.
@@ -19,6 +20,9 @@ pub type Field =
   | eqsl_qsl_rcvd
   | swl
   | app_eqsl_swl
+  | state
+  | cqz
+  | gridsquare
 
 pub data Error { line: Int, problem: Problem }
 
@@ -107,7 +111,7 @@ fn next_section(file: [u8], edit at: Int) -> Section? {
     start = first_field else tag.start
     if tag.name is "eor" | "eoh" {
       is_header = tag.name == "eoh"
-      if is_header and not fields.is_empty() { fail error_at(file, start, :unfinished_record) }
+      if is_header and begins_a_record(fields) { fail error_at(file, start, :unfinished_record) }
       at = tag.end
       return Section { is_header, start, fields }
     }
@@ -123,6 +127,11 @@ fn next_section(file: [u8], edit at: Int) -> Section? {
   if first_field is some(start) { fail error_at(file, start, :unfinished_record) }
   if file[next..].find('<') is some(open) { fail error_at(file, next + open, :unfinished_record) }
   none
+}
+
+// A place doesn't show that, since a header may give the operator's own.
+fn begins_a_record(fields: Fields) -> Bool {
+  fields.any((field, _) => field is not :state | :cqz | :gridsquare)
 }
 
 // `name` is in lower case. `start..end` is where the tag is, with its angle brackets.
@@ -188,7 +197,10 @@ fn to_record(fields: Fields) -> Record {
     parse_field(fields, :band, text => Band.read(text))
   }
 
-  Record { call, band, mode: parse_field(fields, :mode, modes.group_of), at: date.at(time_on) }
+  mode = parse_field(fields, :mode, modes.group_of)
+  given =
+    Places(fields.get(:state) else "", fields.get(:cqz) else "", fields.get(:gridsquare) else "")
+  Record { call, band, mode, at: date.at(time_on), places: given }
 }
 
 fn parse_field<T: Owned>(fields: Fields, field: Field, parse: fn(Str) -> T?) -> T {

@@ -29,6 +29,38 @@ test "the band wins over the frequency" {
   expect read_log("{fields}<FREQ:5>14074<EOR>") == [w1aw()]
 }
 
+test "a state, a zone and a grid are read from either file" {
+  file = "{fields}<state:2>ct<CQZ:1>5<GridSquare:6>fn31pr<QSL_RCVD:1>Y<EOR>"
+  expected = [Record { ..w1aw(), places: Places("CT", "05", "FN31") }]
+  expect read_log(file) == expected and read_confirmations(file) == expected
+}
+
+test "a place that doesn't fit is absent, and so is the operator's own" {
+  extra = each(
+    "<STATE:8>Tokyo-to<CQZ:1>0<GRIDSQUARE:2>??",
+    "<STATE:0><CQZ:1> <GRIDSQUARE:0>",
+    "<MY_STATE:2>WA<MY_CQ_ZONE:1>3<MY_GRIDSQUARE:4>CN87",
+  )
+  expect read_log("{fields}{extra}<EOR>") == [w1aw()]
+  expect read_log("Mine <STATE:2>WA<CQZ:1>3<GRIDSQUARE:4>CN87<EOH>{fields}<EOR>") == [w1aw()]
+}
+
+test "a place that's repeated or has a wrong length is refused" {
+  field = each(Field.state, :cqz, :gridsquare)
+  tag = field.tag()
+  for (extra, problem) in [
+    ("<{tag}:1>5<{tag}:1>5", Problem.repeated(field)),
+    ("<{tag}:1>?<{tag}:1>5", Problem.repeated(field)),
+    ("<{tag}:x>5", Problem.bad_length(field)),
+    ("<{tag}:3>5<NAME:3>Ann", Problem.overlong(tag)),
+    ("<NAME:5>Ann<{tag}:1>5", Problem.overlong("NAME")),
+  ] {
+    file = "{fields}<QSL_RCVD:1>Y{extra}<EOR>"
+    expect read_log(file) fails error and error == Error { line: 1, problem }
+    expect read_confirmations(file) fails error and error == Error { line: 1, problem }
+  }
+}
+
 test "a record that says it isn't a confirmation isn't one" {
   denial = each("<QSL_RCVD:1>N", "<QSL_RCVD:1>R", "<QSL_RCVD:1>I", "<QSL_RCVD:1>Y<SWL:1>y")
   expect read_confirmations("{fields}{denial}<EOR>").is_empty()
