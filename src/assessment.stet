@@ -4,6 +4,7 @@ import ./awards { Award, Placed, Standing }
 import ./leads { Lead }
 import ./near_matches { NearMatch }
 import ./pairing { Pairing, Tolerance }
+import ./places { Places }
 import ./records { Record }
 import ./territories { Atlas, Finding, Territory }
 
@@ -44,26 +45,41 @@ pub fn assess(
   }
 
   // Every credit can be shown to an award's sponsor: it has a contact in the log, a confirmation
-  // that agrees, and that territory on the day of the contact.
+  // that agrees, and for a territory, that one on the day of the contact.
   claim if succeeds {
     every standing in result.standings {
       every each in standing.progress {
-        every territory, contact in each.credits {
+        every place, contact in each.credits {
           log.has(contact)
             and confirmations.any(confirmation => pairing.agrees(contact, confirmation, tolerance))
-            and atlas.locate(contact.call, time.date(contact.at)).territory() == territory
+            and if standing.award.counts is :territories {
+              atlas.locate(contact.call, time.date(contact.at)).territory() == place
+            }
         }
       }
     }
   }
 
-  // A contact whose confirmation could validate no other earns its place, in every category whose
-  // conditions it meets.
+  // Any other place is given by the confirmation that validates the contact.
+  claim if succeeds {
+    every standing in result.standings {
+      every each in standing.progress {
+        every place, contact in each.credits {
+          standing.award.counts is :territories or any pair in result.pairing.pairs {
+            pair.contact == contact and pair.confirmation.places.get(standing.award.counts) == place
+          }
+        }
+      }
+    }
+  }
+
+  // A contact whose confirmation could validate no other earns its territory, in every category
+  // that counts territories and whose conditions it meets.
   claim if succeeds {
     every contact in log {
       if pairing.has_own_confirmation(contact, log, confirmations, tolerance)
           and atlas.locate(contact.call, time.date(contact.at)).territory() is some(territory) {
-        is_credited(Placed { contact, territory }, result.standings)
+        is_credited(contact, territory, result.standings)
       }
     }
   }
@@ -98,11 +114,16 @@ pub fn assess(
   }
 }
 
-spec fn is_credited(placed: Placed, standings: [Standing]) -> Bool {
+spec fn is_credited(contact: Record, territory: Territory, standings: [Standing]) -> Bool {
   every standing in standings {
     every each in standing.progress {
-      if awards.meets_conditions(placed, standing.award, each.category) {
-        each.credits.has(placed.territory)
+      if standing.award.counts is :territories
+          and awards.meets_conditions(
+            Placed { contact, territory },
+            standing.award,
+            each.category,
+          ) {
+        each.credits.has(territory)
       }
     }
   }
@@ -115,40 +136,32 @@ fn check_territories(award: Award, atlas: Atlas) {
 }
 
 // It's the contact's own date that counts, even if its confirmation is dated a day later.
-fn place(atlas: Atlas, contact: Record) -> Placed? {
-  Placed { contact, territory: try atlas.locate(contact.call, contact.date()).territory() }
+fn locate(atlas: Atlas, contact: Record, given: Places) -> Placed {
+  claim result == Placed {
+    contact,
+    territory: atlas.locate(contact.call, time.date(contact.at)).territory(),
+    places: given,
+  }
+
+  territory = atlas.locate(contact.call, contact.date()).territory()
+  Placed { contact, territory, places: given }
 }
 
+// The log's places are often guesses, so a confirmed contact has only its confirmation's.
 fn place_confirmed(atlas: Atlas, paired: Pairing) -> List<Placed> {
-  claim every placed in result {
-    paired.pairs.any(pair => pair.contact == placed.contact)
-      and atlas.locate(placed.contact.call, time.date(placed.contact.at)).territory()
-        == placed.territory
+  claim result.size == paired.pairs.size and every at, pair in paired.pairs {
+    result[at] == locate(atlas, pair.contact, pair.confirmation.places)
   }
 
-  claim every pair in paired.pairs {
-    if atlas.locate(pair.contact.call, time.date(pair.contact.at)).territory() is some(territory) {
-      result.any(placed => placed.contact == pair.contact and placed.territory == territory)
-    }
-  }
-
-  paired.pairs.filter_map(pair => place(atlas, pair.contact))
+  paired.pairs.map(pair => locate(atlas, pair.contact, pair.confirmation.places))
 }
 
 fn place_unconfirmed(atlas: Atlas, paired: Pairing) -> List<Placed> {
-  claim every placed in result {
-    paired.unconfirmed.has(placed.contact)
-      and atlas.locate(placed.contact.call, time.date(placed.contact.at)).territory()
-        == placed.territory
+  claim result.size == paired.unconfirmed.size and every at, contact in paired.unconfirmed {
+    result[at] == locate(atlas, contact, contact.places)
   }
 
-  claim every contact in paired.unconfirmed {
-    if atlas.locate(contact.call, time.date(contact.at)).territory() is some(territory) {
-      result.has(Placed { contact, territory })
-    }
-  }
-
-  paired.unconfirmed.filter_map(contact => place(atlas, contact))
+  paired.unconfirmed.map(contact => locate(atlas, contact, contact.places))
 }
 
 fn find_unplaced(atlas: Atlas, log: [Record]) -> List<Unplaced> {

@@ -17,31 +17,32 @@ fn assess_one(log: [Record], confirmations: [Record], conditions: Str = "") -> A
   assess(log, confirmations, territory_table.read(table_text), offered)
 }
 
-fn places(found: Assessment) -> List<Territory> { found.standings[0].progress[0].credits.keys() }
+fn earned_places(found: Assessment) -> List<Text> { found.standings[0].progress[0].credits.keys() }
 
 test "only confirmed contacts earn an award" {
   log = [record("JA1A", "2024-03-01 12:00"), record("OK1A", "2024-03-01 12:05")]
-  expect places(assess_one(log, log[..1])) == ["Japan"]
+  expect earned_places(assess_one(log, log[..1])) == ["Japan"]
   expect not assess_one(log, log[..1]).standings[0].is_earned()
   expect assess_one(log, log).standings[0].is_earned()
-  expect places(assess_one([], log)).is_empty()
+  expect earned_places(assess_one([], log)).is_empty()
 }
 
 test "the territory goes by the contact's date, and not the confirmation's" {
   before = record("OK1A", "1992-12-31 23:55")
   after = record("OK1A", "1993-01-01 00:10")
-  expect places(assess_one([before], [after])) == ["Czechoslovakia"]
-  expect places(assess_one([after], [before])) == ["Czechia"]
-  expect places(assess_one([before, after], [before, after])) == ["Czechoslovakia", "Czechia"]
+  expect earned_places(assess_one([before], [after])) == ["Czechoslovakia"]
+  expect earned_places(assess_one([after], [before])) == ["Czechia"]
+  expect earned_places(assess_one([before, after], [before, after]))
+    == ["Czechoslovakia", "Czechia"]
 
   // One confirmation can't bring both, though it agrees with both contacts.
-  expect places(assess_one([before, after], [after, after])) == ["Czechia"]
+  expect earned_places(assess_one([before, after], [after, after])) == ["Czechia"]
 }
 
 test "a contact with no territory is shown, and not credited" {
   log = [record("JA1A/MM", "2024-03-01 12:00"), record("ZS1A", "2024-03-01 12:05")]
   found = assess_one(log, log)
-  expect found.pairing.pairs.size == 2 and places(found).is_empty()
+  expect found.pairing.pairs.size == 2 and earned_places(found).is_empty()
   expect found.unplaced.map(each => each.finding) == [Finding.at_sea_or_aloft, Finding.unlisted]
 }
 
@@ -116,7 +117,7 @@ table Goal | award: Str | needed: Int {
   recent   | "New"      | 1
 }
 
-fn Goal.places(self, confirmed: [Drawn]) -> Set<Territory> {
+fn Goal.places(self, confirmed: [Drawn]) -> Set<Text> {
   fitting = confirmed.filter(
     drawn => drawn.place() != "" and match self {
       :mixed => true
@@ -126,7 +127,7 @@ fn Goal.places(self, confirmed: [Drawn]) -> Set<Territory> {
     }
   )
 
-  Set.of(fitting.map(drawn => Territory(drawn.place())))
+  Set.of(fitting.map(drawn => copy drawn.place()))
 }
 
 // How many more places the award needs, over all its categories.
@@ -163,11 +164,11 @@ fn check_credits_and_leads(
     listed = found.leads.filter(lead => lead.contacts.has(contacts[at]))
     expect listed.flat_map(lead => lead.gains.map(gain => (copy gain.award, gain.earns_award)))
       == expected
-    expect listed.all(lead => lead.territory == drawn.place() and not lead.gains.is_empty())
+    expect listed.all(lead => lead.title() == drawn.place() and not lead.gains.is_empty())
   }
 
   // No two leads would bring the same credits, and each has its latest contact first.
-  expect Set.of(found.leads.map(lead => (lead.territory, lead.gains))).size == found.leads.size
+  expect Set.of(found.leads.map(lead => (lead.places, lead.gains))).size == found.leads.size
   expect found.leads.all(lead => lead.contacts.map(contact => contact.at).reversed().is_sorted())
 }
 

@@ -4,17 +4,21 @@ import time { Date }
 import ./bands { Band }
 import ./modes { Mode }
 import ./periods { Period }
+import ./places { Kind, Place, Places }
 import ./records { Record }
 import ./territories { Territory }
 
 // A condition that's left out allows anything.
 pub data Award {
   name: Text,
+  counts: Kind = :territories,
   from: Date? = none,
   to: Date? = none,
   territories: Territories? = none,
   categories: Categories,
-} where periods.is_in_order(from, to), "ends before it begins"
+}
+  where periods.is_in_order(from, to), "ends before it begins",
+    counts is not :states or territories is not none, "counts states, so it needs territories"
 
 pub data Category { name: Text, needed: Needed, bands: Bands? = none, modes: Modes? = none }
 
@@ -32,8 +36,19 @@ pub Award is Json
 // would credit contacts that don't meet it.
 pub fn read(text: Str) -> List<Award> { json.decode_strict<List<Award>>(text) }
 
-// A contact, and the territory that the other station was in.
-pub data Placed { contact: Record, territory: Territory }
+// A contact, the territory that the other station was in, and the places that it's judged by.
+pub data Placed { contact: Record, territory: Territory?, places: Places = Places() }
+
+pub fn Placed.brings(self, kind: Kind) -> Place? {
+  // A ship can bring a grid, but never a state or a zone.
+  claim if @territory is none and kind is not :grids { result is none }
+
+  match kind {
+    :territories => @territory
+    :states | :zones => if @territory is none { none } else { @places.get(kind) }
+    :grids => @places.get(kind)
+  }
+}
 
 pub fn Award.accepts(self, category: Category, placed: Placed) -> Bool {
   claim result == meets_conditions(placed, self, category)
@@ -41,19 +56,26 @@ pub fn Award.accepts(self, category: Category, placed: Placed) -> Bool {
   Period { from: @from, to: @to }.covers(placed.contact.date())
     and (category.bands?.has(placed.contact.band) else true)
     and (category.modes?.has(placed.contact.mode) else true)
-    and (@territories?.has(placed.territory) else true)
+    and @covers(placed.territory)
+}
+
+fn Award.covers(self, territory: Territory?) -> Bool {
+  listed = @territories else return true
+  territory is some(name) and listed.has(name)
 }
 
 pub spec fn meets_conditions(placed: Placed, award: Award, category: Category) -> Bool {
   (if award.from is some(first) { time.date(placed.contact.at) >= first })
     and (if award.to is some(last) { time.date(placed.contact.at) <= last })
-    and (if award.territories is some(listed) { listed.has(placed.territory) })
+    and (if award.territories is some(listed) {
+      placed.territory is some(name) and listed.has(name)
+    })
     and (if category.bands is some(listed) { listed.has(placed.contact.band) })
     and (if category.modes is some(listed) { listed.has(placed.contact.mode) })
 }
 
 // Each place has one entry, however often it was contacted, which holds its first contact.
-pub type Credits = Map<Territory, Record>
+pub type Credits = Map<Place, Record>
 
 pub data Progress { category: Category, credits: Credits }
 
@@ -90,13 +112,13 @@ pub spec fn are_due(
   confirmed: [Placed],
 ) -> Bool {
   (every placed in confirmed {
-    if meets_conditions(placed, award, category) {
-      credits.get(placed.territory) is some(first) and first.at <= placed.contact.at
+    if meets_conditions(placed, award, category) and placed.brings(award.counts) is some(place) {
+      credits.get(place) is some(first) and first.at <= placed.contact.at
     }
   })
-    and every territory, contact in credits {
+    and every place, contact in credits {
       any placed in confirmed {
-        placed.territory == territory
+        placed.brings(award.counts) == place
           and placed.contact == contact
           and meets_conditions(placed, award, category)
       }
@@ -108,8 +130,9 @@ fn Award.credits(self, category: Category, confirmed: [Placed]) -> Credits {
 
   var credits: Credits = Map()
   for placed in confirmed {
-    if credits.get(placed.territory) is some(first) and first.at <= placed.contact.at { continue }
-    if @accepts(category, placed) { credits[placed.territory] = placed.contact }
+    place = placed.brings(@counts) else continue
+    if credits.get(place) is some(first) and first.at <= placed.contact.at { continue }
+    if @accepts(category, placed) { credits[place] = placed.contact }
   }
 
   credits

@@ -55,6 +55,40 @@ test "an award may be for some territories only" {
   expect counts(asia.standing([placed("Japan"), placed("Canada")])) == [1]
 }
 
+fn giving(territory: Territory?, given: Places) -> Placed {
+  Placed { contact: record("W1AW", "2024-03-01 12:00"), territory, places: given }
+}
+
+fn credited(conditions: Str, confirmed: [Placed]) -> List<Place> {
+  award("{conditions}, {any_two}").standing(confirmed).progress[0].credits.keys()
+}
+
+test "an award counts one kind of place" {
+  confirmed = [giving("Hawaii", Places("HI", "31", "BL11")), giving("Hawaii", Places())]
+  for (kind, name) in [
+    ("territories", "Hawaii"),
+    ("states", "HI"),
+    ("zones", "Zone 31"),
+    ("grids", "BL11"),
+  ] {
+    expect credited("\"counts\": \"{kind}\", \"territories\": [\"Hawaii\"]", confirmed) == [name]
+  }
+}
+
+test "within an award, one code is one state" {
+  confirmed = [giving("Australia", Places("WA")), giving("United States", Places("wa"))]
+  expect credited(`"counts": "states", "territories": ["Australia", "United States"]`, confirmed)
+    == ["WA"]
+  expect credited(`"counts": "states", "territories": ["Canada"]`, confirmed).is_empty()
+}
+
+test "a contact with no territory brings only a grid, and only if the award lists no territories" {
+  ship = giving(none, Places("HI", "31", "BL11"))
+  expect Kind.all.filter_map(kind => ship.brings(kind)) == ["BL11"]
+  expect credited(`"counts": "grids"`, [ship]) == ["BL11"]
+  expect credited(`"counts": "grids", "territories": ["Hawaii"]`, [ship]).is_empty()
+}
+
 test "conditions that make no sense are refused" {
   conditions = each(
     `"categories": []`,
@@ -63,6 +97,10 @@ test "conditions that make no sense are refused" {
     `"categories": [{"name": "A", "needed": 1, "bands": []}]`,
     `"categories": [{"name": "A", "needed": 1, "bands": ["11m"]}]`,
     `"categories": [{"name": "A", "needed": 1, "modes": ["RTTY"]}]`,
+    `"counts": "counties", ` + any_two,
+    `"counts": "Zones", ` + any_two,
+    `"counts": ["zones"], ` + any_two,
+    `"counts": "states", ` + any_two,
     `"from": "2024-01-02", "to": "2024-01-01", ` + any_two,
   )
   expect award(conditions) fails json.Error { .. }

@@ -45,7 +45,7 @@ fn progress(shown: Progress, detail: Detail) -> List<Text> {
   heading: List<Text> = ["{shown.category.name}: {shown.credits.size} of {shown.category.needed}"]
   if not detail.lists_places { return heading }
 
-  rows: List<List<Text>> = shown.credits.map((territory, contact) => [territory, record(contact)])
+  rows: List<List<Text>> = shown.credits.map((name, contact) => [name, record(contact)])
   heading + indent(unicode.format_table(rows.sorted(), []).lines().map(line => copy line))
 }
 
@@ -74,7 +74,7 @@ fn best_leads(ranked: [Lead], most: Size) -> List<Text> {
 
 fn lead(shown: Lead) -> List<Text> {
   count = shown.gains.size.with_noun("award", "awards")
-  heading: List<Text> = ["{shown.territory} advances {count}: {shown.gains.map(gain).join(", ")}"]
+  heading: List<Text> = ["{shown.title()} advances {count}: {shown.gains.map(gain).join(", ")}"]
   heading + indent(shown.contacts.map(record))
 }
 

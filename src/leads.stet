@@ -1,20 +1,23 @@
 // Finds the unconfirmed contacts whose confirmations are most worth asking for.
 import ./awards { Placed, Progress, Standing }
+import ./places { Kind, Place }
 import ./records { Record }
-import ./territories { Territory }
 
 // Contacts that would all bring the same credits, so that one confirmation among them is enough.
 pub data Lead {
-  territory: Territory,
+  places: List<Place>,     // Just those that would advance an award, in the order of their kinds.
   gains: List<Gain>,       // One for each award that would advance.
   contacts: List<Record>,  // The latest comes first, as its station is the easiest to reach.
 }
+
+// As in Hawaii + HI + Zone 31.
+pub fn Lead.title(self) -> Text { @places.join(" + ") }
 
 pub data Gain { award: Text, categories: List<Text>, earns_award: Bool }
 
 // What confirming a contact would do. Names may repeat, so each category that it would advance is
 // given by its award's position and its own.
-data Effect { territory: Territory, advanced: List<(Size, Size)> }
+data Effect { places: List<Place>, advanced: List<(Size, Size)> }
 
 // Each lead is judged as if it were the only one to be confirmed.
 pub fn rank(unconfirmed: [Placed], standings: [Standing]) -> List<Lead> {
@@ -26,42 +29,49 @@ pub fn rank(unconfirmed: [Placed], standings: [Standing]) -> List<Lead> {
   by_time = unconfirmed.sorted_by(each => each.contact.at)
   for at, placed in reverse by_time {
     invariant every effect, lead in by_effect {
-      lead.territory == effect.territory
-        and is_lead(lead.territory, lead.gains, lead.contacts, unconfirmed, standings)
-        and are_advanced(
-          effect.advanced,
-          Placed { contact: lead.contacts[0], territory: lead.territory },
-          standings,
-        )
+      lead.places == effect.places
+        and is_lead(lead.places, lead.gains, lead.contacts, unconfirmed, standings)
+        and any first in unconfirmed {
+          are_advanced(effect.advanced, first, standings)
+            and are_gains(lead.gains, first, standings)
+        }
     }
 
     invariant every done in by_time[at..] {
       if standings.any(standing => would_advance(standing, done)) {
         any _, lead in by_effect {
-          lead.territory == done.territory and lead.contacts.has(done.contact)
+          are_new(lead.places, done, standings) and lead.contacts.has(done.contact)
         }
       }
     }
 
-    Placed { contact, territory } = placed
     advanced = advanced_by(placed, standings)
     if advanced.is_empty() { continue }
 
-    effect = Effect { territory, advanced }
+    effect = Effect {
+      places: Kind.all.filter_map(kind => new_place(placed, kind, standings)),
+      advanced,
+    }
+
     if edit by_effect.get(effect) is some(lead) {
-      proof same_gains(
-        lead.gains,
-        effect.advanced,
-        Placed { contact: lead.contacts[0], territory },
-        placed,
-        standings,
-      )
-      lead.contacts.push(contact)
+      prove every first in unconfirmed {
+        if are_advanced(effect.advanced, first, standings)
+            and are_gains(lead.gains, first, standings) {
+          are_gains(lead.gains, placed, standings)
+        }
+      } by {
+        if are_advanced(effect.advanced, first, standings)
+            and are_gains(lead.gains, first, standings) {
+          same_gains(lead.gains, effect.advanced, first, placed, standings)
+        }
+      }
+
+      lead.contacts.push(placed.contact)
     } else {
       by_effect[effect] = Lead {
-        territory,
+        places: effect.places,
         gains: gains_of(placed, standings),
-        contacts: [contact],
+        contacts: [placed.contact],
       }
     }
   }
@@ -70,11 +80,11 @@ pub fn rank(unconfirmed: [Placed], standings: [Standing]) -> List<Lead> {
   found.sorted_by(lead => {
     earned = lead.gains.count(each => each.earns_award)
     categories = lead.gains.sum(each => each.categories.size)
-    (-lead.gains.size, -earned, -categories, lead.territory[..])
+    (-lead.gains.size, -earned, -categories, lead.title())
   })
 }
 
-// More awards advanced come first, then more earned, then more categories, and then the name.
+// More awards advanced come first, then more earned, then more categories, and then the title.
 pub spec fn may_precede(a: Lead, b: Lead) -> Bool {
   if a.gains.size != b.gains.size { return a.gains.size > b.gains.size }
   if awards_earned(a) != awards_earned(b) { return awards_earned(a) > awards_earned(b) }
@@ -82,7 +92,7 @@ pub spec fn may_precede(a: Lead, b: Lead) -> Bool {
     return categories_filled(a) > categories_filled(b)
   }
 
-  a.territory <= b.territory
+  a.title() <= b.title()
 }
 
 spec fn awards_earned(lead: Lead) -> Int { lead.gains.count(each => each.earns_award) }
@@ -92,28 +102,54 @@ spec fn categories_filled(lead: Lead) -> Int { lead.gains.sum(each => each.categ
 // The leads have just the contacts that would advance an award, each with what it would gain.
 pub spec fn are_right_for(leads: [Lead], unconfirmed: [Placed], standings: [Standing]) -> Bool {
   (every lead in leads {
-    is_lead(lead.territory, lead.gains, lead.contacts, unconfirmed, standings)
+    is_lead(lead.places, lead.gains, lead.contacts, unconfirmed, standings)
   })
     and every placed in unconfirmed {
       if standings.any(standing => would_advance(standing, placed)) {
         any lead in leads {
-          lead.territory == placed.territory and lead.contacts.has(placed.contact)
+          are_new(lead.places, placed, standings) and lead.contacts.has(placed.contact)
         }
       }
     }
 }
 
 spec fn is_lead(
-  territory: Territory,
+  brought: [Place],
   gains: [Gain],
   contacts: [Record],
   unconfirmed: [Placed],
   standings: [Standing],
 ) -> Bool {
   gains.size > 0 and contacts.size > 0 and every contact in contacts {
-    unconfirmed.has(Placed { contact, territory })
-      and are_gains(gains, Placed { contact, territory }, standings)
+    any placed in unconfirmed {
+      placed.contact == contact
+        and are_new(brought, placed, standings)
+        and are_gains(gains, placed, standings)
+    }
   }
+}
+
+spec fn are_new(brought: [Place], placed: Placed, standings: [Standing]) -> Bool {
+  brought == Kind.all.filter_map(kind => new_place(placed, kind, standings))
+}
+
+// The contact's place of this kind, if it would advance an award.
+pub fn new_place(placed: Placed, kind: Kind, standings: [Standing]) -> Place? {
+  claim result
+    == if any standing in standings {
+      standing.award.counts == kind and would_advance(standing, placed)
+    } {
+      placed.brings(kind)
+    } else {
+      none
+    }
+
+  is_new = standings.any(standing => {
+    standing.award.counts == kind
+      and standing.progress.any(each => advances(standing, each, placed))
+  })
+
+  if is_new { placed.brings(kind) } else { none }
 }
 
 spec fn are_gains(gains: [Gain], placed: Placed, standings: [Standing]) -> Bool {
@@ -140,7 +176,8 @@ spec fn would_advance(standing: Standing, placed: Placed) -> Bool {
 // A category that's still short would get a new place.
 spec fn would_fill(standing: Standing, progress: Progress, placed: Placed) -> Bool {
   progress.credits.size < progress.category.needed
-    and not progress.credits.has(placed.territory)
+    and placed.brings(standing.award.counts) is some(place)
+    and not progress.credits.has(place)
     and awards.meets_conditions(placed, standing.award, progress.category)
 }
 
@@ -231,7 +268,8 @@ fn gain(standing: Standing, placed: Placed) -> Gain? {
   // An award advances when a category that's still short would get a new place.
   claim (result is not none) == any each in standing.progress {
     each.credits.size < each.category.needed
-      and not each.credits.has(placed.territory)
+      and placed.brings(standing.award.counts) is some(place)
+      and not each.credits.has(place)
       and awards.meets_conditions(placed, standing.award, each.category)
   }
 
@@ -260,6 +298,7 @@ fn advances(standing: Standing, progress: Progress, placed: Placed) -> Bool {
   claim result == would_fill(standing, progress, placed)
 
   not progress.is_complete()
-    and not progress.credits.has(placed.territory)
+    and placed.brings(standing.award.counts) is some(place)
+    and not progress.credits.has(place)
     and standing.award.accepts(progress.category, placed)
 }

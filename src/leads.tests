@@ -1,4 +1,6 @@
 import ./helpers { record }
+import ./places { Places }
+import ./territories { Territory }
 
 const conditions = `
   [
@@ -27,7 +29,7 @@ test "the contact that advances the most awards comes first" {
     placed("France", record("F1A", noon, :m40, :phone)),
     placed("England", record("G1A", noon, :m40)),
   ])
-  expect found.map(lead => lead.territory) == ["France", "England", "Canada"]
+  expect found.map(lead => lead.title()) == ["France", "England", "Canada"]
   expect found[0].gains == [
     Gain { award: "Any", categories: ["Mixed"], earns_award: false },
     Gain { award: "Voice", categories: ["Phone"], earns_award: true },
@@ -40,7 +42,7 @@ test "in a tie, one that would earn an award comes first" {
     placed("Canada", record("VE1A", noon)),
     placed("Japan", record("JA1A", noon, mode: :phone)),
   ])
-  expect found.map(lead => lead.territory) == ["Japan", "Canada"]
+  expect found.map(lead => lead.title()) == ["Japan", "Canada"]
 }
 
 test "then one that would fill more categories comes first, and then it goes by territory" {
@@ -54,7 +56,7 @@ test "then one that would fill more categories comes first, and then it goes by 
 
   standings = offered.map(award => award.standing([]))
   found = rank(each(unconfirmed, unconfirmed.reversed()), standings)
-  expect found.map(lead => lead.territory) == ["Japan", "Canada", "England"]
+  expect found.map(lead => lead.title()) == ["Japan", "Canada", "England"]
 }
 
 test "a place that's already credited is no lead" {
@@ -81,4 +83,60 @@ test "contacts that would bring different credits are separate leads, whatever t
   standings = offered.map(award => award.standing([]))
   found = rank([placed("Canada", earlier), placed("Canada", later)], standings)
   expect found.map(lead => lead.contacts) == [[later], [earlier]]
+}
+
+fn with_places(territory: Territory?, given: Places) -> Placed {
+  Placed { contact: record("W1AW", noon), territory, places: given }
+}
+
+// Each award has these conditions, and needs nine places.
+fn titles(offered: [Str], confirmed: [Placed], unconfirmed: [Placed]) -> List<Text> {
+  rest = `"name": "Test", "categories": [{"name": "Mixed", "needed": 9}]`
+  listed = offered.map(each => "\{{each}, {rest}}").join(", ")
+  standings = awards.read("[{listed}]").map(award => award.standing(confirmed))
+  rank(unconfirmed, standings).map(lead => lead.title())
+}
+
+const every_kind = [
+  `"counts": "grids"`,
+  `"counts": "zones"`,
+  `"counts": "states", "territories": ["Hawaii"]`,
+  `"counts": "territories"`,
+]
+
+test "a lead has just the places that would advance an award, in the order of their kinds" {
+  hawaii = with_places("Hawaii", Places("HI", "31", "BL11"))
+  expect titles(every_kind, [], [hawaii]) == ["Hawaii + HI + Zone 31 + BL11"]
+  expect titles(every_kind[1..3], [], [hawaii]) == ["HI + Zone 31"]
+  expect titles(every_kind, [with_places("Hawaii", Places(zone: "31"))], [hawaii]) == ["HI + BL11"]
+  expect titles(every_kind, [], [Placed { ..hawaii, territory: none }]) == ["BL11"]
+}
+
+test "contacts are one lead if they differ only in places that would advance nothing" {
+  unconfirmed = [
+    with_places("Hawaii", Places("HI", "31")),
+    with_places("Tonga", Places(zone: "31")),
+  ]
+  expect titles([`"counts": "zones"`], [], unconfirmed) == ["Zone 31"]
+}
+
+test "one code in two countries' awards makes two leads" {
+  offered = [
+    `"counts": "states", "territories": ["Australia"]`,
+    `"counts": "states", "territories": ["United States"]`,
+  ]
+
+  unconfirmed = [with_places("Australia", Places("WA")), with_places("United States", Places("WA"))]
+  expect titles(offered, [], unconfirmed) == ["WA", "WA"]
+}
+
+test "ties go by the places as text" {
+  unconfirmed = [
+    with_places("Congo", Places(zone: "36")),
+    with_places("Congo", Places(zone: "9")),
+    with_places("Congo (Kinshasa)", Places(zone: "36")),
+  ]
+
+  expect titles(every_kind, [], each(unconfirmed, unconfirmed.reversed()))
+    == ["Congo (Kinshasa) + Zone 36", "Congo + Zone 09", "Congo + Zone 36"]
 }
