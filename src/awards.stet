@@ -15,10 +15,13 @@ pub data Award {
   from: Date? = none,
   to: Date? = none,
   territories: Territories? = none,
+  places: Values? = none,  // They're written as in a record, so Zone 05 is "5" or "05".
   categories: Categories,
 }
   where periods.is_in_order(from, to), "ends before it begins",
-    counts is not :states or territories is not none, "counts states, so it needs territories"
+    counts is not :states or territories is not none, "counts states, so it needs territories",
+    counts is not :territories or places is none, "counts territories, so it can't have places",
+    places?.all(text => counts.read(text) is not none) else true, "has a place that doesn't fit"
 
 pub data Category { name: Text, needed: Needed, bands: Bands? = none, modes: Modes? = none }
 
@@ -26,6 +29,7 @@ pub type Needed = Int where it >= 1
 
 // An empty list could mean anything or nothing, so it's refused.
 pub type Territories = List<Territory> where it.size > 0, "can't be empty"
+pub type Values = List<Text> where it.size > 0, "can't be empty"
 pub type Categories = List<Category> where it.size > 0, "can't be empty"
 pub type Bands = List<Band> where it.size > 0, "can't be empty"
 pub type Modes = List<Mode> where it.size > 0, "can't be empty"
@@ -77,7 +81,11 @@ pub spec fn meets_conditions(placed: Placed, award: Award, category: Category) -
 // Each place has one entry, however often it was contacted, which holds its first contact.
 pub type Credits = Map<Place, Record>
 
-pub data Progress { category: Category, credits: Credits }
+pub data Progress {
+  category: Category,
+  credits: Credits,
+  missing: Set<Place>,  // Those of the award's `places` that have no credit.
+}
 
 pub fn Progress.is_complete(self) -> Bool { @credits.size >= @category.needed }
 
@@ -92,9 +100,25 @@ pub fn Standing.is_earned(self) -> Bool {
 pub fn Award.standing(self, confirmed: [Placed]) -> Standing {
   claim result.award == self and is_right_for(result, confirmed)
 
-  progress =
-    @categories.map(category => Progress { category, credits: @credits(category, confirmed) })
+  listed = @listed()
+  progress = @categories.map(category => {
+    credits = @credits(category, listed, confirmed)
+    missing = listed.filter(place => not credits.has(place))
+    Progress { category, credits, missing }
+  })
+
   Standing { award: self, progress }
+}
+
+fn Award.listed(self) -> Set<Place> {
+  claim every place: Place { result.has(place) == lists(self, place) }
+
+  written = @places else return Set()
+  Set.of(written.filter_map(text => @counts.read(text)))
+}
+
+pub spec fn lists(award: Award, place: Place) -> Bool {
+  award.places is some(written) and any text in written { award.counts.read(text) == place }
 }
 
 // Every category is there, and has just the places that it should, each with its first contact.
@@ -102,6 +126,9 @@ pub spec fn is_right_for(standing: Standing, confirmed: [Placed]) -> Bool {
   standing.progress.size == standing.award.categories.size and every at, each in standing.progress {
     each.category == standing.award.categories[at]
       and are_due(each.credits, standing.award, each.category, confirmed)
+      and every place: Place {
+        each.missing.has(place) == (lists(standing.award, place) and not each.credits.has(place))
+      }
   }
 }
 
@@ -112,12 +139,14 @@ pub spec fn are_due(
   confirmed: [Placed],
 ) -> Bool {
   (every placed in confirmed {
-    if meets_conditions(placed, award, category) and placed.brings(award.counts) is some(place) {
+    if meets_conditions(placed, award, category)
+        and placed.brings(award.counts) is some(place)
+        and (award.places is none or lists(award, place)) {
       credits.get(place) is some(first) and first.at <= placed.contact.at
     }
   })
     and every place, contact in credits {
-      any placed in confirmed {
+      (award.places is none or lists(award, place)) and any placed in confirmed {
         placed.brings(award.counts) == place
           and placed.contact == contact
           and meets_conditions(placed, award, category)
@@ -125,12 +154,14 @@ pub spec fn are_due(
     }
 }
 
-fn Award.credits(self, category: Category, confirmed: [Placed]) -> Credits {
+fn Award.credits(self, category: Category, listed: Set<Place>, confirmed: [Placed]) -> Credits {
+  proved require every place: Place { listed.has(place) == lists(self, place) }
   claim are_due(result, self, category, confirmed)
 
   var credits: Credits = Map()
   for placed in confirmed {
     place = placed.brings(@counts) else continue
+    if @places is not none and not listed.has(place) { continue }
     if credits.get(place) is some(first) and first.at <= placed.contact.at { continue }
     if @accepts(category, placed) { credits[place] = placed.contact }
   }

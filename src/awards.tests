@@ -89,6 +89,17 @@ test "a contact with no territory brings only a grid, and only if the award list
   expect credited(`"counts": "grids", "territories": ["Hawaii"]`, [ship]).is_empty()
 }
 
+test "an award's places are read like a record's, and only they count" {
+  confirmed = [giving("Japan", Places("", "5", "FN31")), giving("Japan", Places("", "25", "PM95"))]
+  for (conditions, name, missing) in [
+    (`"counts": "zones", "places": ["05", "6", " 06 "]`, "Zone 05", "Zone 06"),
+    (`"counts": "grids", "places": ["jo62qm", "fn31pr", "JO62"]`, "FN31", "JO62"),
+  ] {
+    progress = award("{conditions}, {any_two}").standing(confirmed).progress[0]
+    expect progress.credits.keys() == [name] and progress.missing.keys() == [missing]
+  }
+}
+
 test "conditions that make no sense are refused" {
   conditions = each(
     `"categories": []`,
@@ -101,6 +112,13 @@ test "conditions that make no sense are refused" {
     `"counts": "Zones", ` + any_two,
     `"counts": ["zones"], ` + any_two,
     `"counts": "states", ` + any_two,
+    `"counts": "zones", "places": [], ` + any_two,
+    `"counts": "zones", "places": [5], ` + any_two,
+    `"counts": "zones", "places": ["5", "Zone 06"], ` + any_two,
+    `"counts": "grids", "places": ["FN31", ""], ` + any_two,
+    `"counts": "states", "territories": ["Japan"], "places": ["FN31"], ` + any_two,
+    `"places": ["WA"], ` + any_two,
+    `"counts": "territories", "places": ["Japan"], ` + any_two,
     `"from": "2024-01-02", "to": "2024-01-01", ` + any_two,
   )
   expect award(conditions) fails json.Error { .. }

@@ -46,7 +46,12 @@ fn progress(shown: Progress, detail: Detail) -> List<Text> {
   if not detail.lists_places { return heading }
 
   rows: List<List<Text>> = shown.credits.map((name, contact) => [name, record(contact)])
-  heading + indent(unicode.format_table(rows.sorted(), []).lines().map(line => copy line))
+  var lines = unicode.format_table(rows.sorted(), []).lines().map(line => copy line)
+  if not shown.missing.is_empty() {
+    lines.push("Missing: {shown.missing.keys().sorted().join(", ")}")
+  }
+
+  heading + indent(lines)
 }
 
 fn near_match(shown: NearMatch) -> Text {

@@ -178,6 +178,7 @@ spec fn would_fill(standing: Standing, progress: Progress, placed: Placed) -> Bo
   progress.credits.size < progress.category.needed
     and placed.brings(standing.award.counts) is some(place)
     and not progress.credits.has(place)
+    and (standing.award.places is none or progress.missing.has(place))
     and awards.meets_conditions(placed, standing.award, progress.category)
 }
 
@@ -270,6 +271,7 @@ fn gain(standing: Standing, placed: Placed) -> Gain? {
     each.credits.size < each.category.needed
       and placed.brings(standing.award.counts) is some(place)
       and not each.credits.has(place)
+      and (standing.award.places is none or each.missing.has(place))
       and awards.meets_conditions(placed, standing.award, each.category)
   }
 
@@ -300,5 +302,6 @@ fn advances(standing: Standing, progress: Progress, placed: Placed) -> Bool {
   not progress.is_complete()
     and placed.brings(standing.award.counts) is some(place)
     and not progress.credits.has(place)
+    and (standing.award.places is none or progress.missing.has(place))
     and standing.award.accepts(progress.category, placed)
 }

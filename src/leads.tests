@@ -120,6 +120,12 @@ test "contacts are one lead if they differ only in places that would advance not
   expect titles([`"counts": "zones"`], [], unconfirmed) == ["Zone 31"]
 }
 
+test "a place that an award doesn't list is no lead" {
+  unconfirmed = ["3", "4", "5"].map(zone => with_places("Canada", Places(zone: zone)))
+  expect titles([`"counts": "zones", "places": ["3", "4"]`], unconfirmed[..1], unconfirmed)
+    == ["Zone 04"]
+}
+
 test "one code in two countries' awards makes two leads" {
   offered = [
     `"counts": "states", "territories": ["Australia"]`,

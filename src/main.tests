@@ -466,3 +466,218 @@ test "a slip in a mode's number is refused" with scenarios {
     expect run_command(report_command) == refusal(`log.adi: line 1: "PSK25O" isn't a valid MODE`)
   })
 }
+
+fn with_places(scene: fn()) {
+  scenarios.run(main, autostart: false, () => {
+    write_file(
+      "t.csv",
+      """
+        match,territory,from,to
+        K,United States,,
+        W,United States,,
+        KH6,Hawaii,,
+        VK,Australia,,
+        DL,Germany,,
+        G,England,,
+        JA,Japan,,
+        """,
+    )
+    scene()
+  })
+}
+
+fn entry(call: Str, time_on: Str, fields: Str = "") -> Text {
+  adif_record(call, time_on, marks: fields)
+}
+
+fn card(call: Str, time_on: Str, fields: Str = "") -> Text {
+  entry(call, time_on, "{fields}{received}")
+}
+
+test "an award for states keeps to its territories and places, and shows what's missing"
+    with scenarios {
+  with_places(() => {
+    write_records("log.adi", [
+      entry("VK6AA", "0900"),
+      entry("W7AAA", "1000"),
+      entry("K7BBB", "1100").replace("20m", "40m"),
+      entry("KH6CC", "1200"),
+      entry("W3DDD", "1300"),
+      entry("VK2EE", "1400"),
+    ])
+    write_records("qsl.adi", [
+      card("VK6AA", "0900", "<STATE:2>WA"),
+      card("W7AAA", "1002", "<STATE:2>wa"),
+      card("K7BBB", "1100", "<STATE:2>WA").replace("20m", "40m"),
+      card("KH6CC", "1200", "<STATE:2>HI"),
+      card("W3DDD", "1300", "<STATE:2>DC"),
+      card("VK2EE", "1400", "<STATE:3>NSW"),
+    ])
+    write_file(
+      "awards.json",
+      `
+        [
+          {"name": "West", "counts": "states", "territories": ["United States", "Hawaii"],
+            "places": ["WA", "or", "ID", "HI"],
+            "categories": [{"name": "Mixed", "needed": 4},
+              {"name": "40m", "needed": 1, "bands": ["40m"]},
+              {"name": "80m", "needed": 1, "bands": ["80m"]}]},
+          {"name": "Down Under", "counts": "states", "territories": ["Australia"],
+            "categories": [{"name": "Mixed", "needed": 2}]}
+        ]
+        `,
+    )
+    expect run_command("{report_command} --places") == printed("""
+      6 contacts, 6 confirmed. 0 confirmations left over.
+
+      Awards
+        West: not yet
+          Mixed: 2 of 4
+            HI  KH6CC 2024-03-01 12:00 20m cw
+            WA  W7AAA 2024-03-01 10:00 20m cw
+            Missing: ID, OR
+          40m: 1 of 1
+            WA  K7BBB 2024-03-01 11:00 40m cw
+            Missing: HI, ID, OR
+          80m: 0 of 1
+            Missing: HI, ID, OR, WA
+        Down Under: EARNED
+          Mixed: 2 of 2
+            NSW  VK2EE 2024-03-01 14:00 20m cw
+            WA   VK6AA 2024-03-01 09:00 20m cw
+      """)
+  })
+}
+
+test "zones and grids are credited, and a ship brings only its grid" with scenarios {
+  with_places(() => {
+    write_records("log.adi", [
+      entry("DL1ABC", "0900"),
+      entry("W1AW", "1000"),
+      entry("K1BBB", "1100"),
+      entry("G4CCC/MM", "1200"),
+      entry("JA1AAA", "1300", "<STATE:8>Tokyo-to <CQZ:1>0 <GRIDSQUARE:2>??"),
+      entry("VK2EE", "1400"),
+    ])
+    write_records("qsl.adi", [
+      card("DL1ABC", "0900", "<CQZ:2>14 <GRIDSQUARE:6>JO62qm"),
+      card("W1AW", "1000", "<CQZ:1>5 <GRIDSQUARE:6>fn31pr"),
+      card("K1BBB", "1100", "<CQZ:2>05 <GRIDSQUARE:4>FN31"),
+      card("G4CCC/MM", "1200", "<CQZ:2>33 <GRIDSQUARE:4>IM24"),
+      card("JA1AAA", "1300", "<CQZ:2>41 <GRIDSQUARE:2>PM"),
+      card("VK2EE", "1400", "<CQZ:1>0 <GRIDSQUARE:4>SS11"),
+    ])
+    write_file(
+      "awards.json",
+      `
+        [
+          {"name": "Zones", "counts": "zones", "categories": [{"name": "Mixed", "needed": 3}]},
+          {"name": "Two Zones", "counts": "zones", "places": ["14", "5"],
+            "categories": [{"name": "Mixed", "needed": 2}]},
+          {"name": "Grids", "counts": "grids", "categories": [{"name": "Mixed", "needed": 3}]},
+          {"name": "European Grids", "counts": "grids", "territories": ["England", "Germany"],
+            "categories": [{"name": "Mixed", "needed": 2}]}
+        ]
+        `,
+    )
+    expect run_command("{report_command} --places") == printed("""
+      6 contacts, 6 confirmed. 0 confirmations left over.
+
+      Awards
+        Zones: not yet
+          Mixed: 2 of 3
+            Zone 05  W1AW 2024-03-01 10:00 20m cw
+            Zone 14  DL1ABC 2024-03-01 09:00 20m cw
+        Two Zones: EARNED
+          Mixed: 2 of 2
+            Zone 05  W1AW 2024-03-01 10:00 20m cw
+            Zone 14  DL1ABC 2024-03-01 09:00 20m cw
+        Grids: EARNED
+          Mixed: 3 of 3
+            FN31  W1AW 2024-03-01 10:00 20m cw
+            IM24  G4CCC/MM 2024-03-01 12:00 20m cw
+            JO62  DL1ABC 2024-03-01 09:00 20m cw
+        European Grids: not yet
+          Mixed: 1 of 2
+            JO62  DL1ABC 2024-03-01 09:00 20m cw
+
+      Contacts that count for no territory
+        G4CCC/MM 2024-03-01 12:00 20m cw: no territory (at sea or in the air)
+      """)
+  })
+}
+
+test "a lead is judged across all kinds of award" with scenarios {
+  with_places(() => {
+    write_records("log.adi", [
+      entry("W1AW", "0800"),
+      entry("KH6CC", "0900", "<STATE:2>HI <CQZ:2>31 <GRIDSQUARE:4>BL11").replace("20m", "40m"),
+      entry("W7AAA", "1000", "<STATE:2>WA <CQZ:1>5"),
+      entry("K7BBB", "1100", "<STATE:2>wa <GRIDSQUARE:4>CN87").replace("20m", "40m"),
+      entry("JA1AAA", "1200", "<STATE:2>10 <CQZ:2>25"),
+      entry("G4CCC/MM", "1300", "<CQZ:2>33 <GRIDSQUARE:4>IM24"),
+      entry("W1DDD", "1400", "<STATE:2>CT <CQZ:1>5 <GRIDSQUARE:4>FN31"),
+      entry("W6EEE", "1500", "<CQZ:1>3"),
+    ])
+    write_records("qsl.adi", [card("W1AW", "0800", "<STATE:2>CT <CQZ:1>5 <GRIDSQUARE:4>FN31")])
+    write_file(
+      "awards.json",
+      `
+        [
+          {"name": "Places", "counts": "territories", "categories": [{"name": "Mixed", "needed": 2}]},
+          {"name": "States", "counts": "states", "territories": ["United States", "Hawaii"],
+            "places": ["CT", "HI", "WA"],
+            "categories": [{"name": "Mixed", "needed": 3}]},
+          {"name": "Zones", "counts": "zones", "categories": [{"name": "Mixed", "needed": 3}]},
+          {"name": "Grids", "counts": "grids",
+            "categories": [{"name": "20m", "needed": 2, "bands": ["20m"]}]}
+        ]
+        `,
+    )
+    expect run_command(report_command) == printed("""
+      8 contacts, 1 confirmed. 0 confirmations left over.
+
+      Awards
+        Places: not yet
+          Mixed: 1 of 2
+        States: not yet
+          Mixed: 1 of 3
+        Zones: not yet
+          Mixed: 1 of 3
+        Grids: not yet
+          20m: 1 of 2
+
+      Worth confirming
+        Hawaii + HI + Zone 31 advances 3 awards: Places (Mixed; earns it), States (Mixed), Zones (Mixed)
+          KH6CC 2024-03-01 09:00 40m cw
+        Japan + Zone 25 advances 2 awards: Places (Mixed; earns it), Zones (Mixed)
+          JA1AAA 2024-03-01 12:00 20m cw
+        IM24 advances 1 award: Grids (20m; earns it)
+          G4CCC/MM 2024-03-01 13:00 20m cw
+        WA advances 1 award: States (Mixed)
+          K7BBB 2024-03-01 11:00 40m cw
+          W7AAA 2024-03-01 10:00 20m cw
+        Zone 03 advances 1 award: Zones (Mixed)
+          W6EEE 2024-03-01 15:00 20m cw
+
+      Contacts that count for no territory
+        G4CCC/MM 2024-03-01 13:00 20m cw: no territory (at sea or in the air)
+      """)
+  })
+}
+
+test "an award whose kind or places make no sense is refused in words" with scenarios {
+  with_places(() => {
+    write_file("log.adi", entry("W1AW", "1000", "<STATE:2>CT <CQZ:1>5"))
+    write_file("qsl.adi", card("W1AW", "1000", "<STATE:2>CT <CQZ:1>5"))
+    for (conditions, message) in [
+      (`"counts": "states", "places": ["CT"]`, "counts states, so it needs territories"),
+      (`"counts": "zones", "places": ["5", "41"]`, "has a place that doesn't fit"),
+      (`"places": ["CT"]`, "counts territories, so it can't have places"),
+    ] {
+      categories = `"categories": [{"name": "Mixed", "needed": 1}]`
+      write_file("awards.json", "[\{\"name\": \"Test\", {conditions}, {categories}}]")
+      expect run_command(report_command) == refusal("awards.json: \"[0]\": {message}")
+    }
+  })
+}

@@ -51,6 +51,9 @@ pub fn Places.get(self, kind: Kind) -> Place? {
   }
 }
 
+// Reads one place of this kind, as it would be read from a record.
+pub fn Kind.read(self, text: Str) -> Place? { Places(text, text, text).get(self) }
+
 pub Places is Shown {
   fn text(self) -> Text { "{Kind.all.filter_map(kind => @get(kind))}" }
 }
