@@ -1,6 +1,7 @@
 // The library's entry point: from an operator's records to her awards.
 import time
 import ./awards { Award, Placed, Standing }
+import ./corrections { Correction }
 import ./leads { Lead }
 import ./near_matches { NearMatch }
 import ./pairing { Pairing, Tolerance }
@@ -12,6 +13,7 @@ pub data Assessment {
   pairing: Pairing,
   standings: List<Standing>,  // One for each award, in the order that they were given.
   near_matches: List<NearMatch>,
+  corrections: List<Correction>,
   leads: List<Lead>,         // Those that would advance the most awards come first.
   unplaced: List<Unplaced>,  // The contacts that have no territory, in the log's order.
 }
@@ -90,6 +92,10 @@ pub fn assess(
   }
 
   claim if succeeds {
+    result.corrections == corrections.find(place_confirmed(atlas, result.pairing), result.standings)
+  }
+
+  claim if succeeds {
     result.leads == leads.rank(place_unconfirmed(atlas, result.pairing), result.standings)
   }
 
@@ -109,6 +115,7 @@ pub fn assess(
     pairing: paired,
     standings,
     near_matches: near_matches.find(paired, tolerance),
+    corrections: corrections.find(confirmed, standings),
     leads: leads.rank(place_unconfirmed(atlas, paired), standings),
     unplaced: find_unplaced(atlas, log),
   }

@@ -4,6 +4,7 @@ import time
 import unicode
 import ./assessment { Assessment }
 import ./awards { Progress, Standing }
+import ./corrections { Correction }
 import ./leads { Gain, Lead }
 import ./near_matches { NearMatch }
 import ./pairing { Pairing }
@@ -17,6 +18,7 @@ pub fn report(found: Assessment, detail: Detail) -> Text {
   summary(found.pairing)
     + section("Awards", found.standings.flat_map(each => standing(each, detail)))
     + section("Near matches that failed", found.near_matches.map(near_match))
+    + section("Confirmed without the place", found.corrections.map(correction))
     + section("Worth confirming", best_leads(found.leads, detail.most_leads))
     + section("Contacts that count for no territory", unplaced)
 }
@@ -66,6 +68,11 @@ fn near_match(shown: NearMatch) -> Text {
   }
 
   "{record(shown.contact)}: the confirmation {reason}"
+}
+
+fn correction(shown: Correction) -> Text {
+  given = shown.given else "none"
+  "{record(shown.contact)}: the log has {shown.logged}, but the confirmation gives {given}"
 }
 
 fn best_leads(ranked: [Lead], most: Size) -> List<Text> {

@@ -1,0 +1,55 @@
+// Finds the confirmations that are worth having corrected, as they lack a place that the log has.
+import ./awards { Placed, Standing }
+import ./leads
+import ./places { Kind, Place }
+import ./records { Record }
+
+pub data Correction {
+  contact: Record,
+  kind: Kind,
+  logged: Place,
+  given: Place?,  // What the confirmation gives instead.
+}
+
+// Each of `confirmed` has its confirmation's places. The answer is in order of time, as near
+// matches are, and then of kind.
+pub fn find(confirmed: [Placed], standings: [Standing]) -> List<Correction> {
+  claim are_right_for(result, confirmed, standings)
+
+  var found = List<Correction>()
+  for placed in confirmed {
+    for kind in Kind.all {
+      if correction(placed, kind, standings) is some(each) { found.push(each) }
+    }
+  }
+
+  found.sorted_by(each => (each.contact.at, each.contact.sort_key(), Int(each.kind)))
+}
+
+// They're just the places in the log that the confirmation doesn't give, and that would be leads.
+pub spec fn are_right_for(found: [Correction], confirmed: [Placed], standings: [Standing]) -> Bool {
+  every each: Correction {
+    found.has(each) == any placed in confirmed { is_due(each, placed, standings) }
+  }
+}
+
+spec fn is_due(each: Correction, placed: Placed, standings: [Standing]) -> Bool {
+  each.contact == placed.contact
+    and placed.contact.places.get(each.kind) == each.logged
+    and placed.places.get(each.kind) == each.given
+    and each.given != each.logged
+    and leads.new_place(Placed { ..placed, places: placed.contact.places }, each.kind, standings)
+      is not none
+}
+
+fn correction(placed: Placed, kind: Kind, standings: [Standing]) -> Correction? {
+  claim every each: Correction {
+    (result == each) == (each.kind == kind and is_due(each, placed, standings))
+  }
+
+  logged = try placed.contact.places.get(kind)
+  given = placed.places.get(kind)
+  as_logged = Placed { ..placed, places: placed.contact.places }
+  if given == logged or leads.new_place(as_logged, kind, standings) is none { return none }
+  Correction { contact: placed.contact, kind, logged, given }
+}
