@@ -370,3 +370,117 @@ test "so does each way that two contacts can compete across midnight" {
     each(10m, 40m),
   )
 }
+
+// The same stations in 1993, with states, zones and grids. This model is written from the ticket.
+table Spot | state: Str | zone: Str | grid: Str | names: [Str; 3] {
+  blank    | ""         | ""        | ""        | ["", "", ""]
+  junk     | "Praha"    | "41"      | "JO"      | ["", "", ""]
+  first    | "a"        | "5"       | "jo70fc"  | ["A", "Zone 05", "JO70"]
+  second   | "B"        | "05"      | ""        | ["B", "Zone 05", ""]
+  third    | ""         | "15"      | "JO70"    | ["", "Zone 15", "JO70"]
+  fourth   | "A"        | "25"      | "PM95"    | ["A", "Zone 25", "PM95"]
+}
+
+fn Spot.places(self) -> Places { Places(@state, @zone, @grid) }
+
+// `copies` has what each copy of its confirmation gives, and is empty if there's none.
+data Visit { station: Station, is_40m: Bool, logged: Spot, copies: List<Spot> where it.size <= 3 }
+type Visits = List<Visit> where it.size <= 6
+
+const place_awards = `
+  [
+    {"name": "grids", "counts": "grids", "categories": [{"name": "A", "needed": 2}]},
+    {"name": "land", "counts": "grids", "territories": ["Japan"],
+      "categories": [{"name": "A", "needed": 1}]},
+    {"name": "zones", "counts": "zones", "places": ["5", "25"],
+      "categories": [{"name": "A", "needed": 2}]},
+    {"name": "low", "counts": "zones", "categories": [{"name": "A", "needed": 2, "bands": ["40m"]}]},
+    {"name": "states", "counts": "states", "territories": ["Czechia"],
+      "categories": [{"name": "A", "needed": 2}]},
+    {"name": "territories", "categories": [{"name": "A", "needed": 2}]}
+  ]
+  `
+
+// A column is a position among a contact's territory, state, zone and grid.
+table Hunt    | column: Int | needed: Int {
+  grids       | 3           | 2
+  land        | 3           | 1
+  zones       | 2           | 2
+  low         | 2           | 2
+  states      | 1           | 2
+  territories | 0           | 2
+}
+
+// The place in this column that all of `spots` give together, or "".
+fn Visit.place(self, column: Int, spots: [Spot]) -> Text {
+  if column == 0 { return @station.in_1993 }
+  if @station is :sailor and column != 3 { return "" }
+  names = Set.of(spots.map(spot => copy spot.names[column - 1]).filter(name => name != ""))
+  if names.size == 1 { names.keys()[0] } else { "" }
+}
+
+fn Hunt.counts(self, visit: Visit, name: Str) -> Bool {
+  name != "" and match self {
+    :grids | :territories => true
+    :land => visit.station.in_1993 == "Japan"
+    :zones => name != "Zone 15"
+    :low => visit.is_40m
+    :states => visit.station.in_1993 == "Czechia"
+  }
+}
+
+fn Hunt.credits(self, visits: [Visit]) -> Set<Text> {
+  Set.of(visits.filter_map(visit => {
+    name = visit.place(@column, visit.copies)
+    if not visit.copies.is_empty() and @counts(visit, name) { name } else { none }
+  }))
+}
+
+fn Hunt.would_advance(self, visit: Visit, visits: [Visit]) -> Bool {
+  name = visit.place(@column, [visit.logged])
+  credits = @credits(visits)
+  @counts(visit, name) and credits.size < @needed and not credits.has(name)
+}
+
+test "credits, leads and corrections of every kind match a simple model" (visits: Visits) {
+  var log = List<Record>(), confirmations = List<Record>()
+  var expected_leads = Map<(Text, List<Text>), List<Record>>(), expected_lines = List<Text>()
+  for at, visit in visits {
+    bare = record(visit.station.call, "1993-01-01 1{at}:00", if visit.is_40m { :m40 } else { :m20 })
+    contact = Record { ..bare, places: visit.logged.places() }
+    log.push(contact)
+    confirmations += visit.copies.map(spot => Record { ..bare, places: spot.places() })
+
+    advanced = Hunt.all.filter(hunt => hunt.would_advance(visit, visits))
+    columns = [0, 1, 2, 3].filter(column => advanced.any(hunt => hunt.column == column))
+    if visit.copies.is_empty() and not advanced.is_empty() {
+      title = columns.map(column => visit.place(column, [visit.logged])).join(" + ")
+      key = (title, advanced.map(hunt => copy hunt.name))
+      expected_leads.get_or_insert(key, []).insert(0, contact)
+    } else {
+      for column in columns {
+        given = visit.place(column, visit.copies)
+        expected_lines.push("{contact} {visit.place(column, [visit.logged])} {given}")
+      }
+    }
+  }
+
+  atlas = territory_table.read("{table_text}\n=OK9X,Japan,1993-01-01,")
+  found = assess(log, confirmations, atlas, awards.read(place_awards))
+  expect found.pairing.pairs.size == visits.count(visit => not visit.copies.is_empty())
+  for hunt in Hunt.all {
+    progress = found.standings[Int(hunt)].progress[0]
+    credits = hunt.credits(visits)
+    listed: List<Text> = if hunt is :zones { ["Zone 05", "Zone 25"] } else { [] }
+    expect Set.of(progress.credits.keys()) == credits
+    expect progress.missing == Set.of(listed).difference(credits)
+  }
+
+  expect found.leads.size == expected_leads.size
+  for lead in found.leads {
+    expect expected_leads.get((lead.title(), lead.gains.map(gain => gain.award))) == lead.contacts
+  }
+
+  expect found.corrections.map(each => "{each.contact} {each.logged} {each.given else ""}")
+    == expected_lines
+}

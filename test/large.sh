@@ -47,3 +47,36 @@ awk 'BEGIN {
 }'
 "$PROGRAM" report -l log.adi -c qsl.adi -t t.csv -a a.json > out
 test "$(head -n 1 out)" = '3,600 contacts, 1,800 confirmed. 0 confirmations left over.'
+
+# Every grid square there is, ten times over. A third of them are confirmed in two copies, a third
+# are confirmed with no grid, and the rest are unconfirmed.
+awk '
+  function grid(n) { return sprintf("%c%c%02d", 65 + int(n / 1800), 65 + int(n / 100) % 18, n % 100) }
+  function put(file, fields) {
+    printf "<CALL:%d>%s<QSO_DATE:8>20240301<TIME_ON:4>%02d%02d<BAND:3>20m<MODE:2>CW%s<EOR>\n",
+      length(call), call, int(i / 60) % 24, i % 60, fields > file
+  }
+  BEGIN {
+    for (i = 0; i < 324000; i++) {
+      call = "BB" i "A"; square = "<GRIDSQUARE:4>" grid(i % 32400)
+      others = sprintf("<STATE:2>%02d<CQZ:2>%02d", i % 50, 1 + i % 40)
+      put("log.adi", square others)
+      if (i % 3 == 0) put("qsl.adi", square "<QSL_RCVD:1>Y")
+      if (i % 3 < 2) put("qsl.adi", others "<QSL_RCVD:1>Y")
+    }
+    needs = "\"categories\": [{\"name\": \"Mixed\", \"needed\": %d}]}"
+    printf "[{\"name\": \"States\", \"counts\": \"states\", \"territories\": [\"Place 1\"], " needs,
+      50 > "a.json"
+    printf ",{\"name\": \"Zones\", \"counts\": \"zones\", " needs, 40 > "a.json"
+    printf ",{\"name\": \"Grids\", \"counts\": \"grids\", \"places\": [\"AA00\"" > "a.json"
+    for (n = 1; n < 32400; n++) printf ",\"%s\"", grid(n) > "a.json"
+    printf "], " needs "]", 32400 > "a.json"
+  }'
+"$PROGRAM" report -l log.adi -c qsl.adi -t t.csv -a a.json --places > out
+test "$(head -n 1 out)" = '324,000 contacts, 216,000 confirmed. 0 confirmations left over.'
+grep -q '^    Mixed: 50 of 50$' out
+grep -q '^    Mixed: 40 of 40$' out
+grep -q '^    Mixed: 10800 of 32400$' out
+test "$(grep '^      Missing: AA01, AA02, AA04, ' out | wc -w)" -eq 21601
+test "$(grep -c 'but the confirmation gives none$' out)" = 108000
+grep -q '^  and 10790 more, which --top shows$' out
