@@ -43,7 +43,7 @@ pub fn read(text: Str) -> List<Award> { json.decode_strict<List<Award>>(text) }
 // A contact, the territory that the other station was in, and the places that it's judged by.
 pub data Placed { contact: Record, territory: Territory?, places: Places = Places() }
 
-pub fn Placed.brings(self, kind: Kind) -> Place? {
+pub fn Placed.brings(self, kind: Kind) -> Str? {
   // A ship can bring a grid, but never a state or a zone.
   claim if @territory is none and kind is not :grids { result is none }
 

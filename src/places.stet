@@ -41,18 +41,23 @@ fn parse_grid(text: [u8]) -> Grid? {
   if grid is ['A'..='R', 'A'..='R', '0'..='9', '0'..='9'] { grid } else { none }
 }
 
-// A record gives no territory, as that comes from its call sign.
-pub fn Places.get(self, kind: Kind) -> Place? {
+const zone_names: List<Text> = List.filled_by(40, at => "Zone {(at + 1).zero_pad(2)}")
+
+// Borrows the place's name. A record gives no territory, as that comes from its call sign.
+pub fn Places.get(self, kind: Kind) -> Str? {
   match kind {
     :territories => none
-    :states => @state.map(state => state.trim().utf8_lossy())
-    :zones => @zone.map(zone => "Zone {Int(zone).zero_pad(2)}")
-    :grids => @grid.map(grid => grid.utf8_lossy())
+    :states => @state?.trim().utf8()
+    :zones => zone_names[(try @zone) - 1]
+    :grids => @grid?.utf8()
   }
 }
 
 // Reads one place of this kind, as it would be read from a record.
-pub fn Kind.read(self, text: Str) -> Place? { Places(text, text, text).get(self) }
+pub fn Kind.read(self, text: Str) -> Place? {
+  given = Places(text, text, text)
+  copy try given.get(self)
+}
 
 pub Places is Shown {
   fn text(self) -> Text { "{Kind.all.filter_map(kind => @get(kind))}" }
