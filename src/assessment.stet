@@ -5,9 +5,11 @@ import ./corrections { Correction }
 import ./leads { Lead }
 import ./near_matches { NearMatch }
 import ./pairing { Pairing, Tolerance }
-import ./places { Places }
+import ./places { Kind, Place, Places }
 import ./records { Record }
 import ./territories { Atlas, Finding, Territory }
+
+part proofs/assessment
 
 pub data Assessment {
   pairing: Pairing,
@@ -46,32 +48,10 @@ pub fn assess(
       }
   }
 
-  // Every credit can be shown to an award's sponsor: it has a contact in the log, a confirmation
-  // that agrees, and for a territory, that one on the day of the contact.
+  // Every credit can be shown to an award's sponsor.
   claim if succeeds {
     every standing in result.standings {
-      every each in standing.progress {
-        every place, contact in each.credits {
-          log.has(contact)
-            and confirmations.any(confirmation => pairing.agrees(contact, confirmation, tolerance))
-            and if standing.award.counts is :territories {
-              atlas.locate(contact.call, time.date(contact.at)).territory() == place
-            }
-        }
-      }
-    }
-  }
-
-  // Any other place is given by the confirmation that validates the contact.
-  claim if succeeds {
-    every standing in result.standings {
-      every each in standing.progress {
-        every place, contact in each.credits {
-          standing.award.counts is :territories or any pair in result.pairing.pairs {
-            pair.contact == contact and pair.confirmation.places.get(standing.award.counts) == place
-          }
-        }
-      }
+      are_backed(standing, log, confirmations, atlas, result.pairing, tolerance)
     }
   }
 
@@ -111,6 +91,23 @@ pub fn assess(
   paired = pairing.pair_up(log, confirmations, tolerance)
   confirmed = place_confirmed(atlas, paired)
   standings = offered.map(award => award.standing(confirmed))
+  prove every standing in standings {
+    are_backed(standing, log, confirmations, atlas, paired, tolerance)
+  } by {
+    credits_are_backed(standing, confirmed, log, confirmations, atlas, paired, tolerance)
+  }
+
+  prove every contact in log {
+    if paired.pairs.any(pair => pair.contact.repeats(contact))
+        and atlas.locate(contact.call, time.date(contact.at)).territory() is some(territory) {
+      is_credited(contact, territory, standings)
+    }
+  } by {
+    if atlas.locate(contact.call, time.date(contact.at)).territory() is some(territory) {
+      territory_is_credited(contact, territory, standings, confirmed, atlas, paired)
+    }
+  }
+
   Assessment {
     pairing: paired,
     standings,
@@ -118,6 +115,46 @@ pub fn assess(
     corrections: corrections.find(confirmed, standings),
     leads: leads.rank(place_unconfirmed(atlas, paired), standings),
     unplaced: find_unplaced(atlas, log),
+  }
+}
+
+// Each credit has a contact in the log and a confirmation that agrees. A territory is the one on
+// the day of the contact, and any other place is the confirmation's.
+spec fn are_backed(
+  standing: Standing,
+  log: [Record],
+  confirmations: [Record],
+  atlas: Atlas,
+  paired: Pairing,
+  tolerance: Tolerance,
+) -> Bool {
+  every each in standing.progress {
+    every place, contact in each.credits {
+      log.has(contact)
+        and confirmations.any(confirmation => pairing.agrees(contact, confirmation, tolerance))
+        and if standing.award.counts is :territories {
+          atlas.locate(contact.call, time.date(contact.at)).territory() == place
+        } else {
+          is_given(place, standing.award.counts, contact, paired, confirmations)
+        }
+    }
+  }
+}
+
+// The confirmation that validates the contact gives the place, as one of its supplied copies does.
+spec fn is_given(
+  place: Place,
+  kind: Kind,
+  contact: Record,
+  paired: Pairing,
+  confirmations: [Record],
+) -> Bool {
+  any pair in paired.pairs {
+    pair.contact == contact
+      and pair.confirmation.places.get(kind) == place
+      and any supplied in confirmations {
+        supplied.repeats(pair.confirmation) and supplied.places.get(kind) == place
+      }
   }
 }
 

@@ -46,6 +46,10 @@ pub data Placed { contact: Record, territory: Territory?, places: Places = Place
 pub fn Placed.brings(self, kind: Kind) -> Str? {
   // A ship can bring a grid, but never a state or a zone.
   claim if @territory is none and kind is not :grids { result is none }
+  claim if kind is :territories { result == @territory }
+  claim if kind is :grids or (kind is not :territories and @territory is not none) {
+    result == @places.get(kind)
+  }
 
   match kind {
     :territories => @territory

@@ -17,8 +17,16 @@ pub fn find(confirmed: [Placed], standings: [Standing]) -> List<Correction> {
   claim are_right_for(result, confirmed, standings)
 
   var found = List<Correction>()
-  for placed in confirmed {
-    for kind in Kind.all {
+  for at, placed in confirmed {
+    invariant are_right_for(found, confirmed[..at], standings)
+
+    for done, kind in Kind.all {
+      invariant every each: Correction {
+        found.has(each)
+          == ((any other in confirmed[..at] { is_due(each, other, standings) })
+            or (Int(each.kind) < done and is_due(each, placed, standings)))
+      }
+
       if correction(placed, kind, standings) is some(each) { found.push(each) }
     }
   }
@@ -34,6 +42,7 @@ pub spec fn are_right_for(found: [Correction], confirmed: [Placed], standings: [
 }
 
 spec fn is_due(each: Correction, placed: Placed, standings: [Standing]) -> Bool {
+  opaque
   each.contact == placed.contact
     and placed.contact.places.get(each.kind) == each.logged
     and placed.places.get(each.kind) == each.given

@@ -85,6 +85,15 @@ pub fn pair_up(log: [Record], confirmations: [Record], tolerance: Tolerance) -> 
   }
 
   proof nothing_is_left_to_pair(found, contacts, distinct, tolerance)
+  prove every contact in log {
+    if has_own_confirmation(contact, log, confirmations, tolerance) {
+      found.pairs.any(pair => pair.contact.repeats(contact))
+    }
+  } by {
+    prove has_own_confirmation(contact, contacts, distinct, tolerance)
+    own_confirmation_is_used(contact, found, contacts, distinct, tolerance)
+  }
+
   found
 }
 
@@ -95,14 +104,32 @@ pub fn merge(confirmations: [Record]) -> List<Record> {
   claim every record in confirmations { result.any(merged => merged.repeats(record)) }
 
   in_order = sorted(confirmations)
-  in_order.chunks_by(record => record.sort_key()).map(copies => Record {
-    ..copies[0],
-    places: Places.agreed(copies.map(record => record.places)),
-  })
+  runs = in_order.chunks_by(record => record.sort_key())
+  proof runs_are_copies(in_order)
+  prove are_copies(runs, in_order)
+  found = runs.map(copies => pool(copies))
+  prove every at, merged in found {
+    merged.repeats(runs[at][0]) and merged.sort_key() == runs[at][0].sort_key()
+  }
+
+  prove every at, merged in found { is_merged(merged, confirmations) } by {
+    pooled_is_merged(merged, runs[at], confirmations)
+  }
+
+  found
+}
+
+fn pool(copies: [Record]) -> Record {
+  require copies.size > 0
+  claim result.repeats(copies[0])
+    and result.places.is_agreed_by(copies.map(record => record.places))
+
+  Record { ..copies[0], places: Places.agreed(copies.map(record => record.places)) }
 }
 
 // It was supplied, and gives just the places that its copies agree on.
 pub spec fn is_merged(merged: Record, confirmations: [Record]) -> Bool {
+  opaque
   copies = confirmations.filter(record => record.repeats(merged))
   copies.size > 0 and merged.places.is_agreed_by(copies.map(record => record.places))
 }

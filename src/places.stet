@@ -80,6 +80,12 @@ pub spec fn Places.is_agreed_by(self, all: [Places]) -> Bool {
     and is_undisputed(@grid, all, each => each.grid)
 }
 
+// Pooling makes no place up.
+pub proof fn some_record_gives(agreed: Places, kind: Kind, all: [Places]) {
+  require agreed.is_agreed_by(all)
+  claim agreed.get(kind) is none or any each in all { each.get(kind) == agreed.get(kind) }
+}
+
 spec fn is_undisputed<T: Exact>(found: T?, all: [Places], value: fn(Places) -> T?) -> Bool {
   if found is none {
     every a in all {

@@ -372,6 +372,33 @@ proof fn nothing_is_left_to_pair(
   }
 }
 
+proof fn own_confirmation_is_used(
+  contact: Record,
+  paired: Pairing,
+  contacts: [Record],
+  cards: [Record],
+  tolerance: Tolerance,
+) {
+  require contacts.has(contact), has_own_confirmation(contact, contacts, cards, tolerance)
+  require is_made_of(paired, contacts, cards, tolerance)
+  require every left in paired.unconfirmed {
+    every card in paired.spare { not agrees(left, card, tolerance) }
+  }
+
+  claim paired.pairs.any(pair => pair.contact.repeats(contact))
+
+  prove every pair in paired.pairs { contacts.has(pair.contact) } by {
+    prove times_as_contact(paired, pair.contact) > 0
+  }
+
+  prove times_as_contact(paired, contact) > 0
+  prove every card in cards {
+    paired.spare.has(card) or paired.pairs.any(pair => pair.confirmation == card)
+  } by {
+    prove times_as_confirmation(paired, card) > 0
+  }
+}
+
 proof fn none_is_used_twice(pairs: [Pair]) {
   require every record: Record { pairs.count(pair => pair.confirmation == record) <= 1 }
   claim pairs.all_distinct(pair => pair.confirmation)
@@ -380,4 +407,55 @@ proof fn none_is_used_twice(pairs: [Pair]) {
 proof fn counted_once(records: [Record], record: Record) {
   require records.all_distinct(each => each)
   claim records.count_of(record) == Int(records.has(record))
+}
+
+// Each run has all the copies of one record, and every record has a run.
+spec fn are_copies(runs: [[Record]], records: [Record]) -> Bool {
+  (every run in runs {
+    run.size > 0 and every record: Record {
+      run.has(record) == (records.has(record) and record.repeats(run[0]))
+    }
+  })
+    and (every record in records {
+      any run in runs { run[0].repeats(record) }
+    })
+    and every later in 0..runs.size {
+      every earlier in 0..later { not precedes(runs[later][0], runs[earlier][0]) }
+    }
+}
+
+proof fn runs_are_copies(records: [Record]) {
+  require is_in_order(records)
+  decreases records.size
+
+  spec runs = records.chunks_by(record => record.sort_key())
+  claim are_copies(runs, records)
+
+  if records.is_empty() { return }
+
+  end = runs[0].size
+  rest = records[end..].chunks_by(record => record.sort_key())
+  prove identical(runs, [records[..end]] + rest)
+  prove every record in records[..end] { record.repeats(records[0]) }
+  prove end == records.size or not precedes(records[end], records[0])
+  prove every record in records[end..] { not precedes(record, records[0]) }
+  runs_are_copies(records[end..])
+  prove every run in rest { records[end..].has(run[0]) }
+}
+
+proof fn pooled_is_merged(merged: Record, copies: [Record], confirmations: [Record]) {
+  require copies.size > 0, merged.places.is_agreed_by(copies.map(record => record.places))
+  require every record: Record {
+    copies.has(record) == (confirmations.has(record) and record.repeats(merged))
+  }
+
+  claim is_merged(merged, confirmations)
+
+  others = confirmations.filter(record => record.repeats(merged))
+  prove others.has(copies[0])
+  prove every record in copies { others.map(each => each.places).has(record.places) }
+  prove every record in others { copies.map(each => each.places).has(record.places) }
+  prove every given: Places {
+    others.map(each => each.places).has(given) == copies.map(each => each.places).has(given)
+  }
 }
