@@ -240,9 +240,11 @@ proof fn same_gains(
     }
   }
 
-  prove identical(
-    standings.filter(standing => would_advance(standing, a)),
-    standings.filter(standing => would_advance(standing, b)),
+  // So they advance the same awards.
+  filter_same(
+    standings,
+    standing => would_advance(standing, a),
+    standing => would_advance(standing, b),
   )
 
   advancing = standings.filter(standing => would_advance(standing, a))
