@@ -18,6 +18,7 @@ pub fn find(confirmed: [Placed], standings: [Standing]) -> List<Correction> {
 
   var found = List<Correction>()
   for at, placed in confirmed {
+    // The list is right for the contacts so far.
     invariant are_right_for(found, confirmed[..at], standings)
 
     for done, kind in Kind.all {

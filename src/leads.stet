@@ -200,6 +200,7 @@ fn advanced_by(placed: Placed, standings: [Standing]) -> List<(Size, Size)> {
 
   var advanced = List<(Size, Size)>()
   for award, standing in standings {
+    // The list is right for the awards so far.
     invariant are_advanced(advanced, placed, standings[..award])
       and advanced.all(each => each.0 < award)
 

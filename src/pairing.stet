@@ -71,12 +71,9 @@ pub fn pair_up(log: [Record], confirmations: [Record], tolerance: Tolerance) -> 
 
   contacts = sorted(log)
   distinct = merge(confirmations)
-  prove every record: Record { distinct.count_of(record) == Int(distinct.has(record)) } by {
-    counted_once(distinct, record)
-  }
+  prove every record: Record { distinct.count_of(record) == Int(distinct.has(record)) }
 
   found = pair_sorted(contacts, distinct, tolerance)
-  prove every record: Record { found.pairs.count(pair => pair.confirmation == record) <= 1 }
   proof none_is_used_twice(found.pairs)
   prove every rival: List<Pair> {
     if is_allowed(rival, log, distinct, tolerance) { is_no_better(rival, found.pairs) }

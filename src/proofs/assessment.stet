@@ -48,7 +48,6 @@ proof fn was_supplied(merged: Record, kind: Kind, confirmations: [Record]) {
   }
 
   copies = confirmations.filter(record => record.repeats(merged))
-  prove confirmations.has(copies[0])
   places.some_record_gives(merged.places, kind, copies.map(record => record.places))
 }
 

@@ -387,26 +387,14 @@ proof fn own_confirmation_is_used(
 
   claim paired.pairs.any(pair => pair.contact.repeats(contact))
 
-  prove every pair in paired.pairs { contacts.has(pair.contact) } by {
-    prove times_as_contact(paired, pair.contact) > 0
-  }
-
-  prove times_as_contact(paired, contact) > 0
   prove every card in cards {
     paired.spare.has(card) or paired.pairs.any(pair => pair.confirmation == card)
-  } by {
-    prove times_as_confirmation(paired, card) > 0
   }
 }
 
 proof fn none_is_used_twice(pairs: [Pair]) {
   require every record: Record { pairs.count(pair => pair.confirmation == record) <= 1 }
   claim pairs.all_distinct(pair => pair.confirmation)
-}
-
-proof fn counted_once(records: [Record], record: Record) {
-  require records.all_distinct(each => each)
-  claim records.count_of(record) == Int(records.has(record))
 }
 
 // Each run has all the copies of one record, and every record has a run.
@@ -455,7 +443,4 @@ proof fn pooled_is_merged(merged: Record, copies: [Record], confirmations: [Reco
   prove others.has(copies[0])
   prove every record in copies { others.map(each => each.places).has(record.places) }
   prove every record in others { copies.map(each => each.places).has(record.places) }
-  prove every given: Places {
-    others.map(each => each.places).has(given) == copies.map(each => each.places).has(given)
-  }
 }
