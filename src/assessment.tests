@@ -1,4 +1,5 @@
 import ./calls { Call }
+import ./display
 import ./helpers { record }
 import ./pairing { Pair }
 import ./territory_table
@@ -483,4 +484,30 @@ test "credits, leads and corrections of every kind match a simple model" (visits
 
   expect found.corrections.map(each => "{each.contact} {each.logged} {each.given else ""}")
     == expected_lines
+}
+
+fn matched(found: Assessment) -> List<Text> {
+  found.pairing.pairs.map(pair => "{pair.contact.sort_key()} {pair.confirmation.sort_key()}")
+    + found.near_matches.map(
+      near => "{near.contact.sort_key()} {near.confirmation.sort_key()} {near.reason}"
+    )
+}
+
+test "places change no pair and no near match, nor an award for territories" (
+  night: Night,
+  spots: [Spot; 7],
+) {
+  exchanges = with_repeats(night)
+  log = exchanges.map(exchange => exchange.contact())
+  cards = exchanges.flat_map(exchange => exchange.confirmations())
+  plain = assess_world(log, cards, 30m)
+  found = assess_world(
+    List.filled_by(log.size, at => Record { ..log[at], places: spots[6 - at].places() }),
+    List.filled_by(cards.size, at => Record { ..cards[at], places: spots[at % 7].places() }),
+    30m,
+  )
+
+  detail = display.Detail { lists_places: true, most_leads: 10 }
+  expect matched(found) == matched(plain)
+  expect display.report(found, detail) == display.report(plain, detail)
 }
