@@ -1,6 +1,6 @@
 # Radio Award Credits
 
-A library, and a small command, that match a radio amateur's contacts with other stations' confirmations. They show the awards that she has earned, the near matches that failed, and the unconfirmed contacts that would advance the most awards.
+A library, and a small command, that match a radio amateur's contacts with other stations' confirmations. They show the awards that she has earned for territories, states, CQ zones and grid squares, the near matches that failed, the confirmations that lack a place, and the unconfirmed contacts that would advance the most awards.
 
 ## The command
 
@@ -8,16 +8,20 @@ A library, and a small command, that match a radio amateur's contacts with other
     tmp/credits report -l sample/log.adi -c sample/confirmations.adi -t sample/territories.csv -a sample/awards.json
     tmp/credits locate DL/W1AW/P --on 2024-03-01 -t sample/territories.csv
 
-The first run prints [sample/report.txt](sample/report.txt), and the second `DL/W1AW/P: Germany (prefix DL)`. `-l`, `-c` and `-t` may be repeated, and a second value for any other option is refused. `report` also takes `--tolerance 10m` (30 minutes by default), `--places` to list each credit, and `--top N` to show more than ten leads. The exit code is 2 for bad input, and 3 if output was lost.
+The first run prints [sample/report.txt](sample/report.txt), and the second `DL/W1AW/P: Germany (prefix DL)`. `-l`, `-c` and `-t` may be repeated, and a second value for any other option is refused. `report` also takes `--tolerance 10m` (30 minutes by default), `--places` to list each credit and each of an award's `places` that's missing, and `--top N` to show more than ten leads. The exit code is 2 for bad input, and 3 if output was lost.
 
 ## The files
 
 [sample/](sample) has one of each. Its table is made up, and no real prefix list comes with the program. All dates and times are in UTC. A range of dates includes both ends, and either may be left out.
 
 - **The log and the confirmations** are ADIF (.adi). A record needs `CALL`, `QSO_DATE`, `TIME_ON`, `MODE`, and `BAND` or `FREQ`. `FREQ` is in MHz. In both files `CALL` is the other station, as in a confirmation service's download.
+- **A record's places** are optional, in either file, and case doesn't matter. `STATE` is one to three letters or digits, `CQZ` is a number from 1 to 40, and `GRIDSQUARE` begins with two letters from A to R and two digits. They're shown as `WA`, `Zone 05` and `FN31`. Any other value is taken as absent.
 - **A confirmation** is a record with Y or V in one of its marks, `QSL_RCVD`, `LOTW_QSL_RCVD` and `EQSL_QSL_RCVD`, unless Y in `SWL` or `APP_EQSL_SWL` flags it as a listener's report. Other records are passed over, so a logger's export can serve as both files. A file of confirmations that has records, and no mark in any of them, is refused.
 - **A territory table** is CSV, with a header that names the columns `match,territory,from,to`. A match is a prefix such as `KH6`, or an exception such as `=KH6XX`. An empty territory means that it counts for none.
 - **The awards** are a JSON list. An award has a `name` and `categories`, and may be limited by `from`, `to` and `territories`. A category has a `name` and the number of places `needed`, and may be limited by `bands` and `modes` (`cw`, `phone`, `digital`, `image`). An award is earned when all its categories are complete.
+- **An award `counts`** `"territories"` (the default), `"states"`, `"zones"` or `"grids"`. One for states has to list `territories`, since codes repeat between countries. The last three kinds may list `places`, such as `["WA", "OR"]` or `["5", "14"]`, and then only those count.
+
+A state, zone or grid is credited only if the contact's own confirmation gives it. The log's values are used just for leads, and for the section "Confirmed without the place", which lists the cards that are worth having corrected. **A logger's export, given as confirmations, is taken at its word.** If the logger guessed a state, zone or grid in a record that it marks as confirmed, that guess is credited. If the guess disagrees with another copy of that confirmation, neither is.
 
 A call sign can't settle what its suffix means. A suffix of two letters names a place only if the tables list those very letters as a prefix on that day, so W1AW/DL is in Germany, and DL1ABC/FF has no territory. That rule doesn't reach a suffix of one letter: LU1ABC/F, in a province of Argentina, counts for France unless it has an exception.
 
@@ -45,15 +49,16 @@ pub fn earned(log: Str, confirmations: Str, prefixes: Str, conditions: Str) -> L
 }
 ```
 
-The result also has `pairing`, `near_matches`, `leads` and `unplaced`. For one step alone, call `calls.whereabouts`, `Atlas.locate` or `pairing.pair_up`.
+The result also has `pairing`, `near_matches`, `corrections`, `leads` and `unplaced`. A category's `credits` and `missing`, and a lead's `places`, have the names that the report shows. To give a record places yourself, write `places.Places(state: "WA", zone: "3", grid: "CN87")`. For one step alone, call `calls.whereabouts`, `Atlas.locate` or `pairing.pair_up`.
 
 ## What's proved
 
 These hold for every input, whenever the library returns an answer. They start from the values that it's given, and end at the values that it returns, so they don't cover reading files or printing.
 
 **Pairing**
-- One confirmation validates at most one contact, even if it's supplied twice.
-- A pair has the same call sign, band and mode group, and times within the tolerance.
+- One confirmation validates at most one contact, even if it's supplied twice, or with different places.
+- Copies of a confirmation together give whatever places any of them gives, but none of a kind on which two disagree.
+- A pair has the same call sign, band and mode group, and times within the tolerance. Nothing else decides whether two records agree, so their places don't. That places never sway the choice between equally good pairings is only tested.
 - Each entry of the log is in just one pair, or else is unconfirmed. Each confirmation is in just one pair, or else is left over.
 - No other pairing confirms more contacts, or as many with clock differences that add up to less. So no contact goes unconfirmed while a confirmation that agrees with it is left over.
 
@@ -66,26 +71,30 @@ These hold for every input, whenever the library returns an answer. They start f
 - The row that's used is in the tables, and is in force on that day.
 
 **Credits**
-- Every credit has a contact in the log and a confirmation that agrees with it, and is for the territory that's found for that call sign on the contact's own date.
-- A category has just the places of the paired contacts that meet its conditions, each with the earliest of them. Each counts once, as credits are kept in a map by place.
-- If a contact has a territory, and a confirmation that agrees with no other contact, its place is credited in every category whose conditions it meets.
+- Every credit has a contact in the log and a confirmation that agrees with it. A credited territory is the one that's found for that call sign on the contact's own date.
+- A state, zone or grid is only credited when the confirmation that validates the contact gives it, as one of the supplied copies of that confirmation does. A contact with no territory never brings a state or a zone.
+- A category has just the places of its award's kind that are brought by the paired contacts that meet its conditions, each with the earliest of them. If the award lists `places`, it has only those, and the rest of them are missing.
+- Each place counts once, as credits are kept in a map by name. That two ways to write a state, zone or grid get one name is only tested.
+- If a contact has a territory, and a confirmation that agrees with no other contact, its territory is credited in every category that counts territories and whose conditions it meets.
 - An award is earned exactly when each of its categories has the number needed.
 - An assessment is refused just when an award names a territory that no row of the tables has.
 
 **The rest of an assessment**
 - A near match is for an unconfirmed contact, and differs in just the way that it says, by the operator's tolerance. Its confirmation is left over, or else agrees but validates another contact. Every unconfirmed contact that has one is shown with the first kind in NOTES.md's order, and the closest in time of that kind. Whether two call signs share a home call or differ by one slip is only tested.
-- The leads have just the unconfirmed contacts that would bring a new place to a category that's still short. Each names the awards and categories that it would advance, and says rightly whether it would earn each award. Leads are in order of awards advanced, awards earned, categories filled and territory.
+- The leads have just the unconfirmed contacts that would bring a new place to a category that's still short. They go by the places in the log. Each names just the places, awards and categories that would advance, and says rightly whether it would earn each award. Leads are in order of awards advanced, awards earned, categories filled and the text of their places.
+- The corrections are just the places in the log that a confirmed contact's confirmation doesn't give, and that would advance an award as a lead does. Each says what the confirmation gives instead.
 - The contacts that are shown with no territory are just those that have none on their own dates.
 
 ## What's only tested
 
 - Interpreting portable call signs, and the lists of bands and modes. Those lists haven't been compared with the ADIF standard.
 - That the order of the records doesn't matter, and which of two equally good pairings is chosen.
-- That contacts which would bring the same credits make one lead, latest first, and the order of the near matches and of the contacts with no territory.
+- That contacts which would bring the same credits make one lead, latest first, and the order of the near matches, of the corrections and of the contacts with no territory. Also that no correction is shown twice.
+- Which values fit a state, a zone or a grid, and the names that they get.
 - Which records are confirmations, by their marks and listeners' flags. `assess` takes every confirmation that it's given as received.
 - Reading the files, the command's options, and printing the report, including the word EARNED.
-- Whole assessments are also compared with a simple model that tries every pairing, on small logs where confirmations compete and go wrong.
-- Size: a test runs 300,000 contacts. Measured by hand, two million took about 10 seconds and 760 MB. Time also grows with the awards: 300,000 mostly unconfirmed contacts took 30 to 40 seconds for 1,100 categories that each list 170 territories.
+- Whole assessments are also compared with a simple model that tries every pairing, on small logs where confirmations compete and go wrong. Another model checks credits, leads and corrections for every kind of place.
+- Size: a test runs 300,000 contacts, and another every grid square there is. Measured by hand, two million contacts took 5 to 6 seconds and 870 MB. Time also grows with the awards: 300,000 mostly unconfirmed contacts took 30 to 40 seconds for 1,100 categories that each list 170 territories.
 
 ## What's checked at run time
 
