@@ -1,7 +1,7 @@
 # Notes
 
 ## Open questions about the spec
-- A contact may be logged twice, to the second, with different places, as for a station on the line between two grids. If only one confirmation arrives, which entry does it validate? The places mustn't decide, so for now the entries' positions in the log do. The credits are the same either way, but the other entry is the one that's judged as a lead.
+- Should `J?` put W1AW/JA in Japan? It's meant to be a prefix like any other, in portable call signs too. But it would give that suffix a place by its first letter alone, as `F?` would put DL1ABC/FF in France, and rule 9 forbids that. So for now a two-letter suffix needs a row of its own, such as `JA`. JA/W1AW and W1AW/JA1 do go by `J?`.
 
 ## Rules that must always hold
 1. One confirmation validates at most one contact, even if I supply it twice.
@@ -15,15 +15,18 @@
 9. A two-letter suffix never earns me a place by its first letter alone.
 10. A state, zone or grid is only credited when the confirmation that validates the contact gives it.
 11. What `STATE`, `CQZ` and `GRIDSQUARE` say never changes which contacts are confirmed.
+12. A `?` in a prefix stands for just one letter, and never for a digit or for nothing.
+13. The order of a table's rows never changes a territory.
 
 ## Other rules
 ### Call signs
-- A prefix may stand before or after the home call. If both parts look alike, as in VP2E/K1A, the one that the tables list as a prefix decides. If that doesn't settle it, or there are three such parts, the contact has no territory.
+- A prefix may stand before or after the home call. If both parts look alike, as in VP2E/K1A, the one that the tables list as a prefix decides, and a row with `?` lists neither. If that doesn't settle it, or there are three such parts, the contact has no territory.
 - A part that ends in a digit is taken for a prefix. So a home call such as JY1 or TM100 may need an exception when it's abroad: W4/JY1 has no territory, and VP2E/JY1 is looked up as JY1.
 - A station away from home under an unlisted prefix has no territory, and nor has one that signs /MM, /MM1, /MM2, /MM3 or /AM, unless an exception gives it one.
-- A lone digit replaces the call's whole number, so UA1ABC/9 and UA100AB/9 are looked up as UA9. A digit in a country's own prefix stays, so S51A/3 is S53 and C4A/2 is C42. The letters after the number are dropped even in the home area, so UA9XYZ/9 isn't under UA9X. For a United States call it means the mainland.
+- A lone digit replaces the call's whole number, so UA1ABC/9 and UA100AB/9 are looked up as UA9. A digit in a country's own prefix stays, so S51A/3 is S53 and C4A/2 is C42. The letters after the number are dropped even in the home area, so UA9XYZ/9 isn't under `UA9X` or `UA9?`. For a United States call it means the mainland.
 - These suffixes don't move a station: P, M, A, B, J, R, T, LH, YL, AE, AG, KT, any word of three or more letters, and any number of two or more digits.
-- Of the prefixes in force on the day, the longest wins. Of the exceptions, the one that keeps the most suffixes wins.
+- A prefix may end in one or more `?`, each for any one letter from A to Z. More may follow in the call sign, so `KG4???` fits KG4ABCD too. The row is shown with its marks.
+- Of the prefixes that fit on the day, the longest wins, counting each `?`, and then the one with fewer `?`. Of the exceptions, the one that keeps the most suffixes wins.
 - An exception covers its call sign, with or without final notes such as /P. Any other form is another call sign, and can have its own exception. So one for KC4AAA covers neither DL/KC4AAA nor KC4AAA/4, and one for W1AW/KH6 covers neither KH6/W1AW nor W1AW/P/KH6.
 - Every record is taken to be the operator's, and `STATION_CALLSIGN` isn't read, so an operator whose call signs earn separate awards has to keep separate files.
 
@@ -41,7 +44,7 @@
 - Two records at different times are two confirmations, even if two services sent them for one contact. The second can validate another contact with that station within the tolerance, and lends no places to the first.
 - Clocks may differ by up to and including 30 minutes, unless the operator sets another tolerance.
 - Call signs have to be the same, since a suffix can change the territory (3D2AG is in Fiji, and 3D2AG/P on Rotuma). A confirmation from W1AW is only a near match for a contact with W1AW/P, and so is one from G4ABC/MM for G4ABC/MM2.
-- As many contacts as possible are confirmed, and then by the closest times. The order of the records doesn't matter, except between two entries of the log that differ only in their places.
+- As many contacts as possible are confirmed, and then by the closest times. The order of the records doesn't matter, except between two entries of the log that differ only in their places. There their positions decide which is confirmed, and the other is judged as a lead.
 - Pairing goes by times alone, and not by which contact would bring a new place. With a contact on each side of the midnight when a prefix changes hands or an award begins, the closer one gets the confirmation, or the earlier in a tie. The other is shown as a near match.
 
 ### Modes
@@ -61,7 +64,8 @@
 - Each file of confirmations is judged alone for having no marks. One with no records, or only denials, is read.
 - A record may not repeat a field that's read. The three marks, the two listeners' flags and the three places count as read, here and in the next rule, in any record of either file.
 - A length that ends inside another field is refused, unless only skipped fields are affected. One that swallows whole fields can't be noticed.
-- Tables may not put one prefix or exception in two territories on the same day, or have two names that differ only in case, in the kind or number of spaces, in characters that can't be seen, or in how an accent was typed.
+- Tables may not put one prefix or exception in two territories on the same day, or have two names that differ only in case, in the kind or number of spaces, in characters that can't be seen, or in how an accent was typed. `J?` and `JW` are different prefixes.
 - A prefix may not have a slash, in a CSV table or through `Atlas.add`, since it would never apply. An exception may.
+- A `?` may only end a prefix, after at least one letter or digit. It may not be in an exception, in a CSV table or through `Atlas.add`, or in a call sign.
 - A state, zone or grid that doesn't fit is taken as absent, and one in a file's header is passed over.
 - An award may not have an unknown field or an empty list, or name a territory that no table has. It may not count states without `territories`, or have `places` that don't fit its kind, or any if it counts territories. `counts` is in lower case.
