@@ -3,7 +3,7 @@
 // A call sign in capitals, with any parts that slashes add, as in DL/W1AW/P.
 pub type Call = Text where is_call(it)
 
-fn is_call(text: Str) -> Bool {
+pub fn is_call(text: Str) -> Bool {
   not text.is_empty()
     and text.bytes.all(byte => byte is 'A'..='Z' | '0'..='9' | '/')
     and not text.starts_with("/")

@@ -1,0 +1,15 @@
+// What a row of a territory table matches.
+import ./calls
+
+// A call sign or its beginning, and then any number of question marks, as in KG4??.
+pub type Pattern = Text where is_pattern(it)
+
+fn is_pattern(text: Str) -> Bool {
+  first_mark = text.bytes.find_or_end('?')
+  calls.is_call(text[..first_mark]) and text.bytes[first_mark..].all(byte => byte == '?')
+}
+
+// Accepts any case, and spaces around the pattern.
+pub fn parse(text: Str) -> Pattern? { Pattern.of(text.trim().upper_ascii()) }
+
+pub fn mark_count(pattern: Str) -> Size { pattern.size - pattern.bytes.find_or_end('?') }
