@@ -15,7 +15,7 @@ pub fn is_call(text: Str) -> Bool {
 pub fn parse(text: Str) -> Call? { Call.of(text.trim().upper_ascii()) }
 
 pub type Whereabouts =
-  | under(Text)         // The station is in the territory of this text's longest listed prefix.
+  | under(Text)         // The station is in the territory of the prefix that fits this best.
   | exactly(Text)       // It's in this very prefix's territory, and a shorter prefix won't do.
   | either(Text, Text)  // One is a prefix and the other the home call, but they look alike.
   | at_sea_or_aloft

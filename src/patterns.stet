@@ -13,3 +13,10 @@ fn is_pattern(text: Str) -> Bool {
 pub fn parse(text: Str) -> Pattern? { Pattern.of(text.trim().upper_ascii()) }
 
 pub fn mark_count(pattern: Str) -> Size { pattern.size - pattern.bytes.find_or_end('?') }
+
+// Whether the text begins with the prefix, where each question mark stands for just one letter.
+pub spec fn fits(prefix: Str, text: Str) -> Bool {
+  prefix.size <= text.size and every at in 0..prefix.size {
+    if prefix[at] == '?' { text[at] is 'A'..='Z' } else { text[at] == prefix[at] }
+  }
+}

@@ -2,6 +2,7 @@
 import time { Date }
 import unicode
 import ./calls { Call, Whereabouts }
+import ./patterns { Pattern, fits, mark_count }
 import ./periods { Period }
 
 pub type Territory = Text where not it.is_blank()
@@ -18,7 +19,7 @@ pub fn spelling_key(name: Str) -> Text {
 }
 
 // One row of a table. An entry with no territory marks an operation that counts for none.
-pub data Entry { pattern: Call, territory: Territory?, period: Period = Period {} }
+pub data Entry { pattern: Pattern, territory: Territory?, period: Period = Period {} }
 
 // Each pattern's entries.
 type Index = Map<Text, List<Entry>>
@@ -26,6 +27,7 @@ type Index = Map<Text, List<Entry>>
 pub type Atlas {
   exceptions: Index = Map(),
   prefixes: Index = Map(),
+  most_marks: Size = 0,  // No prefix has more question marks, so a search needn't try more.
   spellings: Map<Text, Territory> = Map(),  // Each territory, under its `spelling_key`.
 }
   // The tables never give two answers for one day, so the order of their rows doesn't matter.
@@ -42,6 +44,11 @@ pub type Atlas {
 
   // No prefix spans two parts of a call sign.
   claim every pattern, _ in @prefixes { not pattern.has('/') }
+
+  // An exception is for just one call sign.
+  claim every pattern, _ in @exceptions { not pattern.has('?') }
+
+  claim every pattern, _ in @prefixes { mark_count(pattern) <= @most_marks }
 
   // Each territory has one spelling.
   claim is_spelled_as(@exceptions, @spellings) and is_spelled_as(@prefixes, @spellings)
@@ -67,13 +74,20 @@ spec fn is_consistent(entries: [Entry]) -> Bool {
 
 pub type Kind = exception | prefix
 
-// A prefix is compared with one part of a call sign, so one with a slash would never apply.
-pub fn Kind.allows(self, pattern: Call) -> Bool { self is :exception or not pattern.has('/') }
+// A prefix is compared with one part of a call sign, so one with a slash would never apply. An
+// exception is for just one call sign.
+pub fn Kind.allows(self, pattern: Pattern) -> Bool {
+  match self {
+    :prefix => not pattern.has('/')
+    :exception => not pattern.has('?')
+  }
+}
 
 pub type Conflict =
   | overlap(pattern: Text)
   | respelled(name: Text, known_as: Text)
   | slash_in_prefix(pattern: Text)
+  | mark_in_exception(pattern: Text)
 
 Conflict is Shown {
   fn text(self) -> LogLine {
@@ -81,6 +95,7 @@ Conflict is Shown {
       :overlap(pattern) => "an earlier row puts {pattern} elsewhere on some of these days"
       :respelled(name, known_as) => "{name} is spelled {known_as} in an earlier row"
       :slash_in_prefix(pattern) => "{pattern} has a slash, so it can only be an exception"
+      :mark_in_exception(pattern) => "{pattern} has a question mark, so it can't be an exception"
     }
   }
 }
@@ -132,16 +147,22 @@ pub fn Atlas.add(edit self, kind: Kind, entry: Entry) {
 
   claim if fails { identical(self, old self) }
 
-  // A row is refused just when it's a prefix with a slash, respells a territory, or disagrees with
-  // a row on some day.
+  // A row is refused just when it's a prefix with a slash or an exception with a question mark,
+  // respells a territory, or disagrees with a row on some day.
   claim fails
     == ((kind is :prefix and entry.pattern.has('/'))
+      or (kind is :exception and entry.pattern.has('?'))
       or (old self).respells(entry)
       or any other in (old self).rows(kind, entry.pattern) {
         other.territory != entry.territory and other.period.overlaps(entry.period)
       })
 
-  if not kind.allows(entry.pattern) { fail Conflict.slash_in_prefix(entry.pattern) }
+  if not kind.allows(entry.pattern) {
+    fail match kind {
+      :prefix => Conflict.slash_in_prefix(entry.pattern)
+      :exception => Conflict.mark_in_exception(entry.pattern)
+    }
+  }
 
   // Two spellings of one territory would count as two places.
   if entry.territory is some(name)
@@ -152,7 +173,10 @@ pub fn Atlas.add(edit self, kind: Kind, entry: Entry) {
 
   match kind {
     :exception => insert(edit @exceptions, entry)
-    :prefix => insert(edit @prefixes, entry)
+    :prefix => {
+      insert(edit @prefixes, entry)
+      @most_marks = max(@most_marks, mark_count(entry.pattern))
+    }
   }
 
   if entry.territory is some(name) { @spellings[spelling_key(name)] = name }
@@ -236,11 +260,12 @@ pub fn Atlas.locate(self, call: Call, date: Date) -> Finding {
     @follows_prefixes(result, calls.whereabouts(call), date)
   }
 
-  // A two-letter suffix never earns a place by its first letter alone. A prefix of one character
-  // is only used if it begins the call sign, or a suffix of another shape.
-  claim if result is :by_prefix(entry) and entry.pattern.size == 1 {
+  // A two-letter suffix never earns a place by its first letter alone. A prefix of one character,
+  // with or without question marks, is only used if that begins the call sign, or a suffix of
+  // another shape.
+  claim if result is :by_prefix(entry) and entry.pattern.size - mark_count(entry.pattern) == 1 {
     any at, part in call.split('/').list() {
-      part.starts_with(entry.pattern) and not (at > 0 and part.bytes is ['A'..='Z', 'A'..='Z'])
+      part.starts_with(entry.pattern[..1]) and not (at > 0 and part.bytes is ['A'..='Z', 'A'..='Z'])
     }
   }
 
@@ -255,8 +280,10 @@ fn Atlas.locate_by_prefix(self, place: Whereabouts, date: Date) -> Finding {
   claim @follows_prefixes(result, place, date)
   claim if result is :by_prefix(entry) { entry.period.covers(date) }
 
+  // Only `:under` lets a question mark stand for a letter. The others need a row for that very
+  // text, or F? would put DL1ABC/FF in France, and KG4?? would make VP2E/KG4AB unclear.
   match place {
-    :under(text) => if longest_prefix(@prefixes, text, date) is some(entry) {
+    :under(text) => if @best_prefix(text, date) is some(entry) {
       :by_prefix(entry)
     } else {
       :unlisted
@@ -279,9 +306,11 @@ fn Atlas.locate_by_prefix(self, place: Whereabouts, date: Date) -> Finding {
 spec fn Atlas.follows_prefixes(self, found: Finding, place: Whereabouts, date: Date) -> Bool {
   match (place, found) {
     (:under(text), :by_prefix(entry)) => @has(:prefix, entry)
-      and text.starts_with(entry.pattern)
-      and @knows_no_prefix(text, entry.pattern.size, date)
-    (:under(text), :unlisted) => @knows_no_prefix(text, 0, date)
+      and fits(entry.pattern, text)
+      and every other: Pattern {
+        if @applies(other, text, date) { other == entry.pattern or beats(entry.pattern, other) }
+      }
+    (:under(text), :unlisted) => every other: Pattern { not @applies(other, text, date) }
     (:exactly(text), :by_prefix(entry)) => @has(:prefix, entry) and entry.pattern == text
     (:exactly(text), :unlisted) => not @knows(:prefix, text, date)
     (:either(a, b), :by_prefix(entry)) => @has(:prefix, entry)
@@ -293,21 +322,29 @@ spec fn Atlas.follows_prefixes(self, found: Finding, place: Whereabouts, date: D
   }
 }
 
-spec fn Atlas.knows_no_prefix(self, text: Str, longer_than: Int, date: Date) -> Bool {
-  every pattern: Text {
-    if text.starts_with(pattern) and pattern.size > longer_than {
-      not @knows(:prefix, pattern, date)
-    }
-  }
+spec fn Atlas.applies(self, prefix: Str, text: Str, date: Date) -> Bool {
+  @knows(:prefix, prefix, date) and fits(prefix, text)
+}
+
+spec fn beats(a: Str, b: Str) -> Bool {
+  a.size > b.size or (a.size == b.size and mark_count(a) < mark_count(b))
 }
 
 fn in_force(index: Index, pattern: Str, date: Date) -> Entry? {
   entries_for(index, pattern).first_where(entry => entry.period.covers(date))
 }
 
-fn longest_prefix(prefixes: Index, text: Str, date: Date) -> Entry? {
+// Tries the prefixes that fit, best first: KG4AB, KG4A?, KG4??, KG4A, KG4?, KG4 and so on.
+fn Atlas.best_prefix(self, text: Str, date: Date) -> Entry? {
   for size in reverse 1..=text.size {
-    if in_force(prefixes, text[..size], date) is some(entry) { return entry }
+    if in_force(@prefixes, text[..size], date) is some(entry) { return entry }
+
+    for first_mark in reverse max(size - @most_marks, 1)..size {
+      if text[first_mark] is not 'A'..='Z' { break }
+
+      pattern = text[..first_mark] + "?".repeat(size - first_mark)
+      if in_force(@prefixes, pattern, date) is some(entry) { return entry }
+    }
   }
 
   none

@@ -166,7 +166,7 @@ test "names that read differently are different places" {
 fn listing(prefixes: [Text]) -> Atlas {
   var atlas = Atlas.new()
   for prefix in prefixes {
-    atlas.add(:prefix, Entry { pattern: Call(prefix), territory: Territory(prefix) })
+    atlas.add(:prefix, Entry { pattern: Pattern(prefix), territory: Territory(prefix) })
   }
 
   atlas
@@ -236,4 +236,73 @@ test "a row is accepted just when it would apply to the call sign that it spells
   }
 
   expect atlas.locate(pattern, day("2020-01-01")).territory() == "Rotuma"
+}
+
+// The prefix that decides, in a table that `listing` made.
+fn decider(atlas: Atlas, call: Str) -> Territory? {
+  atlas.locate(Call(call), day("2020-01-01")).territory()
+}
+
+test "a question mark stands for one letter, and never for a digit or for nothing" {
+  atlas = listing(["J?", "KG4??"])
+  expect letters.all(letter => decider(atlas, "J{letter}1AAA") == "J?")
+  expect decider(atlas, "J{each(0..10)}8AA") is none
+  expect decider(atlas, each("KG4AZ", "KG4ZA", "KG4ABC", "KG4AB1")) == "KG4??"
+  expect decider(atlas, each("J", "J/W1AW", "KG4", "KG4A", "KG4A/P", "KG4A1B", "KG44AB")) is none
+}
+
+test "the longest prefix wins, counting its marks, and then the one with fewer" {
+  prefixes: List<Text> = ["K", "KG4", "KG4?", "KG4A", "KG4??", "KG4A?", "KG4AB", "KG4???"]
+  atlas = listing(each(prefixes, prefixes.reversed()))
+  for (call, prefix) in [
+    ("KG4ABC", "KG4???"),
+    ("KG4AB", "KG4AB"),
+    ("KG4AC", "KG4A?"),
+    ("KG4BB", "KG4??"),
+    ("KG4A", "KG4A"),
+    ("KG4B", "KG4?"),
+    ("KG44AB", "KG4"),
+    ("KG5AB", "K"),
+  ] {
+    expect decider(atlas, call) == prefix
+  }
+}
+
+test "a prefix with marks applies to the part of a portable call sign that names the place" {
+  atlas = listing(["J?", "W", "UA9", "UA9?"])
+  expect decider(atlas, each("JR/W1AW", "W1AW/JA1", "JA1AAA/P", "JA1AAA/2")) == "J?"
+  expect decider(atlas, "W4/JA1AAA") == "W"
+  expect decider(atlas, "UA1ABC/9") == "UA9"
+}
+
+test "a prefix with marks doesn't choose between parts that look alike" {
+  call = each("VP2E/KG4AB", "KG4AB/VP2E")
+  expect decider(listing(["VP2E", "KG4??"]), call) == "VP2E"
+  expect listing(each(["VP2?"], ["KG4??"])).locate(Call(call), day("2020-01-01")) is :unclear
+}
+
+test "nor does it give a two-letter suffix a place by its first letter" {
+  atlas = listing(["DL", "F?", "FG"])
+  expect atlas.locate(each("DL1ABC/FF", "DL1ABC/FF/P", "F5ABC/FF"), day("2020-01-01")) is :unlisted
+  expect decider(atlas, "DL1ABC/FG") == "FG"
+}
+
+test "an exception beats a prefix with marks, and can't have any itself" {
+  var atlas = listing(["KG4??"])
+  refused = Entry { pattern: "KG4A?", territory: "USA" }
+  expect atlas.add(:exception, refused) fails Conflict.mark_in_exception("KG4A?")
+  expect atlas == listing(["KG4??"])
+
+  atlas.add(:exception, Entry { pattern: "KG4AB", territory: "USA" })
+  expect decider(atlas, each("KG4AB", "KG4AB/P")) == "USA"
+}
+
+test "a prefix with marks may have dates or no territory, and only contradicts itself" {
+  var atlas = listing(["J", "JW"])
+  period = Period { from: day("1993-01-01") }
+  nowhere = Entry { pattern: "J?", territory: none, period }
+  atlas.add(:prefix, nowhere)
+  expect atlas.locate("JA1AAA", day("1992-12-31")).territory() == "J"
+  expect atlas.locate("JA1AAA", day("1993-01-01")) == :by_prefix(nowhere)
+  expect atlas.add(:prefix, Entry { pattern: "J?", territory: "J" }) fails Conflict.overlap("J?")
 }
