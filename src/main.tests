@@ -176,7 +176,7 @@ test "each kind of bad file is refused in words, and no report is printed" with 
       ),
       ("-t", header + "DK,GERMANY,,", `line 2: "GERMANY" is spelled Germany in an earlier row`),
       ("-t", header + "fr/g,Glorioso,,", "line 2: fr/g is neither a prefix nor = and a call sign"),
-      ("-t", header + "D?,Germany,,", `line 2: "D?" is neither a prefix nor = and a call sign`),
+      ("-t", header + "D?1,Germany,,", `line 2: "D?1" is neither a prefix nor = and a call sign`),
       (
         "-t",
         header + "DK,Germany,2020-01-02,2020-01-01",
@@ -833,5 +833,164 @@ test "a contact brings its own confirmation's grid, whatever another gives" with
         CM97 advances 1 award: One Day (Mixed; earns it)
           W6EEE 2024-03-01 15:00 20m cw
       """)
+  })
+}
+
+const guantanamo = """
+  match,territory,from,to
+  K,United States,,
+  W,United States,,
+  VP2E,Anguilla,,
+  KG4,Guantanamo Bay,,
+  KG4?,United States,,
+  KG4??,Guantanamo Bay,,
+  KG4???,United States,,
+  """
+
+fn with_table(table_text: Str, scene: fn()) {
+  scenarios.run(main, autostart: false, () => {
+    write_file("t.csv", table_text)
+    scene()
+  })
+}
+
+// Logs the contacts an hour apart from 09:00, and confirms the first few.
+fn write_contacts(contacts: [(Str, Str)], confirmed: Size) {
+  var log = List<Text>(), cards = List<Text>()
+  for at, (call, band) in contacts {
+    time_on = "{(9 + at).zero_pad(2)}00"
+    log.push(adif_record(call, time_on).replace("20m", band))
+    cards.push(adif_record(call, time_on, marks: received).replace("20m", band))
+  }
+
+  write_records("log.adi", log)
+  write_records("qsl.adi", cards[..confirmed])
+}
+
+fn write_band_award(name: Str, needs: [(Str, Int)]) {
+  categories = needs.map(((band, needed)) => {
+    "\{\"name\": \"{band}\", \"needed\": {needed}, \"bands\": [\"{band}\"]}"
+  })
+
+  write_file("awards.json", "[\{\"name\": \"{name}\", \"categories\": [{categories.join(",")}]}]")
+}
+
+test "question marks tell Guantanamo Bay from the United States" with scenarios {
+  with_table(guantanamo, () => {
+    write_band_award("Four Bands", [("40m", 2), ("20m", 2), ("15m", 1), ("10m", 1)])
+    write_contacts(
+      [
+        ("KG4ABC", "20m"),
+        ("KG4AB/P", "40m"),
+        ("KG4A/P", "40m"),
+        ("W1AW/KG4", "15m"),
+        ("KG44AB", "10m"),
+        ("KG4XYZ", "20m"),
+        ("KG4CD", "20m"),
+      ],
+      confirmed: 5,
+    )
+    expect run_command("{report_command} --places") == printed("""
+      7 contacts, 5 confirmed. 0 confirmations left over.
+
+      Awards
+        Four Bands: not yet
+          40m: 2 of 2
+            Guantanamo Bay  KG4AB/P 2024-03-01 10:00 40m cw
+            United States   KG4A/P 2024-03-01 11:00 40m cw
+          20m: 1 of 2
+            United States  KG4ABC 2024-03-01 09:00 20m cw
+          15m: 1 of 1
+            Guantanamo Bay  W1AW/KG4 2024-03-01 12:00 15m cw
+          10m: 1 of 1
+            Guantanamo Bay  KG44AB 2024-03-01 13:00 10m cw
+
+      Worth confirming
+        Guantanamo Bay advances 1 award: Four Bands (20m; earns it)
+          KG4CD 2024-03-01 15:00 20m cw
+      """)
+  })
+}
+
+test "one row with a question mark covers Japan" with scenarios {
+  rows = "JD1,Ogasawara,,\nJ?,Japan,,\nJW,Svalbard,,\nW,United States,,\nQ?,,,\n"
+  with_table("match,territory,from,to\n{rows}", () => {
+    write_band_award("Three Bands", [("40m", 1), ("20m", 3), ("15m", 1)])
+    write_contacts(
+      [
+        ("JA1AAA", "20m"),
+        ("JW5X", "20m"),
+        ("JD1BBB", "20m"),
+        ("J28AA", "20m"),
+        ("JR/W1AW", "40m"),
+        ("W1AW/JA1", "15m"),
+        ("QQ1A", "20m"),
+      ],
+      confirmed: 7,
+    )
+    expect run_command("{report_command} --places") == printed("""
+      7 contacts, 7 confirmed. 0 confirmations left over.
+
+      Awards
+        Three Bands: EARNED
+          40m: 1 of 1
+            Japan  JR/W1AW 2024-03-01 13:00 40m cw
+          20m: 3 of 3
+            Japan      JA1AAA 2024-03-01 09:00 20m cw
+            Ogasawara  JD1BBB 2024-03-01 11:00 20m cw
+            Svalbard   JW5X 2024-03-01 10:00 20m cw
+          15m: 1 of 1
+            Japan  W1AW/JA1 2024-03-01 14:00 15m cw
+
+      Contacts that count for no territory
+        J28AA 2024-03-01 12:00 20m cw: no territory (no prefix is listed for that date)
+        QQ1A 2024-03-01 15:00 20m cw: no territory (prefix Q?)
+      """)
+  })
+}
+
+test "locate shows the row that decided with its marks" with scenarios {
+  with_table(guantanamo, () => {
+    expect run_command("locate KG4ABC --on 2024-03-01 -t t.csv")
+      == printed("KG4ABC: United States (prefix KG4???)")
+    expect run_command("locate VP2E/KG4AB --on 2024-03-01 -t t.csv")
+      == printed("VP2E/KG4AB: Anguilla (prefix VP2E)")
+
+    rows = "KG4,Guantanamo Bay,,\nkg4??,Guantanamo Bay,,\nKG4???,United States,1996-01-01,\n"
+    write_file("t.csv", "match,territory,from,to\n{rows}")
+    expect run_command("locate KG4ABC --on 1995-12-31 -t t.csv")
+      == printed("KG4ABC: Guantanamo Bay (prefix KG4??)")
+  })
+}
+
+test "a misplaced question mark is refused, and so is one match in two territories" with scenarios {
+  with_table("match,territory,from,to\nJ?,Japan,,\nK?6,Hawaii,,\n", () => {
+    expect run_command("locate JA1AAA --on 2024-03-01 -t t.csv")
+      == refusal(`t.csv: line 3: "K?6" is neither a prefix nor = and a call sign`)
+
+    write_file(
+      "t.csv",
+      """
+        match,territory,from,to
+        KG4??,Guantanamo Bay,,1996-01-01
+        KG4A?,United States,,
+        KG4??,United States,1996-01-01,
+        """,
+    )
+    expect run_command("locate KG4AB --on 2024-03-01 -t t.csv")
+      == refusal(`t.csv: line 4: an earlier row puts "KG4??" elsewhere on some of these days`)
+  })
+}
+
+test "a call sign can't have a question mark, though a prefix can" with scenarios {
+  with_table(guantanamo, () => {
+    expect run_command("locate KG4A? --on 2024-03-01 -t t.csv")
+      == refusal("KG4A? isn't a call sign")
+
+    write_band_award("One Band", [("20m", 1)])
+    write_contacts([("KG4AB", "20m")], confirmed: 1)
+    name = each("log.adi", "qsl.adi")
+    write_file(name, adif_record("KG4A?", "0900", marks: received))
+    expect run_command(report_command) == refusal(name + `: line 1: "KG4A?" isn't a valid CALL`)
   })
 }

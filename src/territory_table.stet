@@ -1,8 +1,8 @@
-// Reads a CSV table with the columns match, territory, from and to. A match is a prefix, or a whole
-// call sign after an equals sign.
+// Reads a CSV table with the columns match, territory, from and to. A match is a prefix, which may
+// end in question marks, or a whole call sign after an equals sign.
 import csv
 import time { Date }
-import ./calls
+import ./patterns
 import ./periods { Period }
 import ./territories { Atlas, Entry, Kind, Territory }
 
@@ -51,7 +51,7 @@ fn missing_column(header: [Text]) -> Text? {
 
 fn add_row(edit atlas: Atlas, row: Row) {
   kind: Kind = if row.pattern.starts_with("=") { :exception } else { :prefix }
-  pattern = calls.parse(row.pattern.trim_prefix("=")) else fail Problem.bad_pattern(row.pattern)
+  pattern = patterns.parse(row.pattern.trim_prefix("=")) else fail Problem.bad_pattern(row.pattern)
   if not kind.allows(pattern) { fail Problem.bad_pattern(row.pattern) }
   if not periods.is_in_order(row.from, row.to) { fail Problem.backward_dates }
 

@@ -10,7 +10,7 @@ test "prefixes, exceptions and dates are read" {
 }
 
 test "a row that makes no sense is refused, with its line" {
-  pattern = each("D L", "=", "FR/G", "==DL1A")
+  pattern = each("D L", "=", "FR/G", "==DL1A", "K?6", "K?A", "=KG4A?", "?", "??", "=?", "FR/G?")
   expect read("{header}K,USA,,\n{pattern},Germany,,\n") fails Error {
     line: 3,
     problem: :bad_pattern(_),
