@@ -1,3 +1,5 @@
+import random
+
 fn day(text: Str) -> Date { Date.read(text) else panic("that's a date") }
 
 fn sample() -> Atlas {
@@ -305,4 +307,73 @@ test "a prefix with marks may have dates or no territory, and only contradicts i
   expect atlas.locate("JA1AAA", day("1992-12-31")).territory() == "J"
   expect atlas.locate("JA1AAA", day("1993-01-01")) == :by_prefix(nowhere)
   expect atlas.add(:prefix, Entry { pattern: "J?", territory: "J" }) fails Conflict.overlap("J?")
+}
+
+// The characters are few, so that rows often fit a call sign, and tie with each other.
+type Pick = Int where 0 <= it <= 2
+type Spelling = List<Pick> where 1 <= it.size <= 5
+
+data DrawnRow { kept: Pick, marks: Pick, is_other: Bool, territory: Pick, period: Pick }
+
+fn spell(picks: [Pick]) -> Text { picks.map(pick => "AZ4"[pick..pick + 1]).join("") }
+
+// Most rows begin as the call sign does.
+fn drawn_entry(row: DrawnRow, call: Str) -> Entry {
+  stem = (if row.is_other { "Z4A" } else { call }).first_bytes(row.kept + 1)
+  territories: [Territory?] = ["Here", "There", none]
+  periods = [Period {}, Period { to: day("1992-12-31") }, Period { from: day("1993-01-01") }]
+  Entry {
+    pattern: Pattern(stem + "?".repeat(row.marks)),
+    territory: territories[row.territory],
+    period: periods[row.period],
+  }
+}
+
+// Looks at every row, one character at a time.
+fn modeled_row(entries: [Entry], call: Str, date: Date) -> Entry? {
+  fitting = entries.filter(entry => {
+    if not entry.period.covers(date) or entry.pattern.size > call.size { return false }
+
+    for at, wanted in entry.pattern.bytes {
+      if call[at] != wanted and not (wanted == '?' and call[at].is_letter()) { return false }
+    }
+
+    true
+  })
+
+  fitting.min_by(entry => (-entry.pattern.size, entry.pattern.count("?")))
+}
+
+test "the prefix that decides matches a simple model, in any order of rows" (
+  spelling: Spelling,
+  rows: List<DrawnRow>,
+  seed: u64,
+) {
+  call = Call(spell(spelling))
+  var entries = List<Entry>(), atlas = Atlas.new()
+  for row in rows {
+    entry = drawn_entry(row, call)
+    if entries.any(other => other.pattern == entry.pattern and contradicts(other, entry)) {
+      expect atlas.add(:prefix, entry) fails Conflict.overlap(_)
+    } else {
+      atlas.add(:prefix, entry)
+      entries.push(entry)
+    }
+  }
+
+  var rng = random.new(seed), shuffled = Atlas.new()
+  rng.shuffle(edit entries)
+  for entry in entries { shuffled.add(:prefix, entry) }
+
+  for date in [day("1992-12-31"), day("1993-01-01")] {
+    for found in [atlas.locate(call, date), shuffled.locate(call, date)] {
+      if modeled_row(entries, call, date) is some(modeled) {
+        expect found is :by_prefix(entry)
+          and entry.pattern == modeled.pattern
+          and entry.territory == modeled.territory
+      } else {
+        expect found is :unlisted
+      }
+    }
+  }
 }
