@@ -21,7 +21,18 @@ pub type Whereabouts =
   | at_sea_or_aloft
   | unclear
 
+pub spec fn Whereabouts.has_mark(self) -> Bool {
+  match self {
+    :under(text) | :exactly(text) => text.has('?')
+    :either(a, b) => a.has('?') or b.has('?')
+    :at_sea_or_aloft | :unclear => false
+  }
+}
+
 pub fn whereabouts(call: Call) -> Whereabouts {
+  // Nothing that's looked up can be taken for a prefix with question marks.
+  claim not result.has_mark()
+
   parts = call.split('/').list()
 
   // The first part is never a note: in MM/W1AW, MM is Scotland.

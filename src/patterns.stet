@@ -12,11 +12,25 @@ fn is_pattern(text: Str) -> Bool {
 // Accepts any case, and spaces around the pattern.
 pub fn parse(text: Str) -> Pattern? { Pattern.of(text.trim().upper_ascii()) }
 
-pub fn mark_count(pattern: Str) -> Size { pattern.size - pattern.bytes.find_or_end('?') }
+pub fn mark_count(pattern: Pattern) -> Size {
+  claim result < pattern.size
+  claim every at in 0..pattern.size { (pattern[at] == '?') == (at >= pattern.size - result) }
+
+  pattern.size - pattern.bytes.find_or_end('?')
+}
 
 // Whether the text begins with the prefix, where each question mark stands for just one letter.
 pub spec fn fits(prefix: Str, text: Str) -> Bool {
   prefix.size <= text.size and every at in 0..prefix.size {
     if prefix[at] == '?' { text[at] is 'A'..='Z' } else { text[at] == prefix[at] }
   }
+}
+
+// A prefix that fits is known by its size and its number of marks.
+pub proof fn fitting_prefix(prefix: Pattern, text: Str) {
+  require fits(prefix, text)
+
+  spec first_mark = prefix.size - mark_count(prefix)
+  claim prefix.bytes == text.bytes[..first_mark] + "?".repeat(mark_count(prefix)).bytes
+  claim every at in first_mark..prefix.size { text[at] is 'A'..='Z' }
 }

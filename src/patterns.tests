@@ -6,7 +6,7 @@ test "a pattern is a call sign or its beginning, and may end in question marks" 
     ("4?", "4?", 1),
     (" kg4??? ", "KG4???", 3),
   ] {
-    expect parse(text) == pattern and mark_count(pattern) == marks
+    expect parse(text) == pattern and mark_count(Pattern(pattern)) == marks
   }
 }
 

@@ -5,6 +5,8 @@ import ./calls { Call, Whereabouts }
 import ./patterns { Pattern, fits, mark_count }
 import ./periods { Period }
 
+part proofs/territories
+
 pub type Territory = Text where not it.is_blank()
 
 // Two names have one key if they differ only in case, in spacing, in characters that can't be seen,
@@ -48,7 +50,9 @@ pub type Atlas {
   // An exception is for just one call sign.
   claim every pattern, _ in @exceptions { not pattern.has('?') }
 
-  claim every pattern, _ in @prefixes { mark_count(pattern) <= @most_marks }
+  claim every _, entries in @prefixes {
+    every entry in entries { mark_count(entry.pattern) <= @most_marks }
+  }
 
   // Each territory has one spelling.
   claim is_spelled_as(@exceptions, @spellings) and is_spelled_as(@prefixes, @spellings)
@@ -260,6 +264,12 @@ pub fn Atlas.locate(self, call: Call, date: Date) -> Finding {
     @follows_prefixes(result, calls.whereabouts(call), date)
   }
 
+  // A question mark stands for just one letter. It's never used for a two-letter suffix, or to
+  // choose between parts that look alike.
+  claim if result is :by_prefix(entry) and entry.pattern.has('?') {
+    calls.whereabouts(call) is :under(text) and fits(entry.pattern, text)
+  }
+
   // A two-letter suffix never earns a place by its first letter alone. A prefix of one character,
   // with or without question marks, is only used if that begins the call sign, or a suffix of
   // another shape.
@@ -276,7 +286,51 @@ pub fn Atlas.locate(self, call: Call, date: Date) -> Finding {
   @locate_by_prefix(calls.whereabouts(call), date)
 }
 
+// Tables with the same rows give the same territory, in whatever order the rows were added.
+pub proof fn order_is_ignored(a: Atlas, b: Atlas, call: Call, date: Date) {
+  require every kind: Kind {
+    every entry: Entry { a.has(kind, entry) == b.has(kind, entry) }
+  }
+
+  claim if a.locate(call, date) returns in_a {
+    if b.locate(call, date) returns in_b { in_a.territory() == in_b.territory() }
+  }
+
+  same_rows_know_the_same(a, b, date)
+  same_rows_know_the_same(b, a, date)
+}
+
+// In tables with no question marks, the longest prefix that begins the text decides.
+pub proof fn longest_decides_without_marks(atlas: Atlas, call: Call, date: Date) {
+  require every entry: Entry {
+    if atlas.has(:prefix, entry) { not entry.pattern.has('?') }
+  }
+
+  claim if atlas.locate(call, date) returns found {
+    if calls.whereabouts(call) is :under(text) {
+      match found {
+        :by_exception(_) => true
+        :by_prefix(entry) =>
+          text.starts_with(entry.pattern) and atlas.knows_no_prefix(text, entry.pattern.size, date)
+        :unlisted => atlas.knows_no_prefix(text, 0, date)
+        else => false
+      }
+    }
+  }
+
+  if calls.whereabouts(call) is :under(text) { plain_prefixes_apply(atlas, text, date) }
+}
+
+spec fn Atlas.knows_no_prefix(self, text: Str, longer_than: Int, date: Date) -> Bool {
+  every pattern: Text {
+    if text.starts_with(pattern) and pattern.size > longer_than {
+      not @knows(:prefix, pattern, date)
+    }
+  }
+}
+
 fn Atlas.locate_by_prefix(self, place: Whereabouts, date: Date) -> Finding {
+  proved require not place.has_mark()
   claim @follows_prefixes(result, place, date)
   claim if result is :by_prefix(entry) { entry.period.covers(date) }
 
@@ -305,11 +359,7 @@ fn Atlas.locate_by_prefix(self, place: Whereabouts, date: Date) -> Finding {
 // What the prefixes say about a station with these whereabouts.
 spec fn Atlas.follows_prefixes(self, found: Finding, place: Whereabouts, date: Date) -> Bool {
   match (place, found) {
-    (:under(text), :by_prefix(entry)) => @has(:prefix, entry)
-      and fits(entry.pattern, text)
-      and every other: Pattern {
-        if @applies(other, text, date) { other == entry.pattern or beats(entry.pattern, other) }
-      }
+    (:under(text), :by_prefix(entry)) => @is_best(entry, text, date)
     (:under(text), :unlisted) => every other: Pattern { not @applies(other, text, date) }
     (:exactly(text), :by_prefix(entry)) => @has(:prefix, entry) and entry.pattern == text
     (:exactly(text), :unlisted) => not @knows(:prefix, text, date)
@@ -322,11 +372,17 @@ spec fn Atlas.follows_prefixes(self, found: Finding, place: Whereabouts, date: D
   }
 }
 
+spec fn Atlas.is_best(self, entry: Entry, text: Str, date: Date) -> Bool {
+  @has(:prefix, entry) and fits(entry.pattern, text) and every other: Pattern {
+    if @applies(other, text, date) { other == entry.pattern or beats(entry.pattern, other) }
+  }
+}
+
 spec fn Atlas.applies(self, prefix: Str, text: Str, date: Date) -> Bool {
   @knows(:prefix, prefix, date) and fits(prefix, text)
 }
 
-spec fn beats(a: Str, b: Str) -> Bool {
+spec fn beats(a: Pattern, b: Pattern) -> Bool {
   a.size > b.size or (a.size == b.size and mark_count(a) < mark_count(b))
 }
 
@@ -336,10 +392,33 @@ fn in_force(index: Index, pattern: Str, date: Date) -> Entry? {
 
 // Tries the prefixes that fit, best first: KG4AB, KG4A?, KG4??, KG4A, KG4?, KG4 and so on.
 fn Atlas.best_prefix(self, text: Str, date: Date) -> Entry? {
-  for size in reverse 1..=text.size {
+  proved require not text.has('?')
+  claim if result is some(entry) { entry.period.covers(date) and @is_best(entry, text, date) }
+  claim if result is none {
+    every other: Pattern { not @applies(other, text, date) }
+  }
+
+  prove every other: Pattern {
+    if @applies(other, text, date) { @is_tried(other, text) }
+  } by {
+    if @applies(other, text, date) { applying_prefix_is_tried(self, other, text, date) }
+  }
+
+  for size in reverse 1..text.size + 1 {
+    invariant every other: Pattern {
+      if @applies(other, text, date) { other.size < size }
+    }
+
     if in_force(@prefixes, text[..size], date) is some(entry) { return entry }
 
     for first_mark in reverse max(size - @most_marks, 1)..size {
+      invariant every at in first_mark..size { text[at] is 'A'..='Z' }
+      invariant every other: Pattern {
+        if @applies(other, text, date) and other.size == size {
+          size - mark_count(other) < first_mark
+        }
+      }
+
       if text[first_mark] is not 'A'..='Z' { break }
 
       pattern = text[..first_mark] + "?".repeat(size - first_mark)

@@ -1,0 +1,63 @@
+// Why the search finds the best prefix, and why the rows' order doesn't matter.
+part of territories
+
+// Whether `best_prefix` comes to this prefix, unless it finds a better one first.
+spec fn Atlas.is_tried(self, prefix: Pattern, text: Str) -> Bool {
+  marks = mark_count(prefix)
+  marks <= @most_marks
+    and prefix.size <= text.size
+    and prefix.bytes == text.bytes[..prefix.size - marks] + "?".repeat(marks).bytes
+    and every at in prefix.size - marks..prefix.size { text[at] is 'A'..='Z' }
+}
+
+proof fn applying_prefix_is_tried(atlas: Atlas, prefix: Pattern, text: Str, date: Date) {
+  require atlas.applies(prefix, text, date)
+  claim atlas.is_tried(prefix, text)
+
+  patterns.fitting_prefix(prefix, text)
+}
+
+proof fn same_rows_know_the_same(a: Atlas, b: Atlas, date: Date) {
+  require every kind: Kind {
+    every entry: Entry { a.has(kind, entry) == b.has(kind, entry) }
+  }
+
+  claim every kind: Kind {
+    every pattern: Text {
+      if a.knows(kind, pattern, date) { b.knows(kind, pattern, date) }
+    }
+  }
+
+  claim every kind: Kind {
+    every x: Entry {
+      every y: Entry {
+        if a.has(kind, x)
+            and b.has(kind, y)
+            and x.pattern == y.pattern
+            and x.period.covers(date)
+            and y.period.covers(date) {
+          x.territory == y.territory
+        }
+      }
+    }
+  }
+}
+
+proof fn plain_prefixes_apply(atlas: Atlas, text: Str, date: Date) {
+  require every entry: Entry {
+    if atlas.has(:prefix, entry) { not entry.pattern.has('?') }
+  }
+
+  claim every pattern: Text {
+    if text.starts_with(pattern) and atlas.knows(:prefix, pattern, date) {
+      any other: Pattern {
+        other.size == pattern.size and atlas.applies(other, text, date)
+      }
+    }
+  } by {
+    if text.starts_with(pattern) and in_force(atlas.prefixes, pattern, date) is some(entry) {
+      prove atlas.has(:prefix, entry)
+      prove atlas.applies(entry.pattern, text, date)
+    }
+  }
+}
