@@ -25,12 +25,3 @@ pub spec fn fits(prefix: Str, text: Str) -> Bool {
     if prefix[at] == '?' { text[at] is 'A'..='Z' } else { text[at] == prefix[at] }
   }
 }
-
-// A prefix that fits is known by its size and its number of marks.
-pub proof fn fitting_prefix(prefix: Pattern, text: Str) {
-  require fits(prefix, text)
-
-  spec first_mark = prefix.size - mark_count(prefix)
-  claim prefix.bytes == text.bytes[..first_mark] + "?".repeat(mark_count(prefix)).bytes
-  claim every at in first_mark..prefix.size { text[at] is 'A'..='Z' }
-}

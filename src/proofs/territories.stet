@@ -13,8 +13,6 @@ spec fn Atlas.is_tried(self, prefix: Pattern, text: Str) -> Bool {
 proof fn applying_prefix_is_tried(atlas: Atlas, prefix: Pattern, text: Str, date: Date) {
   require atlas.applies(prefix, text, date)
   claim atlas.is_tried(prefix, text)
-
-  patterns.fitting_prefix(prefix, text)
 }
 
 proof fn same_rows_know_the_same(a: Atlas, b: Atlas, date: Date) {
@@ -53,11 +51,6 @@ proof fn plain_prefixes_apply(atlas: Atlas, text: Str, date: Date) {
       any other: Pattern {
         other.size == pattern.size and atlas.applies(other, text, date)
       }
-    }
-  } by {
-    if text.starts_with(pattern) and in_force(atlas.prefixes, pattern, date) is some(entry) {
-      prove atlas.has(:prefix, entry)
-      prove atlas.applies(entry.pattern, text, date)
     }
   }
 }
