@@ -18,12 +18,13 @@ The first run prints [sample/report.txt](sample/report.txt), and the second `DL/
 - **A record's places** are optional, in either file, and case doesn't matter. `STATE` is one to three letters or digits, `CQZ` is a number from 1 to 40, and `GRIDSQUARE` begins with two letters from A to R and two digits. They're shown as `WA`, `Zone 05` and `FN31`. Any other value is taken as absent.
 - **A confirmation** is a record with Y or V in one of its marks, `QSL_RCVD`, `LOTW_QSL_RCVD` and `EQSL_QSL_RCVD`, unless Y in `SWL` or `APP_EQSL_SWL` flags it as a listener's report. Other records are passed over, so a logger's export can serve as both files. A file of confirmations that has records, and no mark in any of them, is refused.
 - **A territory table** is CSV, with a header that names the columns `match,territory,from,to`. A match is a prefix such as `KH6`, or an exception such as `=KH6XX`. An empty territory means that it counts for none.
+- **A prefix may end in `?`s,** each of which stands for any one letter. So `J?` covers JA1AAA but not J28AA, and `KG4?`, `KG4??` and `KG4???` tell KG4A, KG4AB and KG4ABC apart. Of the prefixes that fit on the day, the longest wins, counting each `?`, and then the one with fewer, so `JW` beats `J?`.
 - **The awards** are a JSON list. An award has a `name` and `categories`, and may be limited by `from`, `to` and `territories`. A category has a `name` and the number of places `needed`, and may be limited by `bands` and `modes` (`cw`, `phone`, `digital`, `image`). An award is earned when all its categories are complete.
 - **An award `counts`** `"territories"` (the default), `"states"`, `"zones"` or `"grids"`. One for states has to list `territories`, since codes repeat between countries. The last three kinds may list `places`, such as `["WA", "OR"]` or `["5", "14"]`, and then only those count.
 
 A state, zone or grid is credited only if the contact's own confirmation gives it. The log's values are used just for leads, and for the section "Confirmed without the place", which lists the cards that are worth having corrected. **A logger's export, given as confirmations, is taken at its word.** If the logger guessed a state, zone or grid in a record that it marks as confirmed, that guess is credited. If the guess disagrees with another copy of that confirmation, neither is.
 
-A call sign can't settle what its suffix means. A suffix of two letters names a place only if the tables list those very letters as a prefix on that day, so W1AW/DL is in Germany, and DL1ABC/FF has no territory. That rule doesn't reach a suffix of one letter: LU1ABC/F, in a province of Argentina, counts for France unless it has an exception.
+A call sign can't settle what its suffix means. A suffix of two letters names a place only if the tables list those very letters as a prefix on that day, so W1AW/DL is in Germany, and DL1ABC/FF has no territory. A `?` doesn't list them, so W1AW/JA needs a row for `JA`, though `J?` covers JA/W1AW. That rule doesn't reach a suffix of one letter: LU1ABC/F, in a province of Argentina, counts for France unless it has an exception.
 
 [NOTES.md](NOTES.md) has the finer rules.
 
@@ -49,7 +50,7 @@ pub fn earned(log: Str, confirmations: Str, prefixes: Str, conditions: Str) -> L
 }
 ```
 
-The result also has `pairing`, `near_matches`, `corrections`, `leads` and `unplaced`. A category's `credits` and `missing`, and a lead's `places`, have the names that the report shows. To give a record places yourself, write `places.Places(state: "WA", zone: "3", grid: "CN87")`. For one step alone, call `calls.whereabouts`, `Atlas.locate` or `pairing.pair_up`.
+The result also has `pairing`, `near_matches`, `corrections`, `leads` and `unplaced`. A category's `credits` and `missing`, and a lead's `places`, have the names that the report shows. To give a record places yourself, write `places.Places(state: "WA", zone: "3", grid: "CN87")`. An `Entry` for `Atlas.add` has a `patterns.Pattern`, such as `"KG4??"`. For one step alone, call `calls.whereabouts`, `Atlas.locate` or `pairing.pair_up`.
 
 ## What's proved
 
@@ -64,10 +65,13 @@ These hold for every input, whenever the library returns an answer. They start f
 
 **Territories**
 - The tables hold just the rows that were added, and never put one prefix or exception in two territories on one day. No territory has two spellings that are alike. That names are alike when they differ only in case, spacing or unseen characters is only tested.
-- No prefix in the tables has a slash, and a row that `Atlas.add` refuses leaves them unchanged.
+- Tables with the same rows give a call sign the same territory, whatever order the rows were added in.
+- No prefix in the tables has a slash, no exception has a `?`, and a row that `Atlas.add` refuses leaves them unchanged.
 - An exception for a call sign, on its dates, decides the territory whatever the prefixes say. As final notes such as /P are dropped, the fullest form that has an exception wins. Which suffixes are notes is only tested.
-- Otherwise the longest prefix in force decides, for the part of the call sign that names the place. If that part is a two-letter suffix, it decides just when those very letters are listed on that day. Picking that part, and telling whether it's such a suffix, is only tested.
-- A two-letter suffix never earns a place by its first letter alone. Where another part of the call sign begins with the same letter, as in F5ABC/FF, that's only tested.
+- Otherwise the longest prefix that fits on the day decides, and of two as long the one with fewer `?`, for the part of the call sign that names the place. If that part is a two-letter suffix, it decides just when those very letters are listed on that day. Picking that part, and telling whether it's such a suffix, is only tested.
+- A `?` stands for just one letter from A to Z, and never for a digit or for nothing. A row with one never chooses between two parts that look alike. Which parts look alike is only tested.
+- In tables without `?`, that comes down to the longest prefix that the part begins with.
+- A two-letter suffix never earns a place by its first letter alone, through `F` or through `F?`. Where another part of the call sign begins with the same letter, as in F5ABC/FF, that's only tested.
 - The row that's used is in the tables, and is in force on that day.
 
 **Credits**
@@ -93,9 +97,9 @@ These hold for every input, whenever the library returns an answer. They start f
 - Which values fit a state, a zone or a grid, and the names that they get.
 - Which records are confirmations, by their marks and listeners' flags. `assess` takes every confirmation that it's given as received.
 - Reading the files, the command's options, and printing the report, including the word EARNED.
-- Whole assessments are also compared with a simple model that tries every pairing, on small logs where confirmations compete and go wrong. Another model checks credits, leads and corrections for every kind of place.
-- Size: a test runs 300,000 contacts, and another every grid square there is. Measured by hand, two million contacts took 5 to 6 seconds and 870 MB. Time also grows with the awards: 300,000 mostly unconfirmed contacts took 30 to 40 seconds for 1,100 categories that each list 170 territories.
+- Whole assessments are also compared with a simple model that tries every pairing, on small logs where confirmations compete and go wrong. Another model checks credits, leads and corrections for every kind of place, and a third checks which prefix decides, in drawn and shuffled tables.
+- Size: a test runs 300,000 contacts, and another every grid square there is. Measured by hand, two million contacts took 5 to 6 seconds and 870 MB, with or without `?` in the table. Time also grows with the awards: 300,000 mostly unconfirmed contacts took 30 to 40 seconds for 1,100 categories that each list 170 territories.
 
 ## What's checked at run time
 
-A call sign, a range of dates, a tolerance and an award's conditions are checked as they're read or built. Some indexes and sums are guarded and not proved, so a bug in one would stop the run and not give a wrong answer.
+A call sign, the place of a prefix's `?`s, a range of dates, a tolerance and an award's conditions are checked as they're read or built. Some indexes and sums are guarded and not proved, so a bug in one would stop the run and not give a wrong answer.
