@@ -70,7 +70,7 @@ These hold for every input, whenever the library returns an answer. They start f
 - An exception for a call sign, on its dates, decides the territory whatever the prefixes say. As final notes such as /P are dropped, the fullest form that has an exception wins. Which suffixes are notes is only tested.
 - Otherwise the longest prefix that fits on the day decides, and of two as long the one with fewer `?`, for the part of the call sign that names the place. If that part is a two-letter suffix, it decides just when those very letters are listed on that day. Picking that part, and telling whether it's such a suffix, is only tested.
 - A `?` stands for just one letter from A to Z, and never for a digit or for nothing. A row with one never chooses between two parts that look alike. Which parts look alike is only tested.
-- In tables without `?`, that comes down to the longest prefix that the part begins with.
+- In tables without `?`, the prefix that decides is the longest one in force that the part begins with.
 - A two-letter suffix never earns a place by its first letter alone, through `F` or through `F?`. Where another part of the call sign begins with the same letter, as in F5ABC/FF, that's only tested.
 - The row that's used is in the tables, and is in force on that day.
 
