@@ -22,7 +22,7 @@ The first run prints [sample/report.txt](sample/report.txt), and the second `DL/
 - **The awards** are a JSON list. An award has a `name` and `categories`, and may be limited by `from`, `to` and `territories`. A category has a `name` and the number of places `needed`, and may be limited by `bands` and `modes` (`cw`, `phone`, `digital`, `image`). An award is earned when all its categories are complete.
 - **An award `counts`** `"territories"` (the default), `"states"`, `"zones"` or `"grids"`. One for states has to list `territories`, since codes repeat between countries. The last three kinds may list `places`, such as `["WA", "OR"]` or `["5", "14"]`, and then only those count.
 
-A state, zone or grid is credited only if the contact's own confirmation gives it. The log's values are used just for leads, and for the section "Confirmed without the place", which lists the cards that are worth having corrected. **A logger's export, given as confirmations, is taken at its word.** If the logger guessed a state, zone or grid in a record that it marks as confirmed, that guess is credited. If the guess disagrees with another copy of that confirmation, neither is.
+A state, zone or grid is credited only if the contact's own confirmation gives it. The log's values are used just for leads, and for the section "Confirmed without the place", which lists the cards that are worth having corrected. **A logger's export, given as confirmations, is taken at its word.** If the logger guessed a state, zone or grid in a record that it marks as confirmed, that guess is credited. If the real card has the same time to the second and disagrees, neither is. If the card's time differs, the export's record is closer to the log and wins, so the card's places aren't used.
 
 A call sign can't settle what its suffix means. A suffix of two letters names a place only if the tables list those very letters as a prefix on that day, so W1AW/DL is in Germany, and DL1ABC/FF has no territory. A `?` doesn't list them, so W1AW/JA needs a row for `JA`, though `J?` covers JA/W1AW. That rule doesn't reach a suffix of one letter: LU1ABC/F, in a province of Argentina, counts for France unless it has an exception.
 
@@ -57,43 +57,49 @@ The result also has `pairing`, `near_matches`, `corrections`, `leads` and `unpla
 These hold for every input, whenever the library returns an answer. They start from the values that it's given, and end at the values that it returns, so they don't cover reading files or printing.
 
 **Pairing**
-- One confirmation validates at most one contact, even if it's supplied twice, or with different places.
-- Copies of a confirmation together give whatever places any of them gives, but none of a kind on which two disagree.
-- A pair has the same call sign, band and mode group, and times within the tolerance. Nothing else decides whether two records agree, so their places don't. That places never sway the choice between equally good pairings is only tested.
+
+Records are copies of one confirmation only if they have the same call sign, band, mode group and time, to the second. Two services' records of one contact, at 12:00:00 and 12:00:15, are two confirmations, and can validate two contacts.
+- One confirmation validates at most one contact, however many copies of it are supplied.
+- It gives every place that any of its copies gives. But if two copies disagree on the state, the zone or the grid, it gives none of that kind.
+- A contact is only paired with a confirmation that agrees with it: they have the same call sign, band and mode group, and times within the tolerance. Their places play no part in agreeing. That places never sway the choice between equally good pairings is only tested.
 - Each entry of the log is in just one pair, or else is unconfirmed. Each confirmation is in just one pair, or else is left over.
 - No other pairing confirms more contacts, or as many with clock differences that add up to less. So no contact goes unconfirmed while a confirmation that agrees with it is left over.
 
 **Territories**
-- The tables hold just the rows that were added, and never put one prefix or exception in two territories on one day. No territory has two spellings that are alike. That names are alike when they differ only in case, spacing or unseen characters is only tested.
-- Tables with the same rows give a call sign the same territory, whatever order the rows were added in.
-- No prefix in the tables has a slash, no exception has a `?`, and a row that `Atlas.add` refuses leaves them unchanged.
-- An exception for a call sign, on its dates, decides the territory whatever the prefixes say. As final notes such as /P are dropped, the fullest form that has an exception wins. Which suffixes are notes is only tested.
-- Otherwise the longest prefix that fits on the day decides, and of two as long the one with fewer `?`, for the part of the call sign that names the place. If that part is a two-letter suffix, it decides just when those very letters are listed on that day. Picking that part, and telling whether it's such a suffix, is only tested.
-- A `?` stands for just one letter from A to Z, and never for a digit or for nothing. A row with one never chooses between two parts that look alike. Which parts look alike is only tested.
-- In tables without `?`, the prefix that decides is the longest one in force that the part begins with.
-- A two-letter suffix never earns a place by its first letter alone, through `F` or through `F?`. Where another part of the call sign begins with the same letter, as in F5ABC/FF, that's only tested.
-- The row that's used is in the tables, and is in force on that day.
+
+Taking a portable call sign apart is only tested: which suffixes are notes such as /P, which part names the place, whether that's a two-letter suffix, whether two parts look alike, and what a lone digit such as /9 does. So it isn't proved that a portable station gets the right territory, only that the tables are rightly applied to the part that's picked.
+- The tables hold just the rows that were added, and a refused row leaves them unchanged. No prefix in them has a slash, and no exception has a `?`.
+- They never put one prefix or exception in two territories on one day, and the order of their rows never changes a territory.
+- They never have two alike spellings of a territory. That names are alike when they differ only in case, spacing or unseen characters is only tested.
+- The row that decides is in the tables. Here and below, only the rows that are in force on the day count.
+- An exception beats every prefix, for its own call sign and for that call sign with notes added at the end. If both 3D2AG and 3D2AG/P have one, 3D2AG/P goes by its own. An exception covers no other form, so one for W1AW/KH6 doesn't cover KH6/W1AW.
+- Otherwise the part that names the place goes by the longest prefix that fits it, and of two as long, by the one with fewer `?`. In tables without `?`, that's simply the longest prefix that the part begins with.
+- A `?` stands for just one letter from A to Z, and never for a digit or for nothing.
+- If the part is a two-letter suffix, as in W1AW/DL, a prefix decides just when it's those very letters. So the suffix never earns a place by its first letter alone, through `F` or `F?`.
+- If two parts look alike, as in VP2E/K1A, a prefix decides just when one of them, and not the other, is listed letter for letter. A row with `?` never chooses between them.
 
 **Credits**
 - Every credit has a contact in the log and a confirmation that agrees with it. A credited territory is the one that's found for that call sign on the contact's own date.
-- A state, zone or grid is only credited when the confirmation that validates the contact gives it, as one of the supplied copies of that confirmation does. A contact with no territory never brings a state or a zone.
-- A category has just the places of its award's kind that are brought by the paired contacts that meet its conditions, each with the earliest of them. If the award lists `places`, it has only those, and the rest of them are missing.
-- Each place counts once, as credits are kept in a map by name. That two ways to write a state, zone or grid get one name is only tested.
+- A state, zone or grid is only credited when the confirmation that validates the contact gives it. Nothing checks that it lies in the contact's territory, but a contact with no territory never brings a state or a zone.
+- A category is credited with just the places that confirmed contacts bring, if they meet its conditions, and each credit shows the earliest such contact. If the award lists `places`, only those count, and those without a credit are missing.
+- A place's name counts once in a category. That `wa` and `WA`, or zones `5` and `05`, get one name is only tested. Other spellings count twice, as the states `1` and `01` do, or Curaçao and Curacao.
 - If a contact has a territory, and a confirmation that agrees with no other contact, its territory is credited in every category that counts territories and whose conditions it meets.
 - An award is earned exactly when each of its categories has the number needed.
 - An assessment is refused just when an award names a territory that no row of the tables has.
 
 **The rest of an assessment**
-- A near match is for an unconfirmed contact, and differs in just the way that it says, by the operator's tolerance. Its confirmation is left over, or else agrees but validates another contact. Every unconfirmed contact that has one is shown with the first kind in NOTES.md's order, and the closest in time of that kind. Whether two call signs share a home call or differ by one slip is only tested.
-- The leads have just the unconfirmed contacts that would bring a new place to a category that's still short. They go by the places in the log. Each names just the places, awards and categories that would advance, and says rightly whether it would earn each award. Leads are in order of awards advanced, awards earned, categories filled and the text of their places.
-- The corrections are just the places in the log that a confirmed contact's confirmation doesn't give, and that would advance an award as a lead does. Each says what the confirmation gives instead.
+- A near match is for an unconfirmed contact. Its confirmation is left over and differs in just the way that's shown, or else agrees but validates another contact. Whether two call signs share a home call or differ by one slip is only tested.
+- Every unconfirmed contact that has a near match is shown with its likeliest: the first kind in NOTES.md's order, and then the closest in time.
+- The leads ("Worth confirming") have just the unconfirmed contacts that would bring a new place to a category that's still short, going by the places in the log. Each names just the places, awards and categories that would advance, and says rightly whether it would earn each award.
+- Leads are in order of awards advanced, awards earned, categories advanced and the text of their places.
+- The corrections ("Confirmed without the place") are just the places in the log that a contact's confirmation doesn't give, and that would advance an award. Each says what the confirmation gives instead.
 - The contacts that are shown with no territory are just those that have none on their own dates.
 
 ## What's only tested
 
 - Interpreting portable call signs, and the lists of bands and modes. Those lists haven't been compared with the ADIF standard.
 - That the order of the records doesn't matter, and which of two equally good pairings is chosen.
-- That contacts which would bring the same credits make one lead, latest first, and the order of the near matches, of the corrections and of the contacts with no territory. Also that no correction is shown twice.
+- That contacts which would bring the same credits make one lead, latest first, and the order of the near matches, of the corrections and of the contacts with no territory. Also that each entry of the log has a correction just once.
 - Which values fit a state, a zone or a grid, and the names that they get.
 - Which records are confirmations, by their marks and listeners' flags. `assess` takes every confirmation that it's given as received.
 - Reading the files, the command's options, and printing the report, including the word EARNED.
