@@ -994,3 +994,41 @@ test "a call sign can't have a question mark, though a prefix can" with scenario
     expect run_command(report_command) == refusal(name + `: line 1: "KG4A?" isn't a valid CALL`)
   })
 }
+
+const island_table = """
+  match,territory,from,to
+  K,United States,,
+  W,United States,,
+  KH6,Hawaii,,
+  VE,Canada,,
+  DL,Germany,,
+  F,France,,
+  VP2E,Anguilla,,
+  VK9X,Christmas Island,,
+  J?,Japan,,
+  """
+
+// `conditions` ends in a comma, unless it's empty.
+fn mixed_award(name: Str, needed: Int, conditions: Str = "") -> Text {
+  category = "\{\"name\": \"Mixed\", \"needed\": {needed}}"
+  "\{\"name\": \"{name}\", {conditions} \"categories\": [{category}]}"
+}
+
+test "a length that runs into <EOH> is refused, so the header's place earns nothing"
+    with scenarios {
+  with_table(island_table, () => {
+    (place, conditions) = each(
+      ("<GRIDSQUARE:4>JO62", `"counts": "grids",`),
+      ("<STATE:2>WA", `"counts": "states", "territories": ["United States"],`),
+      ("<CQZ:2>14", `"counts": "zones",`),
+    )
+    write_file("awards.json", "[{mixed_award("Places", 1, conditions)}]")
+    write_file("log.adi", entry("W1AW", "1200"))
+    write_file("qsl.adi", card("W1AW", "1200"))
+
+    name = each("log.adi", "qsl.adi")
+    write_file(name, "My cards {place} <PROGRAMID:{each(4, 8)}>Log<EOH>\n{card("W1AW", "1200")}")
+    expect run_command(report_command)
+      == refusal("{name}: line 1: the value of PROGRAMID takes in part or all of an <EOH>")
+  })
+}
