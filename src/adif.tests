@@ -282,3 +282,45 @@ test "the confirmations are just the records that say so, and aren't from listen
     expect read_confirmations(file) fails error and "{error}".contains("QSL_RCVD")
   }
 }
+
+table Heading | name: Str    | value: Str {
+  program     | "PROGRAMID"  | "Log"
+  version     | "ADIF_VER"   | "3.1.4"
+  remark      | "COMMENT"    | "1 < 2"
+  own_state   | "STATE"      | "WA"
+  own_zone    | "CQZ"        | "14"
+  own_grid    | "GRIDSQUARE" | "JO62"
+}
+
+type Headings = List<Heading> where 1 <= it.size <= 4
+
+test "whatever length a header's field has, the header gives no record a place" (
+  drawn: Headings,
+  pick: u8,
+  is_joined: Bool,
+) {
+  headings = Set.of(drawn).keys()
+  wrong = headings[Int(pick) % headings.size]
+  gap = each("", "\n")
+  ending = each("<EOH>", "<eoh>")
+  bare = "{fields}<QSL_RCVD:1>Y<EOR>\n"
+  earlier = if is_joined { bare[..] } else { "" }
+  expected = List.filled(2 + Int(is_joined), w1aw())
+
+  for length in 0..250 {
+    header = headings.map(heading => {
+      size = if heading == wrong { length } else { heading.value.size }
+      "<{heading.name}:{size}>{heading.value}{gap}"
+    })
+
+    file = "{earlier}My cards {header.join("")}{ending}{bare}{bare}"
+    for is_log in [false, true] {
+      found = (if is_log { read_log(file) } else { read_confirmations(file) }) catch _ {
+        expect length > wrong.value.size
+        continue
+      }
+
+      expect found == expected
+    }
+  }
+}
