@@ -32,6 +32,7 @@ pub type Problem =
   | unfinished_record
   | bad_length(Field)
   | overlong(tag: Text)
+  | hides_eoh(tag: Text)
   | repeated(Field)
   | missing(Field)
   | invalid(Field, Text)
@@ -45,6 +46,7 @@ Error is Shown {
       :unfinished_record => "the record is cut short"
       :bad_length(field) => "the length of {field.tag()} isn't a number"
       :overlong(tag) => "the length of {tag} runs into another field"
+      :hides_eoh(tag) => "the value of {tag} takes in part or all of an <EOH>"
       :repeated(field) => "the record has {field.tag()} twice"
       :missing(field) => "the record has no {field.tag()}"
       :invalid(field, value) => "{value} isn't a valid {field.tag()}"
@@ -155,6 +157,7 @@ fn parse_length(digits: [u8]) -> Size? { Size.of(try digits.parse_digits(10)) }
 fn read_field(edit fields: Fields, tag: Tag, rest: [u8]) -> Size {
   if tag.length is some(length) {
     if length > rest.size { fail Problem.unfinished_record }
+    if takes_in_eoh(rest, length) { fail Problem.hides_eoh(tag.name.upper_ascii()) }
     if is_harmful_overrun(tag, rest, length) { fail Problem.overlong(tag.name.upper_ascii()) }
   }
 
@@ -167,6 +170,18 @@ fn read_field(edit fields: Fields, tag: Tag, rest: [u8]) -> Size {
   }
 
   size
+}
+
+// Whether an <EOH> begins in the value at the front of `rest`. A header that lost its end that way
+// would give its own places to the next record.
+fn takes_in_eoh(rest: [u8], length: Size) -> Bool {
+  for at, byte in rest[..length] {
+    if byte == '<' and rest[at..].first_items(5).lower_ascii().utf8() is some("<eoh>" | "<eoh:") {
+      return true
+    }
+  }
+
+  false
 }
 
 // Whether the value at the front of `rest` ends inside another field, in a way that could change

@@ -147,6 +147,13 @@ test "a length that's too long doesn't hide a mark or a listener's flag" {
   expect read_confirmations(file) fails Error { line: 1, problem: :overlong(_) }
 }
 
+test "no value may take in an <EOH>, even a comment whose length is right" {
+  comment = each("<COMMENT:5><EOH>", "<COMMENT:13>see <eoh> too", "<COMMENT:7><EOH:0>")
+  file = each("\n{comment}<EOH>", "{fields}<EOR>\n{fields}{comment}<EOR>")
+  expect read_log(file) fails error and error == Error { line: 2, problem: :hides_eoh("COMMENT") }
+  expect read_log("{fields}<COMMENT:15>EOH <EOHX> <EOH<EOR>") == [w1aw()]
+}
+
 test "a length that runs into a skipped field is forgiven, unless that field quotes a tag" {
   expect read_log("{fields}<NOTES:8>one\ntwo<NAME:3>Ann<EOR>") == [w1aw()]
   expect read_confirmations("<QSL_RCVD:1>N<NAME:4>Ann<NOTES:5><EOR>{fields}<EOR>") fails Error {
