@@ -1032,3 +1032,39 @@ test "a length that runs into <EOH> is refused, so the header's place earns noth
       == refusal("{name}: line 1: the value of PROGRAMID takes in part or all of an <EOH>")
   })
 }
+
+test "a length that stops short of a zone or a call sign is refused" with scenarios {
+  with_table(island_table, () => {
+    write_file("awards.json", "[{mixed_award("Zones", 1, `"counts": "zones",`)}]")
+    write_file("log.adi", entry("DL1ABC", "1200"))
+    write_file("qsl.adi", card("DL1ABC", "1200", "<CQZ:1>14 "))
+    expect run_command(report_command)
+      == refusal("qsl.adi: line 1: the length of CQZ stops short of its value's end")
+
+    write_file("awards.json", "[{mixed_award("Places", 1)}]")
+    write_file("log.adi", "\n" + entry("W1AW", "1200").replace("W1AW", "W1AW/KH6 "))
+    write_file("qsl.adi", card("W1AW", "1200"))
+    expect run_command(report_command)
+      == refusal("log.adi: line 2: the length of CALL stops short of its value's end")
+  })
+}
+
+test "a short length is let be in a skipped field, and in a value beyond ASCII" with scenarios {
+  with_table(island_table, () => {
+    conditions = `"counts": "states", "territories": ["United States", "Canada"],`
+    write_file("awards.json", "[{mixed_award("States", 2, conditions)}]")
+    write_records("log.adi", [entry("W1AW", "1200", "<NAME:3>Anna "), entry("VE2ABC", "1300")])
+    write_records("qsl.adi", [
+      card("W1AW", "1200", "<STATE:2>CT // Connecticut\n"),
+      card("VE2ABC", "1300", "<STATE:6>Québec "),
+    ])
+    expect run_command("{report_command} --places") == printed("""
+      2 contacts, 2 confirmed. 0 confirmations left over.
+
+      Awards
+        States: not yet
+          Mixed: 1 of 2
+            CT  W1AW 2024-03-01 12:00 20m cw
+      """)
+  })
+}
