@@ -331,3 +331,64 @@ test "whatever length a header's field has, the header gives no record a place" 
     }
   }
 }
+
+table Exchange  | tag: Str        | value: Str {
+  other_state   | "STATE"         | "NSW"
+  prefecture    | "STATE"         | "01"
+  province      | "STATE"         | "Québec"
+  loose_accent  | "STATE"         | "Que\u{301}bec"
+  zone          | "CQZ"           | "14"
+  padded_zone   | "CQZ"           | " 014"
+  grid          | "GRIDSQUARE"    | "jo62qm"
+  frequency     | "FREQ"          | "14.025"
+  by_lotw       | "LOTW_QSL_RCVD" | "Yes"
+  listener      | "SWL"           | "Y"
+  eqsl_listener | "APP_EQSL_SWL"  | "y"
+  comment       | "COMMENT"       | "tnx 73"
+}
+
+type Exchanges = List<Exchange> where it.size <= 4
+
+table Worked | call: Str {
+  plain      | "W1AW"
+  portable   | "W1AW/KH6"
+  visitor    | "dl/w1aw/p"
+}
+
+fn in_latin_1(text: Str) -> List<u8> { text.bytes.replace("é", [0xE9]) }
+
+test "no length that's too short changes what's read" (
+  worked: Worked,
+  drawn: Exchanges,
+  is_latin_1: Bool,
+) {
+  var values = Map.of_pairs([
+    ("CALL", copy worked.call),
+    ("QSO_DATE", "20240301"),
+    ("TIME_ON", "120030"),
+    ("BAND", "20m"),
+    ("MODE", "PSK31"),
+    ("QSL_RCVD", "Y"),
+  ])
+  for exchange in drawn { values[exchange.tag] = exchange.value }
+
+  gap = each("", " ", "\r\n")
+  encoded =
+    values.map((tag, value) => (tag, if is_latin_1 { in_latin_1(value) } else { copy value.bytes }))
+  parts = encoded.map(((tag, value)) => concat(["<{tag}:{value.size}>", value, gap]))
+  sound = concat([parts.join(""), "<EOR>"])
+  expected = (read_log(sound), read_confirmations(sound))
+  for at, (tag, value) in encoded {
+    for length in 0..value.size {
+      var damaged = copy parts
+      damaged[at] = concat(["<{tag}:{length}>", value, gap])
+      file = concat([damaged.join(""), "<EOR>"])
+      found = (read_log(file), read_confirmations(file)) catch error {
+        expect tag != "COMMENT" and "{error}".contains(tag)
+        continue
+      }
+
+      expect found == expected
+    }
+  }
+}
