@@ -18,6 +18,7 @@
 12. A `?` in a prefix stands for just one letter, and never for a digit or for nothing.
 13. The order of a table's rows never changes a territory.
 14. A place in a header that ends in `<EOH>` is never credited to me.
+15. A length that stops short of the end of a call sign, state, zone or grid never earns me a place.
 
 ## Other rules
 ### Call signs
@@ -63,8 +64,9 @@
 ### Refusals
 - One bad record or row stops the run, and nothing is skipped. That includes an unknown mode or band, and a file that ends inside a record. `BAND` wins over `FREQ`.
 - Each file of confirmations is judged alone for having no marks. One with no records, or only denials, is read.
-- A record may not repeat a field that's read. The three marks, the two listeners' flags and the three places count as read, here and in the next rule, in any record of either file.
+- A record may not repeat a field that's read. The three marks, the two listeners' flags and the three places count as read, here and in the rules on lengths, in any record of either file.
 - A length that ends inside another field is refused, unless only skipped fields are affected. One that swallows whole fields can't be noticed, unless it takes in an `<EOH>`.
+- A length stops short before a letter or digit of any alphabet, or an accent, so `<STATE:2>Québec` is refused. So is `<CQZ:0>14`. A header's lengths may be short.
 - Tables may not put one prefix or exception in two territories on the same day, or have two names that differ only in case, in the kind or number of spaces, in characters that can't be seen, or in how an accent was typed. `J?` and `JW` are different prefixes.
 - A prefix may not have a slash, in a CSV table or through `Atlas.add`, since it would never apply. An exception may.
 - A `?` may only end a prefix, after at least one letter or digit. It may not be in an exception, in a CSV table or through `Atlas.add`, or in a call sign.

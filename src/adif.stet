@@ -1,6 +1,7 @@
 // Reads ADIF (.adi), the format that logging programs and confirmation services export. A field is
 // written as <CALL:4>W1AW, and a record ends with <EOR>.
 import time { Date, TimeOfDay }
+import unicode
 import ./bands { Band }
 import ./calls
 import ./modes
@@ -31,6 +32,7 @@ pub type Problem =
   | no_marks
   | unfinished_record
   | bad_length(Field)
+  | too_short(Field)
   | overlong(tag: Text)
   | hides_eoh(tag: Text)
   | repeated(Field)
@@ -45,6 +47,7 @@ Error is Shown {
         "no record has QSL_RCVD, LOTW_QSL_RCVD or EQSL_QSL_RCVD to say whether it's confirmed"
       :unfinished_record => "the record is cut short"
       :bad_length(field) => "the length of {field.tag()} isn't a number"
+      :too_short(field) => "the length of {field.tag()} stops short of its value's end"
       :overlong(tag) => "the length of {tag} runs into another field"
       :hides_eoh(tag) => "the value of {tag} takes in part or all of an <EOH>"
       :repeated(field) => "the record has {field.tag()} twice"
@@ -108,12 +111,13 @@ data Section { is_header: Bool, start: Size, fields: Fields }
 // Reads as far as the next <EOH> or <EOR>, and moves `at` past it. Returns none if only text is
 // left.
 fn next_section(file: [u8], edit at: Int) -> Section? {
-  var fields: Fields = Map(), first_field: Size? = none, next = at
+  var fields: Fields = Map(), first_field: Size? = none, short: Field? = none, next = at
   while next_tag(file, next) is some(tag) {
     start = first_field else tag.start
     if tag.name is "eor" | "eoh" {
       is_header = tag.name == "eoh"
       if is_header and begins_a_record(fields) { fail error_at(file, start, :unfinished_record) }
+      if not is_header and short is some(field) { fail error_at(file, start, :too_short(field)) }
       at = tag.end
       return Section { is_header, start, fields }
     }
@@ -123,6 +127,7 @@ fn next_section(file: [u8], edit at: Int) -> Section? {
       fail error_at(file, start, problem)
     }
 
+    if short is none and stops_short(file[tag.end..], length) { short = Field.from_name(tag.name) }
     next = tag.end + length
   }
 
@@ -170,6 +175,21 @@ fn read_field(edit fields: Fields, tag: Tag, rest: [u8]) -> Size {
   }
 
   size
+}
+
+// Whether the value at the front of `rest` plainly goes on past its length. That isn't known of one
+// with characters beyond ASCII, since some loggers count those in bytes and some in characters.
+fn stops_short(rest: [u8], length: Size) -> Bool {
+  byte = rest.get(length) else return false
+  goes_on = if byte < 128 {
+    byte.is_letter() or byte.is_digit() or byte == '/'
+  } else {
+    // Qu isn't the whole of Québec, in UTF-8 or in Latin-1, and however its accent was typed.
+    next = if rest.decode_char(length) is some((decoded, _)) { decoded } else { Char(byte) }
+    unicode.is_letter(next) or unicode.category(next) is :decimal_number | :nonspacing_mark
+  }
+
+  goes_on and rest[..length].is_ascii()
 }
 
 // Whether an <EOH> begins in the value at the front of `rest`. A header that lost its end that way

@@ -332,6 +332,21 @@ test "whatever length a header's field has, the header gives no record a place" 
   }
 }
 
+test "a short length is refused in any record, even one that's passed over" {
+  status = each("<QSL_RCVD:1>N", "<QSL_RCVD:1>Y<APP_EQSL_SWL:1>Y")
+  field = each(Field.all.filter(field => field is not :qsl_rcvd | :app_eqsl_swl))
+  file = "<EOH>\n{status}\n<{field.tag()}:{each(0, 1)}>1{each("A", "z", "0", "/", "é")}<EOR>"
+  expected = Error { line: 2, problem: :too_short(field) }
+  expect read_log(file) fails error and error == expected
+  expect read_confirmations(file) fails error and error == expected
+}
+
+test "a header's lengths may be short, and other text may follow a value" {
+  expect read_log("Mine <CQZ:1>14<GRIDSQUARE:4>JO62qm<EOH>{fields}<EOR>") == [w1aw()]
+  expect read_log("{fields}{each(", tnx", "-73", "\u{a0}73", "—73")}<EOR>") == [w1aw()]
+  expect read_log(concat([fields, [0xA0], "73<EOR>"])) == [w1aw()]
+}
+
 table Exchange  | tag: Str        | value: Str {
   other_state   | "STATE"         | "NSW"
   prefecture    | "STATE"         | "01"
@@ -388,7 +403,13 @@ test "no length that's too short changes what's read" (
         continue
       }
 
-      expect found == expected
+      // <CQZ:0> 014 is a sound, empty field with text after it.
+      if length == 0 and value[0] == ' ' {
+        without = concat([parts[..at].join(""), parts[at + 1..].join(""), "<EOR>"])
+        expect found == (read_log(without), read_confirmations(without))
+      } else {
+        expect found == expected
+      }
     }
   }
 }
