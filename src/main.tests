@@ -1068,3 +1068,37 @@ test "a short length is let be in a skipped field, and in a value beyond ASCII" 
       """)
   })
 }
+
+test "text in angle brackets doesn't stop the report" with scenarios {
+  with_table(island_table, () => {
+    grids = mixed_award("Grids", 2, `"counts": "grids",`)
+    write_file("awards.json", "[{mixed_award("Places", 3)}, {grids}]")
+    write_records("log.adi", [
+      "Exported <12:30>\n<EOH>\n",
+      entry("W1AW", "1200", "<COMMENT:15>sked at <14:30> "),
+      entry("DL1ABC", "1300", "<COMMENT:11>SWR <1.5:1>"),
+      entry("F5ABC", "1400", "<NOTES:15>again <at 9:45> "),
+    ])
+    write_records("qsl.adi", [
+      "My cards, sorted by <band>\nEach record ends with <EOR>\n<GRIDSQUARE:4>JO62 <EOH>\n",
+      card("W1AW", "1200", "<QSLMSG:15><14:30> tnx QSO "),
+      card("DL1ABC", "1300", "<GRIDSQUARE:4>JN58 "),
+    ])
+    expect run_command("{report_command} --places") == printed("""
+      3 contacts, 2 confirmed. 0 confirmations left over.
+
+      Awards
+        Places: not yet
+          Mixed: 2 of 3
+            Germany        DL1ABC 2024-03-01 13:00 20m cw
+            United States  W1AW 2024-03-01 12:00 20m cw
+        Grids: not yet
+          Mixed: 1 of 2
+            JN58  DL1ABC 2024-03-01 13:00 20m cw
+
+      Worth confirming
+        France advances 1 award: Places (Mixed; earns it)
+          F5ABC 2024-03-01 14:00 20m cw
+      """)
+  })
+}
