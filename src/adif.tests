@@ -413,3 +413,64 @@ test "no length that's too short changes what's read" (
     }
   }
 }
+
+table Remark    | text: Str      | is_for_headers: Bool {
+  words         | "tnx QSO "     | false
+  clock         | "<14:30>"      | false
+  seconds       | "<0:05:00>"    | false
+  ratio         | "<1.5:1>"      | false
+  far_off       | "<73:9999>"    | false
+  nameless      | "<:7>"         | false
+  arrow         | "<→:7>"        | false
+  spaced        | "<at 9:45>"    | false
+  wrapped       | "<at\r\n9:45>" | false
+  padded        | "< CALL:4>"    | false
+  heart         | "<3"           | false
+  less          | "< 5 W"        | false
+  band          | "<band>"       | true
+  grid          | "<GRIDSQUARE>" | true
+  no_length     | "<CALL:n>"     | true
+  end_of_record | "<EOR>"        | true
+}
+
+type Remarks = List<Remark> where it.size <= 3
+
+fn comment(tag: Str, text: Str) -> Text { "<{tag}:{text.size}>{text}" }
+
+test "plain text changes nothing that's read, wherever it stands" (drawn: Remarks) {
+  in_header = drawn.map(remark => remark.text).join("")
+  in_record = drawn.filter(remark => not remark.is_for_headers).map(remark => remark.text).join("")
+  gap = each("", " ")
+
+  // The lengths of PROGRAMID and NAME are too long, which is forgiven before a skipped field.
+  header = [
+    in_header,
+    "<GRIDSQUARE:4>JO62",
+    in_header,
+    "<PROGRAMID:5>Log",
+    comment("NOTES", in_header),
+    comment("COMMENT", in_header),
+    in_header,
+    "<EOH>",
+  ].join(gap)
+
+  // The space keeps a word from running on from the mode.
+  contact = [
+    in_record,
+    comment("QSLMSG", in_record),
+    "{fields} ",
+    in_record,
+    "<NAME:5>Ann",
+    comment("NOTES", in_record),
+    "<QSL_RCVD:1>Y",
+    comment("COMMENT", in_record),
+    "<EOR>",
+    in_record,
+  ].join(gap)
+
+  // Files may be joined, with or without their headers. H is a header, and R a record.
+  layout = each("H", "R", "HRR", "RHR", "HRHHR")
+  file = layout.bytes.map(section => if section == 'H' { header } else { contact }).join(gap)
+  expected = List.filled(layout.count("R"), w1aw())
+  expect read_log(file) == expected and read_confirmations(file) == expected
+}
