@@ -1,6 +1,7 @@
 # Notes
 
 ## Open questions about the spec
+- Can a header quote a whole record, with its lengths and its `<EOR>`? That looks just like a file with no header that's joined to one with a header, which has always been read. So for now it's a record, and it gets any place that stands before it, despite rule 14.
 - Should `J?` put W1AW/JA in Japan? It's meant to be a prefix like any other, in portable call signs too. But it would give that suffix a place by its first letter alone, as `F?` would put DL1ABC/FF in France, and rule 9 forbids that. So for now a two-letter suffix needs a row of its own, such as `JA`. JA/W1AW and W1AW/JA1 do go by `J?`.
 
 ## Rules that must always hold
@@ -67,6 +68,8 @@
 - A record may not repeat a field that's read. The three marks, the two listeners' flags and the three places count as read, here and in the rules on lengths, in any record of either file.
 - A length that ends inside another field is refused, unless only skipped fields are affected. One that swallows whole fields can't be noticed, unless it takes in an `<EOH>`.
 - A length stops short before a letter or digit of any alphabet, or an accent, so `<STATE:2>Québec` is refused. So is `<CQZ:0>14`. A header's lengths may be short.
+- A header is what stands before an `<EOH>`, back to the last record or the start of the file, so joined files may have several. It may not have a field that's read, other than a place.
+- A tab or a line break in a name is a space. An unclosed `<3` at the end of a file is plain text too, but a lone `<` or `<CAL` there is a record that's cut short.
 - Tables may not put one prefix or exception in two territories on the same day, or have two names that differ only in case, in the kind or number of spaces, in characters that can't be seen, or in how an accent was typed. `J?` and `JW` are different prefixes.
 - A prefix may not have a slash, in a CSV table or through `Atlas.add`, since it would never apply. An exception may.
 - A `?` may only end a prefix, after at least one letter or digit. It may not be in an exception, in a CSV table or through `Atlas.add`, or in a call sign.

@@ -17,6 +17,7 @@ The first run prints [sample/report.txt](sample/report.txt), and the second `DL/
 - **The log and the confirmations** are ADIF (.adi). A record needs `CALL`, `QSO_DATE`, `TIME_ON`, `MODE`, and `BAND` or `FREQ`. `FREQ` is in MHz. In both files `CALL` is the other station, as in a confirmation service's download.
 - **A header** is optional, and its places are never credited. A file is refused if any value, even a comment, takes in part or all of an `<EOH>`. But a header with no `<EOH>` can't be told from a record, so its state, zone or grid is taken as the next record's.
 - **A length may not stop short.** In any record of either file, a field that's read is refused if a letter, digit or slash comes straight after its value, as in `<CQZ:1>14`. Skipped fields aren't checked for that, and nor are values with characters beyond ASCII, since loggers count those in two ways. Anything else may follow a value, so `<STATE:3>New York` is read as the state NEW.
+- **Angle brackets are plain text** anywhere in a file if the name before the colon has no letter or has a space, as in `<14:30>` and `<at 9:45>`. In a header, so is any name without a length, such as `<band>` or `<EOR>`, except `<EOH>`. Other text can't be told from a field, so `<page:3>` in a comment can stop the report, and a whole record that's quoted in a header is read as a record.
 - **A record's places** are optional, in either file, and case doesn't matter. `STATE` is one to three letters or digits, `CQZ` is a number from 1 to 40, and `GRIDSQUARE` begins with two letters from A to R and two digits. They're shown as `WA`, `Zone 05` and `FN31`. Any other value is taken as absent.
 - **A confirmation** is a record with Y or V in one of its marks, `QSL_RCVD`, `LOTW_QSL_RCVD` and `EQSL_QSL_RCVD`, unless Y in `SWL` or `APP_EQSL_SWL` flags it as a listener's report. Other records are passed over, so a logger's export can serve as both files. A file of confirmations that has records, and no mark in any of them, is refused.
 - **A territory table** is CSV, with a header that names the columns `match,territory,from,to`. A match is a prefix such as `KH6`, or an exception such as `=KH6XX`. An empty territory means that it counts for none.

@@ -89,9 +89,11 @@ fn is_confirmation(fields: Fields) -> Bool {
 }
 
 fn read_records(file: [u8], is_wanted: fn(Fields) -> Bool) -> List<Record> {
-  var found = List<Record>(), at = 0
-  while next_section(file, edit at) is some(section) {
-    if section.is_header or not is_wanted(section.fields) { continue }
+  var found = List<Record>(), at = 0, looked_to = 0
+  loop {
+    is_header = at >= looked_to and is_header_at(file, at, edit looked_to)
+    section = next_section(file, edit at, is_header) else break
+    if is_header or not is_wanted(section.fields) { continue }
     found.push(to_record(section.fields) catch problem {
       fail error_at(file, section.start, problem)
     })
@@ -105,40 +107,62 @@ fn error_at(file: [u8], at: Size, problem: Problem) -> Error {
   Error { line: 1 + file[..at].count(byte => byte == '\n'), problem }
 }
 
-// The header or a record.
-data Section { is_header: Bool, start: Size, fields: Fields }
+// A header is told by an <EOH> that comes before any of a record's fields. Joined files have
+// several. If there's none at `from`, then none begins before `looked_to` either, which saves
+// searching a long run of records without such fields again for each of them.
+fn is_header_at(file: [u8], from: Size, edit looked_to: Int) -> Bool {
+  var next = from
+  while next_tag(file, next, in_header: true) is some(tag) {
+    rest = file[tag.end..]
+    value = rest.first_items(tag.length else 0)
+    if tag.name == "eoh" or takes_in_eoh(rest, value.size) { return true }
+    if shows_a_record(tag, value) {
+      looked_to = tag.end
+      return false
+    }
+
+    next = tag.end + value.size
+  }
+
+  looked_to = file.size
+  false
+}
+
+// A place doesn't show that, since a header may give the operator's own.
+fn shows_a_record(tag: Tag, value: [u8]) -> Bool {
+  field = Field.from_name(tag.name) else return tag.name == "eor"
+  field is not :state | :cqz | :gridsquare and not value.trim().is_empty()
+}
+
+// A header or a record.
+data Section { start: Size, fields: Fields }
 
 // Reads as far as the next <EOH> or <EOR>, and moves `at` past it. Returns none if only text is
 // left.
-fn next_section(file: [u8], edit at: Int) -> Section? {
-  var fields: Fields = Map(), first_field: Size? = none, short: Field? = none, next = at
-  while next_tag(file, next) is some(tag) {
+fn next_section(file: [u8], edit at: Int, is_header: Bool) -> Section? {
+  var fields: Fields = Map(), first_field: Size? = none, next = at
+  while next_tag(file, next, is_header) is some(tag) {
     start = first_field else tag.start
     if tag.name is "eor" | "eoh" {
-      is_header = tag.name == "eoh"
-      if is_header and begins_a_record(fields) { fail error_at(file, start, :unfinished_record) }
-      if not is_header and short is some(field) { fail error_at(file, start, :too_short(field)) }
+      if tag.name == "eoh" and not is_header { fail error_at(file, start, :unfinished_record) }
       at = tag.end
-      return Section { is_header, start, fields }
+      return Section { start, fields }
     }
 
     if tag.length is not none { first_field = start }
-    length = read_field(edit fields, tag, file[tag.end..]) catch problem {
+    length = read_field(edit fields, tag, file[tag.end..], is_header) catch problem {
       fail error_at(file, start, problem)
     }
 
-    if short is none and stops_short(file[tag.end..], length) { short = Field.from_name(tag.name) }
     next = tag.end + length
   }
 
   if first_field is some(start) { fail error_at(file, start, :unfinished_record) }
-  if file[next..].find('<') is some(open) { fail error_at(file, next + open, :unfinished_record) }
-  none
-}
+  if cut_off_tag(file[next..]) is some(open) {
+    fail error_at(file, next + open, :unfinished_record)
+  }
 
-// A place doesn't show that, since a header may give the operator's own.
-fn begins_a_record(fields: Fields) -> Bool {
-  fields.any((field, _) => field is not :state | :cqz | :gridsquare)
+  none
 }
 
 // `name` is in lower case. `start..end` is where the tag is, with its angle brackets.
@@ -146,28 +170,53 @@ data Tag { name: Text, length: Size?, start: Size, end: Size }
 
 fn Tag.is_read(self) -> Bool { @name == "eor" or Field.from_name(@name) is not none }
 
-// Any text may stand between fields, even a stray angle bracket.
-fn next_tag(file: [u8], from: Size) -> Tag? {
-  first_open = from + try file[from..].find('<')
-  close = first_open + try file[first_open..].find('>')
-  start = file[..close].find_last('<') else panic("there's one at first_open")
-  (name, details) = file[start + 1..close].cut(':')
-  length = if details is some(text) { parse_length(text.cut(':').0) } else { none }
-  Tag { name: name.utf8_lossy().lower_ascii(), length, start, end: close + 1 }
+fn Tag.is_plain_text(self, in_header: Bool) -> Bool {
+  not is_name(@name) or (in_header and @length is none and @name != "eoh")
+}
+
+// <14:30> and <at 9:45> don't name fields.
+fn is_name(text: Str) -> Bool {
+  text.chars.any(unicode.is_letter) and not text.bytes.any(byte => byte.is_space())
+}
+
+// Any text may stand between fields, even with angle brackets.
+fn next_tag(file: [u8], from: Size, in_header: Bool) -> Tag? {
+  var next = from
+  loop {
+    first_open = next + try file[next..].find('<')
+    close = first_open + try file[first_open..].find('>')
+    start = file[..close].find_last('<') else panic("there's one at first_open")
+    (name, details) = file[start + 1..close].cut(':')
+    length = if details is some(text) { parse_length(text.cut(':').0) } else { none }
+    tag = Tag { name: name.utf8_lossy().lower_ascii(), length, start, end: close + 1 }
+    if not tag.is_plain_text(in_header) { return tag }
+    next = tag.end
+  }
+}
+
+// Where a tag begins that the text ends inside. <CAL is one, and so is a lone <, but not <3.
+fn cut_off_tag(text: [u8]) -> Size? {
+  open = try text.find_last('<')
+  rest = text[open + 1..].trim_end()
+  if rest.has('>') { return none }
+  if rest.is_empty() or is_name(rest.cut(':').0.utf8_lossy()) { open } else { none }
 }
 
 fn parse_length(digits: [u8]) -> Size? { Size.of(try digits.parse_digits(10)) }
 
 // Keeps the value at the front of `rest` if it's one that we read, and returns its length.
-fn read_field(edit fields: Fields, tag: Tag, rest: [u8]) -> Size {
+fn read_field(edit fields: Fields, tag: Tag, rest: [u8], in_header: Bool) -> Size {
   if tag.length is some(length) {
     if length > rest.size { fail Problem.unfinished_record }
     if takes_in_eoh(rest, length) { fail Problem.hides_eoh(tag.name.upper_ascii()) }
-    if is_harmful_overrun(tag, rest, length) { fail Problem.overlong(tag.name.upper_ascii()) }
+    if is_harmful_overrun(tag, rest, length, in_header) {
+      fail Problem.overlong(tag.name.upper_ascii())
+    }
   }
 
   field = Field.from_name(tag.name) else return tag.length else 0
   size = tag.length else fail Problem.bad_length(field)
+  if not in_header and stops_short(rest, size) { fail Problem.too_short(field) }
   value = rest[..size].trim().utf8_lossy()
   if not value.is_empty() {
     if fields.has(field) { fail Problem.repeated(field) }
@@ -207,11 +256,11 @@ fn takes_in_eoh(rest: [u8], length: Size) -> Bool {
 // Whether the value at the front of `rest` ends inside another field, in a way that could change
 // what's read. Lengths go wrong when a file's line endings or encoding are converted, and a denial
 // that lost its QSL_RCVD that way would pass for a confirmation.
-fn is_harmful_overrun(tag: Tag, rest: [u8], length: Size) -> Bool {
+fn is_harmful_overrun(tag: Tag, rest: [u8], length: Size, in_header: Bool) -> Bool {
   if not rest[..length].has('<') { return false }
 
   var at = 0, costs_a_field = tag.is_read()
-  while at < length and next_tag(rest, at) is some(inner) and inner.start < length {
+  while at < length and next_tag(rest, at, in_header) is some(inner) and inner.start < length {
     costs_a_field = costs_a_field or inner.is_read()
     at = inner.end + (inner.length else 0)
   }
@@ -219,7 +268,7 @@ fn is_harmful_overrun(tag: Tag, rest: [u8], length: Size) -> Bool {
   if at <= length { return false }
 
   // What's left of the other field would be searched for tags, so it mustn't quote one.
-  costs_a_field or rest[length..].first_items(at - length).has('<')
+  costs_a_field or (next_tag(rest, length, in_header) is some(quoted) and quoted.start < at)
 }
 
 fn to_record(fields: Fields) -> Record {

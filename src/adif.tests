@@ -414,6 +414,36 @@ test "no length that's too short changes what's read" (
   }
 }
 
+test "other text in angle brackets is still taken for a field" {
+  header = each("", "Sorted by <band> <EOH>")
+  for (text, problem) in [
+    ("<BAND>", Problem.bad_length(:band)),
+    ("<COMMENT:12>see <page:3>", Problem.overlong("COMMENT")),
+    ("<COMMENT:11><час:30>", Problem.overlong("COMMENT")),
+  ] {
+    file = each("{header}{text}{fields}<EOR>", "{header}{fields}{text}<SWL:1>N<EOR>{header}")
+    expect read_log(file) fails error and error == Error { line: 1, problem }
+  }
+}
+
+test "a file that ends inside a tag is cut short, whatever text comes before" {
+  ending = each("<", "<C", "<CALL:", "<CALL:4", "<CAL\r\n")
+  expect read_log("{fields}<EOR> <14:30> <3\n{ending}") fails Error {
+    line: 2,
+    problem: :unfinished_record,
+  }
+}
+
+test "a header that mentions <EOR> has no record, and lends no place" {
+  header = each("<CQZ:2>14 ends with <EOR> <BAND:0><EOH>", "<EOR><CQZ:2>14<EOR><EOH>")
+  expect read_confirmations(header).is_empty()
+  expect read_confirmations("{header}{fields}<QSL_RCVD:1>Y<EOR>") == [w1aw()]
+  expect read_log("Ends with <EOR> <PROGRAMID:4>Log<EOH>") fails Error {
+    line: 1,
+    problem: :hides_eoh("PROGRAMID"),
+  }
+}
+
 table Remark    | text: Str      | is_for_headers: Bool {
   words         | "tnx QSO "     | false
   clock         | "<14:30>"      | false

@@ -57,6 +57,10 @@ awk 'BEGIN {
 "$PROGRAM" report -l log.adi -c qsl.adi -t t.csv -a a.json > out
 test "$(head -n 1 out)" = '3,600 contacts, 1,800 confirmed. 0 confirmations left over.'
 
+# Any of these could be text in a header, until the file ends with no <EOH>.
+awk 'BEGIN { for (i = 0; i < 300000; i++) print "<COMMENT:15>sked at <14:30><EOR>" }' >> qsl.adi
+"$PROGRAM" report -l log.adi -c qsl.adi -t t.csv -a a.json | diff out -
+
 # Every grid square there is, ten times over. A third of them are confirmed in two copies, a third
 # are confirmed with no grid, and the rest are unconfirmed.
 awk '
