@@ -115,7 +115,7 @@ fn is_header_at(file: [u8], from: Size, edit looked_to: Int) -> Bool {
   while next_tag(file, next, in_header: true) is some(tag) {
     rest = file[tag.end..]
     value = rest.first_items(tag.length else 0)
-    if tag.name == "eoh" or takes_in_eoh(rest, value.size) { return true }
+    if tag.is_named("eoh") or takes_in_eoh(rest, value.size) { return true }
     if shows_a_record(tag, value) {
       looked_to = tag.end
       return false
@@ -130,7 +130,7 @@ fn is_header_at(file: [u8], from: Size, edit looked_to: Int) -> Bool {
 
 // A place doesn't show that, since a header may give the operator's own.
 fn shows_a_record(tag: Tag, value: [u8]) -> Bool {
-  field = Field.from_name(tag.name) else return tag.name == "eor"
+  field = tag.field() else return tag.is_named("eor")
   field is not :state | :cqz | :gridsquare and not value.trim().is_empty()
 }
 
@@ -143,8 +143,8 @@ fn next_section(file: [u8], edit at: Int, is_header: Bool) -> Section? {
   var fields: Fields = Map(), first_field: Size? = none, next = at
   while next_tag(file, next, is_header) is some(tag) {
     start = first_field else tag.start
-    if tag.name is "eor" | "eoh" {
-      if tag.name == "eoh" and not is_header { fail error_at(file, start, :unfinished_record) }
+    if tag.is_named("eor") or tag.is_named("eoh") {
+      if tag.is_named("eoh") and not is_header { fail error_at(file, start, :unfinished_record) }
       at = tag.end
       return Section { start, fields }
     }
@@ -165,18 +165,22 @@ fn next_section(file: [u8], edit at: Int, is_header: Bool) -> Section? {
   none
 }
 
-// `name` is in lower case. `start..end` is where the tag is, with its angle brackets.
-data Tag { name: Text, length: Size?, start: Size, end: Size }
+// `start..end` is where the tag is, with its angle brackets.
+data Tag { name: [u8], length: Size?, start: Size, end: Size }
 
-fn Tag.is_read(self) -> Bool { @name == "eor" or Field.from_name(@name) is not none }
+fn Tag.is_named(self, name: Str) -> Bool { @name.equals_no_case_ascii(name) }
+fn Tag.field(self) -> Field? { Field.all.first_where(field => @is_named(field.name)) }
+fn Tag.shown(self) -> Text { @name.utf8_lossy().upper_ascii() }
+fn Tag.is_read(self) -> Bool { @is_named("eor") or @field() is not none }
 
 fn Tag.is_plain_text(self, in_header: Bool) -> Bool {
-  not is_name(@name) or (in_header and @length is none and @name != "eoh")
+  not is_name(@name) or (in_header and @length is none and not @is_named("eoh"))
 }
 
 // <14:30> and <at 9:45> don't name fields.
-fn is_name(text: Str) -> Bool {
-  text.chars.any(unicode.is_letter) and not text.bytes.any(byte => byte.is_space())
+fn is_name(text: [u8]) -> Bool {
+  if text.any(byte => byte.is_space()) { return false }
+  text.any(byte => byte.is_letter()) or text.utf8_lossy().chars.any(unicode.is_letter)
 }
 
 // Any text may stand between fields, even with angle brackets.
@@ -188,7 +192,7 @@ fn next_tag(file: [u8], from: Size, in_header: Bool) -> Tag? {
     start = file[..close].find_last('<') else panic("there's one at first_open")
     (name, details) = file[start + 1..close].cut(':')
     length = if details is some(text) { parse_length(text.cut(':').0) } else { none }
-    tag = Tag { name: name.utf8_lossy().lower_ascii(), length, start, end: close + 1 }
+    tag = Tag { name, length, start, end: close + 1 }
     if not tag.is_plain_text(in_header) { return tag }
     next = tag.end
   }
@@ -199,7 +203,7 @@ fn cut_off_tag(text: [u8]) -> Size? {
   open = try text.find_last('<')
   rest = text[open + 1..].trim_end()
   if rest.has('>') { return none }
-  if rest.is_empty() or is_name(rest.cut(':').0.utf8_lossy()) { open } else { none }
+  if rest.is_empty() or is_name(rest.cut(':').0) { open } else { none }
 }
 
 fn parse_length(digits: [u8]) -> Size? { Size.of(try digits.parse_digits(10)) }
@@ -208,13 +212,11 @@ fn parse_length(digits: [u8]) -> Size? { Size.of(try digits.parse_digits(10)) }
 fn read_field(edit fields: Fields, tag: Tag, rest: [u8], in_header: Bool) -> Size {
   if tag.length is some(length) {
     if length > rest.size { fail Problem.unfinished_record }
-    if takes_in_eoh(rest, length) { fail Problem.hides_eoh(tag.name.upper_ascii()) }
-    if is_harmful_overrun(tag, rest, length, in_header) {
-      fail Problem.overlong(tag.name.upper_ascii())
-    }
+    if takes_in_eoh(rest, length) { fail Problem.hides_eoh(tag.shown()) }
+    if is_harmful_overrun(tag, rest, length, in_header) { fail Problem.overlong(tag.shown()) }
   }
 
-  field = Field.from_name(tag.name) else return tag.length else 0
+  field = tag.field() else return tag.length else 0
   size = tag.length else fail Problem.bad_length(field)
   if not in_header and stops_short(rest, size) { fail Problem.too_short(field) }
   value = rest[..size].trim().utf8_lossy()
