@@ -1102,3 +1102,28 @@ test "text in angle brackets doesn't stop the report" with scenarios {
       """)
   })
 }
+
+test "listeners' reports in an export aren't contacts" with scenarios {
+  with_table(island_table, () => {
+    write_file("awards.json", "[{mixed_award("Places", 2)}]")
+    write_records("log.adi", [
+      card("W1AW", "1200", "<SWL:1>N"),
+      card("F-12345", "1300", "<SWL:1>Y"),
+      card("DL0815", "1400", "<APP_EQSL_SWL:1>y"),
+      entry("VE2ABC", "1500", "<QSL_RCVD:1>N"),
+    ])
+    expect run_command("report -l log.adi -c log.adi -t t.csv -a awards.json --places")
+      == printed("""
+        2 contacts, 1 confirmed. 0 confirmations left over.
+
+        Awards
+          Places: not yet
+            Mixed: 1 of 2
+              United States  W1AW 2024-03-01 12:00 20m cw
+
+        Worth confirming
+          Canada advances 1 award: Places (Mixed; earns it)
+            VE2ABC 2024-03-01 15:00 20m cw
+        """)
+  })
+}
