@@ -290,6 +290,24 @@ test "the confirmations are just the records that say so, and aren't from listen
   }
 }
 
+test "the contacts are just the records that aren't from listeners, whatever those hold" (
+  statuses: Statuses,
+) {
+  heard = each(fields, "<CALL:7>F-12345<TIME_ON:4>noon<BAND:3>49m<MODE:3>DRM", "")
+  var file = copy each("", "Exported <EOH>"), contacts = List<Record>()
+  for at, status in statuses {
+    if status.flags.any(flag => flag.is_listener) {
+      file.add("{heard}{status.written()}<EOR>")
+    } else {
+      call = calls.Call("W{at}AW")
+      file.add("{fields.replace("W1AW", call)}{status.written()}<EOR>")
+      contacts.push(Record { ..w1aw(), call })
+    }
+  }
+
+  expect read_log(file) == contacts
+}
+
 table Heading | name: Str    | value: Str {
   program     | "PROGRAMID"  | "Log"
   version     | "ADIF_VER"   | "3.1.4"
