@@ -20,6 +20,7 @@
 13. The order of a table's rows never changes a territory.
 14. A place in a header that ends in `<EOH>` is never credited to me.
 15. A length that stops short of the end of a call sign, state, zone or grid never earns me a place.
+16. A listener's report is never one of my contacts.
 
 ## Other rules
 ### Call signs
@@ -41,7 +42,7 @@
 
 ### Confirmations
 - An empty mark is absent, and case doesn't matter. One Y or V is enough, whatever the other marks say, and a record is one confirmation however many it has.
-- A record that isn't a confirmation isn't counted as left over, and its call sign, time, band and mode aren't checked. In the log, marks and listeners' flags mean nothing.
+- A record that isn't a confirmation isn't counted as left over, and its call sign, time, band and mode aren't checked. The same goes for a listener's report in the log, where marks mean nothing.
 - Confirmations with the same call sign, band, mode group and time are one confirmation, even across files. It gives whatever places any of them gives, but none of a kind on which two disagree, however many others agree. A value that doesn't fit disagrees with nothing.
 - A contact that's logged twice is two contacts.
 - Two records at different times are two confirmations, even if two services sent them for one contact. The second can validate another contact with that station within the tolerance, and lends no places to the first.

@@ -20,6 +20,7 @@ The first run prints [sample/report.txt](sample/report.txt), and the second `DL/
 - **Angle brackets are plain text** anywhere in a file if the name before the colon has no letter or has a space, as in `<14:30>` and `<at 9:45>`. In a header, so is any name without a length, such as `<band>` or `<EOR>`, except `<EOH>`. Other text can't be told from a field, so `<page:3>` in a comment can stop the report, and a whole record that's quoted in a header is read as a record.
 - **A record's places** are optional, in either file, and case doesn't matter. `STATE` is one to three letters or digits, `CQZ` is a number from 1 to 40, and `GRIDSQUARE` begins with two letters from A to R and two digits. They're shown as `WA`, `Zone 05` and `FN31`. Any other value is taken as absent.
 - **A confirmation** is a record with Y or V in one of its marks, `QSL_RCVD`, `LOTW_QSL_RCVD` and `EQSL_QSL_RCVD`, unless Y in `SWL` or `APP_EQSL_SWL` flags it as a listener's report. Other records are passed over, so a logger's export can serve as both files. A file of confirmations that has records, and no mark in any of them, is refused.
+- **A listener's report in the log** has Y in one of the same two flags, in either case. It's passed over, and is never counted, paired or shown.
 - **A territory table** is CSV, with a header that names the columns `match,territory,from,to`. A match is a prefix such as `KH6`, or an exception such as `=KH6XX`. An empty territory means that it counts for none.
 - **A prefix may end in `?`s,** each of which stands for any one letter. So `J?` covers JA1AAA but not J28AA, and `KG4?`, `KG4??` and `KG4???` tell KG4A, KG4AB and KG4ABC apart. Of the prefixes that fit on the day, the longest wins, counting each `?`, and then the one with fewer, so `JW` beats `J?`.
 - **The awards** are a JSON list. An award has a `name` and `categories`, and may be limited by `from`, `to` and `territories`. A category has a `name` and the number of places `needed`, and may be limited by `bands` and `modes` (`cw`, `phone`, `digital`, `image`). An award is earned when all its categories are complete.
@@ -104,7 +105,7 @@ Taking a portable call sign apart is only tested: which suffixes are notes such 
 - That the order of the records doesn't matter, and which of two equally good pairings is chosen.
 - That contacts which would bring the same credits make one lead, latest first, and the order of the near matches, of the corrections and of the contacts with no territory. Also that each entry of the log has a correction just once.
 - Which values fit a state, a zone or a grid, and the names that they get.
-- Which records are confirmations, by their marks and listeners' flags. `assess` takes every confirmation that it's given as received.
+- Which records are contacts and which are confirmations, by their marks and listeners' flags. `assess` takes every entry of the log that it's given as a contact, and every confirmation as received.
 - Reading the files, the command's options, and printing the report, including the word EARNED.
 - Whole assessments are also compared with a simple model that tries every pairing, on small logs where confirmations compete and go wrong. Another model checks credits, leads and corrections for every kind of place, and a third checks which prefix decides, in drawn and shuffled tables.
 - Size: a test runs 300,000 contacts, and another every grid square there is. Measured by hand, two million contacts took 5 to 6 seconds and 870 MB, with or without `?` in the table. Time also grows with the awards: 300,000 mostly unconfirmed contacts took 30 to 40 seconds for 1,100 categories that each list 170 territories.

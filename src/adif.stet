@@ -63,7 +63,9 @@ fn Field.tag(self) -> Text { @name.upper_ascii() }
 
 type Fields = Map<Field, Text>
 
-pub fn read_log(file: [u8]) -> List<Record> { read_records(file, _ => true) }
+pub fn read_log(file: [u8]) -> List<Record> {
+  read_records(file, fields => not is_from_listener(fields))
+}
 
 // A file whose records have no marks at all is refused, since it would confirm nothing in silence.
 pub fn read_confirmations(file: [u8]) -> List<Record> {
@@ -85,7 +87,11 @@ const listener_flags: [Field] = [:swl, :app_eqsl_swl]
 // A download or an export may also list contacts that nobody has confirmed, and listeners' reports.
 fn is_confirmation(fields: Fields) -> Bool {
   marks.any(mark => fields.get(mark) is some("Y" | "y" | "V" | "v"))
-    and not listener_flags.any(flag => fields.get(flag) is some("Y" | "y"))
+    and not is_from_listener(fields)
+}
+
+fn is_from_listener(fields: Fields) -> Bool {
+  listener_flags.any(flag => fields.get(flag) is some("Y" | "y"))
 }
 
 fn read_records(file: [u8], is_wanted: fn(Fields) -> Bool) -> List<Record> {

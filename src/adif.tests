@@ -64,7 +64,7 @@ test "a place that's repeated or has a wrong length is refused" {
 test "a record that says it isn't a confirmation isn't one" {
   denial = each("<QSL_RCVD:1>N", "<QSL_RCVD:1>R", "<QSL_RCVD:1>I", "<QSL_RCVD:1>Y<SWL:1>y")
   expect read_confirmations("{fields}{denial}<EOR>").is_empty()
-  expect read_log("{fields}{denial}<EOR>") == [w1aw()]
+  expect read_log("{fields}{denial}<EOR>") == if denial.contains("SWL") { [] } else { [w1aw()] }
 }
 
 test "a record that's marked as received is a confirmation" {
@@ -200,10 +200,9 @@ test "whatever a skipped field holds, its record is read" (before: Extras, after
   if has_repeats(extras) { return }
 
   file = written(before, after).join(each("", " ", "\r\n"))
-  expect read_log(file) == [w1aw()]
-
   is_received = extras.any(extra => extra is :received | :by_lotw | :by_eqsl)
   is_listener = extras.any(extra => extra is :listener | :eqsl_listener)
+  expect read_log(file) == if is_listener { [] } else { [w1aw()] }
   expect read_confirmations(denied_record + file).size == Int(is_received and not is_listener)
 }
 
@@ -282,7 +281,8 @@ test "the confirmations are just the records that say so, and aren't from listen
     }
   }
 
-  expect read_log(file).size == statuses.size
+  expect read_log(file).size
+    == statuses.count(status => not status.flags.any(flag => flag.is_listener))
   if statuses.is_empty() or statuses.any(status => status.marks.any(mark => mark.is_mark)) {
     expect read_confirmations(file) == confirmed
   } else {
