@@ -57,6 +57,7 @@
 
 ### The report
 - A near match differs in just one way. Each unconfirmed contact shows at most one, the first of these: another portable form, the time (up to 24 hours past the tolerance), the band, the mode, one slip in the call sign, or a confirmation that agrees but validates another contact. All but the last are looked for only among the confirmations that are left over.
+- Two call signs are also forms of one another if one has every part of the other that looks like a whole call, or the whole of one with no slash. That alone decides for a call sign with three parts besides its suffixes, or with two that don't look alike, so VP2E/DL2024 isn't a form of VK9X/DL2024.
 - A lead is the unconfirmed contacts that would bring the same credits, latest first, and each lead is judged alone. Ties go to the one that would earn more awards, then fill more categories, and then by the text of its places, as in `Hawaii + HI + Zone 31`.
 - A lead goes by the places in the log, and its heading has just those that would advance an award, in the order territory, state, zone, grid.
 - "Confirmed without the place" has a line for each place in the log that the contact's confirmation doesn't give, if it would advance an award as a lead does. The lines are in order of time, call sign, band and mode, and then state, zone, grid. `--top` doesn't limit them.

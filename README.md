@@ -30,6 +30,8 @@ A state, zone or grid is credited only if the contact's own confirmation gives i
 
 A call sign can't settle what its suffix means. A suffix of two letters names a place only if the tables list those very letters as a prefix on that day, so W1AW/DL is in Germany, and DL1ABC/FF has no territory. A `?` doesn't list them, so W1AW/JA needs a row for `JA`, though `J?` covers JA/W1AW. That rule doesn't reach a suffix of one letter: LU1ABC/F, in a province of Argentina, counts for France unless it has an exception.
 
+A confirmation from another form of the call sign is shown as a near match, and confirms nothing. Forms have the same home call, which is the part that's left when suffixes such as /P, /4 and /MM are set aside. Of two parts that look alike, as in VP2E/W1AW, it's the one that the tables don't list as a prefix on the contact's day, and a row with `?` lists neither. If they list both or neither, the shapes alone decide: VP9X/W3DEF is then a form of W3DEF and of KH6/W3DEF, but not of ZK1A/W3DEF.
+
 [NOTES.md](NOTES.md) has the finer rules.
 
 ## The library
@@ -107,7 +109,7 @@ Taking a portable call sign apart is only tested: which suffixes are notes such 
 - Which values fit a state, a zone or a grid, and the names that they get.
 - Which records are contacts and which are confirmations, by their marks and listeners' flags. `assess` takes every entry of the log that it's given as a contact, and every confirmation as received.
 - Reading the files, the command's options, and printing the report, including the word EARNED.
-- Whole assessments are also compared with a simple model that tries every pairing, on small logs where confirmations compete and go wrong. Another model checks credits, leads and corrections for every kind of place, and a third checks which prefix decides, in drawn and shuffled tables.
+- Whole assessments are also compared with a simple model that tries every pairing, on small logs where confirmations compete and go wrong. Another model checks credits, leads and corrections for every kind of place, a third checks which prefix decides, in drawn and shuffled tables, and a fourth checks which call signs are forms of one another.
 - Size: a test runs 300,000 contacts, and another every grid square there is. Measured by hand, two million contacts took 5 to 6 seconds and 870 MB, with or without `?` in the table. Time also grows with the awards: 300,000 mostly unconfirmed contacts took 30 to 40 seconds for 1,100 categories that each list 170 territories.
 
 ## What's checked at run time

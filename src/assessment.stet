@@ -68,7 +68,7 @@ pub fn assess(
 
   // The rest of the answer is for the same pairing and standings, and the operator's tolerance.
   claim if succeeds {
-    near_matches.are_right_for(result.near_matches, result.pairing, tolerance)
+    near_matches.are_right_for(result.near_matches, result.pairing, atlas, tolerance)
   }
 
   claim if succeeds {
@@ -111,7 +111,7 @@ pub fn assess(
   Assessment {
     pairing: paired,
     standings,
-    near_matches: near_matches.find(paired, tolerance),
+    near_matches: near_matches.find(paired, atlas, tolerance),
     corrections: corrections.find(confirmed, standings),
     leads: leads.rank(place_unconfirmed(atlas, paired), standings),
     unplaced: find_unplaced(atlas, log),

@@ -37,9 +37,7 @@ pub fn whereabouts(call: Call) -> Whereabouts {
 
   // The first part is never a note: in MM/W1AW, MM is Scotland.
   suffixes = parts[1..]
-  if suffixes.any(suffix => suffix is "MM" | "MM1" | "MM2" | "MM3" | "AM") {
-    return :at_sea_or_aloft
-  }
+  if suffixes.any(is_at_sea_or_aloft) { return :at_sea_or_aloft }
 
   first = parts[0]
   match suffixes.filter(suffix => not is_note(suffix)) {
@@ -50,7 +48,7 @@ pub fn whereabouts(call: Call) -> Whereabouts {
 }
 
 fn whereabouts_of_two(first: Str, second: Str) -> Whereabouts {
-  if second.size == 1 and second[0].is_digit() { return in_call_area(first, second) }
+  if is_call_area(second) { return in_call_area(first, second) }
 
   match (is_whole_call(first), is_whole_call(second)) {
     // Two letters may not be a place at all: DL1ABC/FF is in a nature reserve, and not France (F).
@@ -82,6 +80,9 @@ fn country_prefix(home: Str) -> Str? {
   // A call such as C4A has no number of its own.
   if home.size > 1 and home[1].is_digit() { home[..2] } else { none }
 }
+
+fn is_at_sea_or_aloft(suffix: Str) -> Bool { suffix is "MM" | "MM1" | "MM2" | "MM3" | "AM" }
+fn is_call_area(suffix: Str) -> Bool { suffix.size == 1 and suffix[0].is_digit() }
 
 const short_notes: [Str] = ["P", "M", "A", "B", "J", "R", "T", "LH", "YL", "AE", "AG", "KT"]
 
@@ -125,8 +126,31 @@ spec fn without_note(form: Str) -> Str? {
   if form.cut_last('/') is (shorter, some(suffix)) and is_note(suffix) { shorter } else { none }
 }
 
-// Whether two call signs have the same home call, as W1AW, W1AW/P and VP2E/W1AW have.
-pub fn share_home(a: Call, b: Call) -> Bool {
+// What's left of a call sign once suffixes such as /P, /4 and /MM are set aside.
+pub type Core =
+  | one(Str)
+  | alike(Str, Str)  // One is a prefix and the other the home call, and only the tables can tell.
+  | other
+
+pub fn core(call: Call) -> Core {
+  claim never panics
+  claim terminates
+
+  (first, some(suffixes)) = call.cut('/') else return :one(call)
+  match suffixes.split('/').filter(suffix => not is_set_aside(suffix)) {
+    [] => :one(first)
+    [second] if is_whole_call(first) == is_whole_call(second) => :alike(first, second)
+    else => :other
+  }
+}
+
+fn is_set_aside(suffix: Str) -> Bool {
+  is_note(suffix) or is_call_area(suffix) or is_at_sea_or_aloft(suffix)
+}
+
+// Whether their shapes alone show that two call signs have the same home call, as those of W1AW,
+// W1AW/P and VP2E/W1AW do.
+pub fn plainly_share_home(a: Call, b: Call) -> Bool {
   claim never panics
   claim terminates
 
@@ -137,8 +161,14 @@ fn has_home_of(call: Call, other: Call) -> Bool {
   if not call.has('/') { return false }
 
   // A prefix may look like a whole call, so every such part has to be there.
-  homes = other.split('/').filter(part => is_whole_call(part) or part == other)
-  not homes.is_empty() and homes.all(home => call.split('/').has(home))
+  var has_one = false
+  for part in other.split('/') {
+    if not is_whole_call(part) and part != other { continue }
+    if not call.split('/').has(part) { return false }
+    has_one = true
+  }
+
+  has_one
 }
 
 // Whether one character was changed, added or dropped, or two neighbors were swapped.

@@ -91,9 +91,22 @@ test "any call sign can be interpreted" (picks: List<u8>) {
 }
 
 test "portable forms share a home call" {
-  expect share_home(each("W1AW", "W1AW/4", "DL/W1AW"), each("W1AW/P", "VP2E/W1AW", "W1AW/DL"))
-  expect share_home("RAEM/P", "RAEM")
-  expect not share_home(each("VP2E/W1AW", "DL/W1AW/P"), each("VP2E/K1A", "DL/K1A/P", "W1AWA"))
+  expect plainly_share_home(
+    each("W1AW", "W1AW/4", "DL/W1AW"),
+    each("W1AW/P", "VP2E/W1AW", "W1AW/DL"),
+  )
+  expect plainly_share_home("RAEM/P", "RAEM")
+  expect not plainly_share_home(
+    each("VP2E/W1AW", "DL/W1AW/P"),
+    each("VP2E/K1A", "DL/K1A/P", "W1AWA"),
+  )
+}
+
+test "a call sign's core is what's left without its suffixes, which never come first" {
+  expect core(each("DL2024", "DL2024/P", "DL2024/4/MM")) == :one("DL2024")
+  expect core("MM/DL2024/P") == :alike("MM", "DL2024")
+  expect core("W1AW/4/VP2E") == :alike("W1AW", "VP2E")
+  expect core(each("DL/W1AW", "VP2E/W1AW/VK9X")) == :other
 }
 
 test "a slip is one change to a call sign" {

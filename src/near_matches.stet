@@ -1,9 +1,11 @@
 // Explains unconfirmed contacts, by finding confirmations that fail to match in just one way.
+import time { Date }
 import ./bands { Band }
 import ./calls { Call }
 import ./modes { Mode }
 import ./pairing { Pairing, Tolerance }
 import ./records { Record }
+import ./territories { Atlas }
 
 pub data NearMatch { contact: Record, confirmation: Record, reason: Reason }
 
@@ -20,8 +22,8 @@ pub type Reason =
 const time_reach = 24h
 
 // Returns the likeliest near match of each unconfirmed contact that has one, in order of time.
-pub fn find(paired: Pairing, tolerance: Tolerance) -> List<NearMatch> {
-  claim are_right_for(result, paired, tolerance)
+pub fn find(paired: Pairing, atlas: Atlas, tolerance: Tolerance) -> List<NearMatch> {
+  claim are_right_for(result, paired, atlas, tolerance)
 
   candidates = Candidates.of(paired)
   contacts = by_time(paired.unconfirmed)
@@ -32,12 +34,12 @@ pub fn find(paired: Pairing, tolerance: Tolerance) -> List<NearMatch> {
     }
 
     invariant every other: NearMatch {
-      if contacts[..at].has(other.contact) and is_near(other, paired, tolerance) {
+      if contacts[..at].has(other.contact) and is_near(other, paired, atlas, tolerance) {
         any each in shown { each.contact == other.contact and is_as_likely(each, other) }
       }
     }
 
-    if candidates.likeliest(contact, tolerance) is some(near) { shown.push(near) }
+    if candidates.likeliest(contact, atlas, tolerance) is some(near) { shown.push(near) }
   }
 
   shown
@@ -45,23 +47,28 @@ pub fn find(paired: Pairing, tolerance: Tolerance) -> List<NearMatch> {
 
 // Each is a true near match of an unconfirmed contact, and a contact is shown no more often than
 // it's unconfirmed. Every one that has a near match is there, with one that's at least as likely.
-pub spec fn are_right_for(shown: [NearMatch], paired: Pairing, tolerance: Tolerance) -> Bool {
+pub spec fn are_right_for(
+  shown: [NearMatch],
+  paired: Pairing,
+  atlas: Atlas,
+  tolerance: Tolerance,
+) -> Bool {
   (every each in shown {
-    paired.unconfirmed.has(each.contact) and is_near(each, paired, tolerance)
+    paired.unconfirmed.has(each.contact) and is_near(each, paired, atlas, tolerance)
   })
     and (every record: Record {
       shown.count(each => each.contact == record) <= paired.unconfirmed.count_of(record)
     })
     and every other: NearMatch {
-      if paired.unconfirmed.has(other.contact) and is_near(other, paired, tolerance) {
+      if paired.unconfirmed.has(other.contact) and is_near(other, paired, atlas, tolerance) {
         any each in shown { each.contact == other.contact and is_as_likely(each, other) }
       }
     }
 }
 
-spec fn is_near(near: NearMatch, paired: Pairing, tolerance: Tolerance) -> Bool {
+spec fn is_near(near: NearMatch, paired: Pairing, atlas: Atlas, tolerance: Tolerance) -> Bool {
   opaque
-  differs_as_said(near, tolerance)
+  differs_as_said(near, atlas, tolerance)
     and if near.reason is :taken {
       paired.pairs.map(pair => pair.confirmation).has(near.confirmation)
     } else {
@@ -69,7 +76,7 @@ spec fn is_near(near: NearMatch, paired: Pairing, tolerance: Tolerance) -> Bool 
     }
 }
 
-spec fn differs_as_said(near: NearMatch, tolerance: Tolerance) -> Bool {
+spec fn differs_as_said(near: NearMatch, atlas: Atlas, tolerance: Tolerance) -> Bool {
   a = near.contact
   b = near.confirmation
   gap = (a.at - b.at).abs()
@@ -77,13 +84,14 @@ spec fn differs_as_said(near: NearMatch, tolerance: Tolerance) -> Bool {
   // Whether the call sign, the time, the band and the mode agree.
   same = (a.call == b.call, gap <= tolerance, a.band == b.band, a.mode == b.mode)
   match near.reason {
-    :portable_form => same is (_, true, true, true) and calls.share_home(a.call, b.call)
+    :portable_form =>
+      same is (_, true, true, true) and atlas.share_home(a.call, b.call, time.date(a.at))
     :time => same is (true, false, true, true) and gap <= tolerance + 24h
     :band => same is (true, true, false, true)
     :mode => same is (true, true, true, false)
     :spelling => same is (_, true, true, true)
       and calls.differ_by_one_slip(a.call, b.call)
-      and not calls.share_home(a.call, b.call)
+      and not atlas.share_home(a.call, b.call, time.date(a.at))
     :taken => same is (true, true, true, true)
   }
 }
@@ -191,13 +199,13 @@ spec fn is_group(group: [Record], records: [Record], belongs: fn(Record) -> Bool
   }
 }
 
-fn Candidates.likeliest(self, contact: Record, tolerance: Tolerance) -> NearMatch? {
+fn Candidates.likeliest(self, contact: Record, atlas: Atlas, tolerance: Tolerance) -> NearMatch? {
   claim if result is some(near) {
-    near.contact == contact and is_near(near, @paired, tolerance)
+    near.contact == contact and is_near(near, @paired, atlas, tolerance)
   }
 
   claim every other: NearMatch {
-    if other.contact == contact and is_near(other, @paired, tolerance) {
+    if other.contact == contact and is_near(other, @paired, atlas, tolerance) {
       result is some(near) and is_as_likely(near, other)
     }
   }
@@ -225,21 +233,23 @@ fn Candidates.likeliest(self, contact: Record, tolerance: Tolerance) -> NearMatc
     found.has(near)
       == (near.contact == contact
         and near.reason is :time | :band | :mode
-        and is_near(near, @paired, tolerance))
+        and is_near(near, @paired, atlas, tolerance))
   }
 
   spec first = found
 
+  date = contact.date()
   for at, confirmation in same_channel {
     invariant every near: NearMatch {
       found.has(near)
         == (first.has(near)
           or (near.contact == contact
             and same_channel[..at].has(near.confirmation)
-            and other_call_reason(contact.call, near.confirmation.call) == near.reason))
+            and other_call_reason(contact.call, near.confirmation.call, atlas, date)
+              == near.reason))
     }
 
-    if other_call_reason(contact.call, confirmation.call) is some(reason) {
+    if other_call_reason(contact.call, confirmation.call, atlas, date) is some(reason) {
       found.push(NearMatch { contact, confirmation, reason })
     }
   }
@@ -248,7 +258,7 @@ fn Candidates.likeliest(self, contact: Record, tolerance: Tolerance) -> NearMatc
     found.has(near)
       == (near.contact == contact
         and near.reason is not :taken
-        and is_near(near, @paired, tolerance))
+        and is_near(near, @paired, atlas, tolerance))
   }
 
   spec second = found
@@ -269,7 +279,7 @@ fn Candidates.likeliest(self, contact: Record, tolerance: Tolerance) -> NearMatc
   }
 
   prove every near: NearMatch {
-    found.has(near) == (near.contact == contact and is_near(near, @paired, tolerance))
+    found.has(near) == (near.contact == contact and is_near(near, @paired, atlas, tolerance))
   }
 
   found.min_by(
@@ -304,7 +314,7 @@ fn same_call_reason(contact: Record, confirmation: Record, tolerance: Tolerance)
   )
 }
 
-fn other_call_reason(logged: Call, confirmed: Call) -> Reason? {
-  if calls.share_home(logged, confirmed) { return :portable_form }
+fn other_call_reason(logged: Call, confirmed: Call, atlas: Atlas, date: Date) -> Reason? {
+  if atlas.share_home(logged, confirmed, date) { return :portable_form }
   if calls.differ_by_one_slip(logged, confirmed) { :spelling } else { none }
 }

@@ -3,7 +3,7 @@ import ./helpers { record }
 const noon = "2024-03-01 12:00"
 
 fn near(log: [Record], confirmations: [Record]) -> List<NearMatch> {
-  find(pairing.pair_up(log, confirmations, 30m), 30m)
+  find(pairing.pair_up(log, confirmations, 30m), Atlas.new(), 30m)
 }
 
 test "a confirmation that differs in one way is a near match" {
@@ -19,6 +19,13 @@ test "a confirmation that differs in one way is a near match" {
   ] {
     expect near([contact], [confirmation]) == [NearMatch { contact, confirmation, reason }]
   }
+}
+
+test "one home call makes another form, even if the call signs differ by one slip" {
+  contact = record("DL2024/P", noon)
+  confirmation = record(each("DL2024/M", "DL2024/4"), noon)
+  expect near([contact], [confirmation])
+    == [NearMatch { contact, confirmation, reason: :portable_form }]
 }
 
 test "one that agrees, or is further off, isn't" {
@@ -79,6 +86,6 @@ test "a tolerance of centuries is no trouble" {
   contact = record("W1AW", "0000-01-01 00:00")
   confirmation = record("W1AW", "9999-12-31 23:59", :m40)
   forever = Duration.from_seconds(Int.max_value())
-  expect find(pairing.pair_up([contact], [confirmation], forever), forever)
+  expect find(pairing.pair_up([contact], [confirmation], forever), Atlas.new(), forever)
     == [NearMatch { contact, confirmation, reason: :band }]
 }

@@ -286,6 +286,38 @@ pub fn Atlas.locate(self, call: Call, date: Date) -> Finding {
   @locate_by_prefix(calls.whereabouts(call), date)
 }
 
+// Whether two call signs are forms of one another on that day, as VP2E/W1AW and VK9X/W1AW are.
+pub fn Atlas.share_home(self, a: Call, b: Call, date: Date) -> Bool {
+  claim never panics
+  claim terminates
+
+  if calls.plainly_share_home(a, b) { return true }
+
+  // A call sign with no slash is its own home call, so its shape has already settled it.
+  if not a.has('/') or not b.has('/') { return false }
+
+  home = @home_call(a, date) else return false
+  b.contains(home) and @home_call(b, date) == home
+}
+
+fn Atlas.home_call(self, call: Call, date: Date) -> Str? {
+  // Of two parts that look alike, it's the unlisted one, if just one is listed letter for letter.
+  claim if calls.core(call) is :alike(a, b) {
+    (result is none) == (@knows(:prefix, a, date) == @knows(:prefix, b, date))
+      and if result is some(home) { (home == a or home == b) and not @knows(:prefix, home, date) }
+  }
+
+  match calls.core(call) {
+    :one(home) => home
+    :alike(a, b) => match (in_force(@prefixes, a, date), in_force(@prefixes, b, date)) {
+      (none, some(_)) => a
+      (some(_), none) => b
+      else => none
+    }
+    :other => none
+  }
+}
+
 // Tables with the same rows give the same territory, in whatever order the rows were added.
 pub proof fn order_is_ignored(a: Atlas, b: Atlas, call: Call, date: Date) {
   require every kind: Kind {
