@@ -2,7 +2,6 @@
 
 ## Open questions about the spec
 - Can a header quote a whole record, with its lengths and its `<EOR>`? That looks just like a file with no header that's joined to one with a header, which has always been read. So for now it's a record, and it gets any place that stands before it, despite rule 14.
-- Should `J?` put W1AW/JA in Japan? It's meant to be a prefix like any other, in portable call signs too. But it would give that suffix a place by its first letter alone, as `F?` would put DL1ABC/FF in France, and rule 9 forbids that. So for now a two-letter suffix needs a row of its own, such as `JA`. JA/W1AW and W1AW/JA1 do go by `J?`.
 
 ## Rules that must always hold
 1. One confirmation validates at most one contact, even if I supply it twice.
