@@ -276,7 +276,8 @@ fn is_harmful_overrun(tag: Tag, rest: [u8], length: Size, in_header: Bool) -> Bo
   if at <= length { return false }
 
   // What's left of the other field would be searched for tags, so it mustn't quote one.
-  costs_a_field or (next_tag(rest, length, in_header) is some(quoted) and quoted.start < at)
+  left = rest[length..].first_items(at - length)
+  costs_a_field or next_tag(left, 0, in_header) is not none or cut_off_tag(left) is not none
 }
 
 fn to_record(fields: Fields) -> Record {

@@ -437,6 +437,7 @@ test "other text in angle brackets is still taken for a field" {
   for (text, problem) in [
     ("<BAND>", Problem.bad_length(:band)),
     ("<COMMENT:12>see <page:3>", Problem.overlong("COMMENT")),
+    ("<NAME:4>Ann<NOTES:7><CALL:3", Problem.overlong("NAME")),
     ("<COMMENT:11><час:30>", Problem.overlong("COMMENT")),
   ] {
     file = each("{header}{text}{fields}<EOR>", "{header}{fields}{text}<SWL:1>N<EOR>{header}")
