@@ -2,6 +2,7 @@
 
 ## Open questions about the spec
 - Can a header quote a whole record, with its lengths and its `<EOR>`? That looks just like a file with no header that's joined to one with a header, which has always been read. So for now it's a record, and it gets any place that stands before it, despite rule 14.
+- Does rule 15 reach a state that's spelled out in several words? `<STATE:3>New York` looks just like the sound `<STATE:2>CT Connecticut`, so for now it earns the state NEW.
 
 ## Rules that must always hold
 1. One confirmation validates at most one contact, even if I supply it twice.
