@@ -9,6 +9,7 @@ const sample_report: [u8] = embed "../sample/report.txt"
 
 const report_command = "report -l log.adi -c qsl.adi -t t.csv -a awards.json"
 
+// Starts each test with the sample's four files, which it may write over.
 fn with_samples(scene: fn()) {
   scenarios.run(main, autostart: false, () => {
     write_file("t.csv", sample_table)
@@ -18,6 +19,41 @@ fn with_samples(scene: fn()) {
     scene()
   })
 }
+
+fn write_table(name: Str, rows: [Text]) {
+  write_file(name, "match,territory,from,to\n{rows.join("\n")}\n")
+}
+
+fn write_records(name: Str, records: [Text]) { write_file(name, records.join("")) }
+
+// `fields` has any further fields, as they're written in ADIF.
+fn adif_record(
+  call: Str,
+  time_on: Str,
+  fields: Str = "",
+  band: Str = "20m",
+  mode: Str = "CW",
+  date: Str = "20240301",
+) -> Text {
+  "<CALL:{call.size}>{call}<QSO_DATE:8>{date}<TIME_ON:{time_on.size}>{time_on}"
+    + "<BAND:{band.size}>{band}<MODE:{mode.size}>{mode}{fields}<EOR>\n"
+}
+
+const received = "<QSL_RCVD:1>Y"
+
+// A record that's marked as received.
+fn card(
+  call: Str,
+  time_on: Str,
+  fields: Str = "",
+  band: Str = "20m",
+  mode: Str = "CW",
+  date: Str = "20240301",
+) -> Text {
+  adif_record(call, time_on, "{fields}{received}", band, mode, date)
+}
+
+fn printed(text: Str) -> CommandResult { CommandResult { stdout: "{text}\n" } }
 
 fn refusal(message: Str) -> CommandResult {
   CommandResult { exit_code: 2, stderr: "credits: {message}\n" }
@@ -66,35 +102,22 @@ test "--tolerance changes what's confirmed, and a repeated file doesn't" with sc
   })
 }
 
-const received = "<QSL_RCVD:1>Y"
-
-fn adif_record(call: Str, time_on: Str, mode: Str = "CW", marks: Str = "") -> Text {
-  "<CALL:{call.size}>{call}<QSO_DATE:8>20240301<TIME_ON:{time_on.size}>{time_on}<BAND:3>20m"
-    + "<MODE:{mode.size}>{mode}{marks}<EOR>\n"
-}
-
 test "the report words what the sample doesn't have, and leaves out an empty section"
     with scenarios {
   with_samples(() => {
     write_file("awards.json", "[]")
-    write_file("none.csv", "match,territory,from,to\n=DL0BAD,,,\n")
-    write_file(
-      "log.adi",
-      [
-        adif_record("G1A", "100005"),
-        adif_record("F1A", "1200"),
-        adif_record("DL0BAD", "1400"),
-        adif_record("DL0BAD", "1410"),
-      ].join(""),
-    )
-    write_file(
-      "qsl.adi",
-      [
-        adif_record("G1A", "1000", "SSB", received),
-        adif_record("F1B", "1200", marks: received),
-        adif_record("DL0BAD", "1412", marks: received),
-      ].join(""),
-    )
+    write_table("none.csv", ["=DL0BAD,,,"])
+    write_records("log.adi", [
+      adif_record("G1A", "100005"),
+      adif_record("F1A", "1200"),
+      adif_record("DL0BAD", "1400"),
+      adif_record("DL0BAD", "1410"),
+    ])
+    write_records("qsl.adi", [
+      card("G1A", "1000", mode: "SSB"),
+      card("F1B", "1200"),
+      card("DL0BAD", "1412"),
+    ])
     expect run_command("{report_command} -t none.csv").stdout.lines() == [
       "4 contacts, 1 confirmed. 2 confirmations left over.",
       "",
@@ -134,9 +157,8 @@ test "ten leads are shown by default, and only those past them are counted" with
   with_samples(() => {
     count = each(10, 11)
     letters = "ABCDEFGHIJK"[..count].chars.map(letter => "{letter}")
-    rows = letters.map(letter => "Q{letter},Place {letter},,\n")
-    write_file("q.csv", "match,territory,from,to\n" + rows.join(""))
-    write_file("log.adi", letters.map(letter => adif_record("Q{letter}1A", "1200")).join(""))
+    write_table("q.csv", letters.map(letter => "Q{letter},Place {letter},,"))
+    write_records("log.adi", letters.map(letter => adif_record("Q{letter}1A", "1200")))
 
     lines = run_command("{report_command} -t q.csv").stdout.lines().map(line => copy line)
     expect lines.count(line => line.contains(" advances ")) == 10
@@ -151,7 +173,7 @@ test "ten leads are shown by default, and only those past them are counted" with
 
 test "every log and every file of confirmations is read" with scenarios {
   with_samples(() => {
-    write_file("more.adi", adif_record("VE1A", "1800", marks: received))
+    write_file("more.adi", card("VE1A", "1800"))
     expect run_command("{report_command} -l more.adi -c more.adi").stdout
       .starts_with("11 contacts, 7 confirmed. 3 confirmations left over.\n")
 
@@ -231,7 +253,7 @@ test "locate gives the territory and the reason" with scenarios {
 
 test "several tables are read as one" with scenarios {
   with_samples(() => {
-    write_file("more.csv", "match,territory,from,to\n=F1ABC,Japan,,\n")
+    write_table("more.csv", ["=F1ABC,Japan,,"])
     expect run_command("locate F1ABC --on 2024-03-01 -t more.csv -t t.csv")
       == CommandResult { stdout: "F1ABC: Japan (exception for F1ABC)\n" }
   })
@@ -239,7 +261,7 @@ test "several tables are read as one" with scenarios {
 
 test "locate refuses bad input, and says where it is" with scenarios {
   with_samples(() => {
-    write_file("bad.csv", "match,territory,from,to\nF,Japan,,\n")
+    write_table("bad.csv", ["F,Japan,,"])
     expect run_command("locate F1ABC --on 2024-03-01 -t t.csv -t bad.csv")
       == refusal("bad.csv: line 2: an earlier row puts F elsewhere on some of these days")
     expect run_command("locate F1ABC --on 2024-03-01 -t x") == refusal("x: no such file or folder")
@@ -272,40 +294,17 @@ test "a second file of awards doesn't silently displace the first" with scenario
   })
 }
 
-const seven_places = """
-  match,territory,from,to
-  DL,Germany,,
-  F,France,,
-  G,England,,
-  MM,Scotland,,
-  JA,Japan,,
-  VE,Canada,,
-  W,United States,,
-  """
-
-// There's one award, for any `needed` of the seven places.
-fn with_seven_places(needed: Int, scene: fn()) {
-  scenarios.run(main, autostart: false, () => {
-    write_file("t.csv", seven_places)
-    write_award("\{\"name\": \"Mixed\", \"needed\": {needed}}")
-    scene()
-  })
-}
-
 fn write_award(category: Str) {
   write_file("awards.json", `[{"name": "Places", "categories": [` + category + "]}]")
 }
 
-fn write_records(name: Str, entries: [Text]) { write_file(name, entries.join("")) }
-
-fn printed(text: Str) -> CommandResult { CommandResult { stdout: "{text}\n" } }
-
 test "a logger's export confirms only the contacts that it marks" with scenarios {
-  with_seven_places(2, () => {
+  with_samples(() => {
+    write_award(`{"name": "Mixed", "needed": 2}`)
     write_records("log.adi", [
-      adif_record("DL1ABC", "1000", marks: received),
+      card("DL1ABC", "1000"),
       adif_record("JA1AAA", "1100"),
-      adif_record("F5DDD", "1200", marks: "<QSL_RCVD:0>"),
+      adif_record("F5DDD", "1200", "<QSL_RCVD:0>"),
     ])
     expect run_command("report -l log.adi -c log.adi -t t.csv -a awards.json") == printed("""
       3 contacts, 1 confirmed. 0 confirmations left over.
@@ -324,18 +323,19 @@ test "a logger's export confirms only the contacts that it marks" with scenarios
 }
 
 test "a service's own fields count in the confirmations, and not in the log" with scenarios {
-  with_seven_places(3, () => {
+  with_samples(() => {
+    write_award(`{"name": "Mixed", "needed": 3}`)
     write_records("log.adi", [
       adif_record("DL1ABC", "1000"),
       adif_record("JA1AAA", "1100"),
-      adif_record("F5DDD", "1200", marks: "<LOTW_QSL_RCVD:1>Y"),
+      adif_record("F5DDD", "1200", "<LOTW_QSL_RCVD:1>Y"),
       adif_record("G4CCC", "1300"),
     ])
     write_records("qsl.adi", [
-      adif_record("DL1ABC", "1000", marks: "<QSL_RCVD:1>N <LOTW_QSL_RCVD:1>Y"),
-      adif_record("JA1AAA", "1100", marks: "<EQSL_QSL_RCVD:1>v"),
-      adif_record("F5DDD", "1200", marks: "<LOTW_QSL_RCVD:1>N"),
-      adif_record("G4CCC", "1300", marks: "<EQSL_QSL_RCVD:1>Y <APP_EQSL_SWL:1>y"),
+      adif_record("DL1ABC", "1000", "<QSL_RCVD:1>N <LOTW_QSL_RCVD:1>Y"),
+      adif_record("JA1AAA", "1100", "<EQSL_QSL_RCVD:1>v"),
+      adif_record("F5DDD", "1200", "<LOTW_QSL_RCVD:1>N"),
+      adif_record("G4CCC", "1300", "<EQSL_QSL_RCVD:1>Y <APP_EQSL_SWL:1>y"),
       adif_record("W1AW", "1400"),
     ])
     expect run_command("{report_command} --places") == printed("""
@@ -367,12 +367,13 @@ test "the sample's log doesn't confirm itself" with scenarios {
 }
 
 test "a file with no marks is refused, even beside one that has some" with scenarios {
-  with_seven_places(2, () => {
+  with_samples(() => {
+    write_award(`{"name": "Mixed", "needed": 2}`)
     write_records("log.adi", [adif_record("DL1ABC", "1000"), adif_record("JA1AAA", "1100")])
-    write_file("qsl.adi", adif_record("DL1ABC", "1000", marks: received))
+    write_file("qsl.adi", card("DL1ABC", "1000"))
     write_records("unmarked.adi", [
       adif_record("JA1AAA", "1100"),
-      adif_record("F5DDD", "1200", marks: "<QSL_RCVD:0>"),
+      adif_record("F5DDD", "1200", "<QSL_RCVD:0>"),
     ])
     expect run_command("{report_command} -c unmarked.adi") == refusal("unmarked.adi: {no_marks}")
   })
@@ -380,12 +381,13 @@ test "a file with no marks is refused, even beside one that has some" with scena
 
 test "three marks are one confirmation, and a file may have only denials or nothing"
     with scenarios {
-  with_seven_places(1, () => {
+  with_samples(() => {
+    write_award(`{"name": "Mixed", "needed": 1}`)
     marks = "<QSL_RCVD:1>Y <LOTW_QSL_RCVD:1>Y <EQSL_QSL_RCVD:1>Y"
     write_records("log.adi", [adif_record("DL1ABC", "1000"), adif_record("DL1ABC", "1010")])
-    write_file("qsl.adi", adif_record("DL1ABC", "1000", marks: marks))
+    write_file("qsl.adi", adif_record("DL1ABC", "1000", marks))
     write_file("none.adi", "Nothing new\n<EOH>\n")
-    write_file("denied.adi", adif_record("DL1ABC", "1010", marks: "<EQSL_QSL_RCVD:1>N"))
+    write_file("denied.adi", adif_record("DL1ABC", "1010", "<EQSL_QSL_RCVD:1>N"))
     expect run_command("{report_command} -c none.adi -c denied.adi") == printed("""
       2 contacts, 1 confirmed. 0 confirmations left over.
 
@@ -400,12 +402,18 @@ test "three marks are one confirmation, and a file may have only denials or noth
 }
 
 test "a suffix that isn't a place earns none" with scenarios {
-  with_seven_places(5, () => {
+  with_samples(() => {
+    write_award(`{"name": "Mixed", "needed": 5}`)
+    write_table("t.csv", [
+      "DL,Germany,,",
+      "F,France,,",
+      "G,England,,",
+      "MM,Scotland,,",
+      "VE,Canada,,",
+      "W,United States,,",
+    ])
     signs = "DL1ABC/FF G4ABC/MM2 W1AW/GE/P W1AW/DL W1AW/VE3 FG/W1AW MM3/W1AW".words().list()
-    write_records(
-      "log.adi",
-      List.filled_by(signs.size, at => adif_record(signs[at], "1{at}00", marks: received)),
-    )
+    write_records("log.adi", List.filled_by(signs.size, at => card(signs[at], "1{at}00")))
     expect run_command("report -l log.adi -c log.adi -t t.csv -a awards.json --places")
       == printed("""
         7 contacts, 7 confirmed. 0 confirmations left over.
@@ -427,8 +435,8 @@ test "a suffix that isn't a place earns none" with scenarios {
 }
 
 test "a suffix whose prefix has lapsed doesn't fall back on its first letter" with scenarios {
-  with_seven_places(1, () => {
-    write_file("t.csv", "{seven_places}\nFF,French West Africa,,1960-08-06\n")
+  with_samples(() => {
+    write_table("t.csv", ["F,France,,", "W,United States,,", "FF,French West Africa,,1960-08-06"])
     expect run_command("locate W1AW/FF --on 1960-08-06 -t t.csv")
       == printed("W1AW/FF: French West Africa (prefix FF)")
     expect run_command("locate W1AW/FF --on {each("1960-08-07", "2024-03-01")} -t t.csv")
@@ -437,17 +445,17 @@ test "a suffix whose prefix has lapsed doesn't fall back on its first letter" wi
 }
 
 test "OFDM and numbered PSK and MFSK modes are digital" with scenarios {
-  with_seven_places(3, () => {
+  with_samples(() => {
     write_award(`{"name": "Digital", "needed": 3, "modes": ["digital"]}`)
     write_records("log.adi", [
-      adif_record("DL1ABC", "1000", "PSK250"),
-      adif_record("JA1AAA", "1100", "ofdm"),
-      adif_record("F5DDD", "1200", "MFSK32"),
+      adif_record("DL1ABC", "1000", mode: "PSK250"),
+      adif_record("JA1AAA", "1100", mode: "ofdm"),
+      adif_record("F5DDD", "1200", mode: "MFSK32"),
     ])
     write_records("qsl.adi", [
-      adif_record("DL1ABC", "1000", "bpsk250", received),
-      adif_record("JA1AAA", "1100", "DATA", received),
-      adif_record("F5DDD", "1200", "QPSK500", received),
+      card("DL1ABC", "1000", mode: "bpsk250"),
+      card("JA1AAA", "1100", mode: "DATA"),
+      card("F5DDD", "1200", mode: "QPSK500"),
     ])
     expect run_command(report_command) == printed("""
       3 contacts, 3 confirmed. 0 confirmations left over.
@@ -460,55 +468,29 @@ test "OFDM and numbered PSK and MFSK modes are digital" with scenarios {
 }
 
 test "a slip in a mode's number is refused" with scenarios {
-  with_seven_places(1, () => {
-    write_file("log.adi", adif_record("DL1ABC", "1000", "PSK25O"))
-    write_file("qsl.adi", adif_record("DL1ABC", "1000", "PSK", received))
+  with_samples(() => {
+    write_award(`{"name": "Mixed", "needed": 1}`)
+    write_file("log.adi", adif_record("DL1ABC", "1000", mode: "PSK25O"))
+    write_file("qsl.adi", card("DL1ABC", "1000", mode: "PSK"))
     expect run_command(report_command) == refusal(`log.adi: line 1: "PSK25O" isn't a valid MODE`)
   })
 }
 
-fn with_places(scene: fn()) {
-  scenarios.run(main, autostart: false, () => {
-    write_file(
-      "t.csv",
-      """
-        match,territory,from,to
-        K,United States,,
-        W,United States,,
-        KH6,Hawaii,,
-        VK,Australia,,
-        DL,Germany,,
-        G,England,,
-        JA,Japan,,
-        """,
-    )
-    scene()
-  })
-}
-
-fn entry(call: Str, time_on: Str, fields: Str = "") -> Text {
-  adif_record(call, time_on, marks: fields)
-}
-
-fn card(call: Str, time_on: Str, fields: Str = "") -> Text {
-  entry(call, time_on, "{fields}{received}")
-}
-
 test "an award for states keeps to its territories and places, and shows what's missing"
     with scenarios {
-  with_places(() => {
+  with_samples(() => {
     write_records("log.adi", [
-      entry("VK6AA", "0900"),
-      entry("W7AAA", "1000"),
-      entry("K7BBB", "1100").replace("20m", "40m"),
-      entry("KH6CC", "1200"),
-      entry("W3DDD", "1300"),
-      entry("VK2EE", "1400"),
+      adif_record("VK6AA", "0900"),
+      adif_record("W7AAA", "1000"),
+      adif_record("K7BBB", "1100", band: "40m"),
+      adif_record("KH6CC", "1200"),
+      adif_record("W3DDD", "1300"),
+      adif_record("VK2EE", "1400"),
     ])
     write_records("qsl.adi", [
       card("VK6AA", "0900", "<STATE:2>WA"),
       card("W7AAA", "1002", "<STATE:2>wa"),
-      card("K7BBB", "1100", "<STATE:2>WA").replace("20m", "40m"),
+      card("K7BBB", "1100", "<STATE:2>WA", band: "40m"),
       card("KH6CC", "1200", "<STATE:2>HI"),
       card("W3DDD", "1300", "<STATE:2>DC"),
       card("VK2EE", "1400", "<STATE:3>NSW"),
@@ -550,14 +532,14 @@ test "an award for states keeps to its territories and places, and shows what's 
 }
 
 test "zones and grids are credited, and a ship brings only its grid" with scenarios {
-  with_places(() => {
+  with_samples(() => {
     write_records("log.adi", [
-      entry("DL1ABC", "0900"),
-      entry("W1AW", "1000"),
-      entry("K1BBB", "1100"),
-      entry("G4CCC/MM", "1200"),
-      entry("JA1AAA", "1300", "<STATE:8>Tokyo-to <CQZ:1>0 <GRIDSQUARE:2>??"),
-      entry("VK2EE", "1400"),
+      adif_record("DL1ABC", "0900"),
+      adif_record("W1AW", "1000"),
+      adif_record("K1BBB", "1100"),
+      adif_record("G4CCC/MM", "1200"),
+      adif_record("JA1AAA", "1300", "<STATE:8>Tokyo-to <CQZ:1>0 <GRIDSQUARE:2>??"),
+      adif_record("VK2EE", "1400"),
     ])
     write_records("qsl.adi", [
       card("DL1ABC", "0900", "<CQZ:2>14 <GRIDSQUARE:6>JO62qm"),
@@ -608,16 +590,16 @@ test "zones and grids are credited, and a ship brings only its grid" with scenar
 }
 
 test "a lead is judged across all kinds of award" with scenarios {
-  with_places(() => {
+  with_samples(() => {
     write_records("log.adi", [
-      entry("W1AW", "0800"),
-      entry("KH6CC", "0900", "<STATE:2>HI <CQZ:2>31 <GRIDSQUARE:4>BL11").replace("20m", "40m"),
-      entry("W7AAA", "1000", "<STATE:2>WA <CQZ:1>5"),
-      entry("K7BBB", "1100", "<STATE:2>wa <GRIDSQUARE:4>CN87").replace("20m", "40m"),
-      entry("JA1AAA", "1200", "<STATE:2>10 <CQZ:2>25"),
-      entry("G4CCC/MM", "1300", "<CQZ:2>33 <GRIDSQUARE:4>IM24"),
-      entry("W1DDD", "1400", "<STATE:2>CT <CQZ:1>5 <GRIDSQUARE:4>FN31"),
-      entry("W6EEE", "1500", "<CQZ:1>3"),
+      adif_record("W1AW", "0800"),
+      adif_record("KH6CC", "0900", "<STATE:2>HI <CQZ:2>31 <GRIDSQUARE:4>BL11", band: "40m"),
+      adif_record("W7AAA", "1000", "<STATE:2>WA <CQZ:1>5"),
+      adif_record("K7BBB", "1100", "<STATE:2>wa <GRIDSQUARE:4>CN87", band: "40m"),
+      adif_record("JA1AAA", "1200", "<STATE:2>10 <CQZ:2>25"),
+      adif_record("G4CCC/MM", "1300", "<CQZ:2>33 <GRIDSQUARE:4>IM24"),
+      adif_record("W1DDD", "1400", "<STATE:2>CT <CQZ:1>5 <GRIDSQUARE:4>FN31"),
+      adif_record("W6EEE", "1500", "<CQZ:1>3"),
     ])
     write_records("qsl.adi", [card("W1AW", "0800", "<STATE:2>CT <CQZ:1>5 <GRIDSQUARE:4>FN31")])
     write_file(
@@ -667,8 +649,8 @@ test "a lead is judged across all kinds of award" with scenarios {
 }
 
 test "an award whose kind or places make no sense is refused in words" with scenarios {
-  with_places(() => {
-    write_file("log.adi", entry("W1AW", "1000", "<STATE:2>CT <CQZ:1>5"))
+  with_samples(() => {
+    write_file("log.adi", adif_record("W1AW", "1000", "<STATE:2>CT <CQZ:1>5"))
     write_file("qsl.adi", card("W1AW", "1000", "<STATE:2>CT <CQZ:1>5"))
     for (conditions, message) in [
       (`"counts": "states", "places": ["CT"]`, "counts states, so it needs territories"),
@@ -683,12 +665,12 @@ test "an award whose kind or places make no sense is refused in words" with scen
 }
 
 test "the log's places earn nothing, and are shown if a card lacks them" with scenarios {
-  with_places(() => {
+  with_samples(() => {
     write_records("log.adi", [
-      entry("W7AAA", "1000", "<STATE:2>WA <CQZ:1>3 <GRIDSQUARE:4>CN87"),
-      entry("K7BBB", "0900", "<STATE:2>ID <CQZ:1>3"),
-      entry("W7CCC", "1100", "<STATE:2>OR <CQZ:1>4"),
-      entry("W7DDD", "1200", "<STATE:2>WA"),
+      adif_record("W7AAA", "1000", "<STATE:2>WA <CQZ:1>3 <GRIDSQUARE:4>CN87"),
+      adif_record("K7BBB", "0900", "<STATE:2>ID <CQZ:1>3"),
+      adif_record("W7CCC", "1100", "<STATE:2>OR <CQZ:1>4"),
+      adif_record("W7DDD", "1200", "<STATE:2>WA"),
     ])
     write_records("qsl.adi", [
       card("W7AAA", "1000", "<STATE:2>OR <GRIDSQUARE:4>CN85"),
@@ -734,12 +716,12 @@ test "the log's places earn nothing, and are shown if a card lacks them" with sc
 }
 
 test "copies of a confirmation pool their places, even across files" with scenarios {
-  with_places(() => {
+  with_samples(() => {
     write_records("log.adi", [
-      entry("W1AW", "1000"),
-      entry("W1AW", "1010"),
-      entry("W7AAA", "1100", "<STATE:2>WA"),
-      entry("K0BBB", "1200"),
+      adif_record("W1AW", "1000"),
+      adif_record("W1AW", "1010"),
+      adif_record("W7AAA", "1100", "<STATE:2>WA"),
+      adif_record("K0BBB", "1200"),
     ])
     write_records("qsl.adi", [
       card("W1AW", "1000", "<STATE:2>CT <GRIDSQUARE:6>FN31pr"),
@@ -750,7 +732,7 @@ test "copies of a confirmation pool their places, even across files" with scenar
     write_records("more.adi", [
       card("W1AW", "1000", "<CQZ:2>05 <GRIDSQUARE:4>fn31"),
       card("W7AAA", "1100", "<STATE:2>OR <CQZ:2>03"),
-      entry("K0BBB", "1200", "<STATE:2>CO <CQZ:1>4 <GRIDSQUARE:4>DM79 <QSL_RCVD:1>N"),
+      adif_record("K0BBB", "1200", "<STATE:2>CO <CQZ:1>4 <GRIDSQUARE:4>DM79 <QSL_RCVD:1>N"),
     ])
     write_file(
       "awards.json",
@@ -788,21 +770,21 @@ test "copies of a confirmation pool their places, even across files" with scenar
 }
 
 test "a contact brings its own confirmation's grid, whatever another gives" with scenarios {
-  with_places(() => {
+  with_samples(() => {
     write_records("log.adi", [
-      entry("W7AAA", "1000", "<GRIDSQUARE:4>CN87"),
-      entry("K7ROV", "1200", "<GRIDSQUARE:4>DN06"),
-      entry("K7ROV", "1220", "<GRIDSQUARE:4>DN07"),
-      entry("W1AW", "2355"),
-      entry("W6EEE", "1500", "<GRIDSQUARE:4>CM97"),
+      adif_record("W7AAA", "1000", "<GRIDSQUARE:4>CN87"),
+      adif_record("K7ROV", "1200", "<GRIDSQUARE:4>DN06"),
+      adif_record("K7ROV", "1220", "<GRIDSQUARE:4>DN07"),
+      adif_record("W1AW", "2355"),
+      adif_record("W6EEE", "1500", "<GRIDSQUARE:4>CM97"),
     ])
     write_records("qsl.adi", [
       card("W7AAA", "1001"),
       card("W7AAA", "1005", "<GRIDSQUARE:4>CN87"),
       card("K7ROV", "1201", "<GRIDSQUARE:4>DN07"),
       card("K7ROV", "1221", "<GRIDSQUARE:4>DN06"),
-      card("W1AW", "0005", "<GRIDSQUARE:4>FN31").replace("20240301", "20240302"),
-      card("W6EEE", "1500", "<GRIDSQUARE:4>CM98").replace("20m", "40m"),
+      card("W1AW", "0005", "<GRIDSQUARE:4>FN31", date: "20240302"),
+      card("W6EEE", "1500", "<GRIDSQUARE:4>CM98", band: "40m"),
     ])
     write_file(
       "awards.json",
@@ -836,31 +818,23 @@ test "a contact brings its own confirmation's grid, whatever another gives" with
   })
 }
 
-const guantanamo = """
-  match,territory,from,to
-  K,United States,,
-  W,United States,,
-  VP2E,Anguilla,,
-  KG4,Guantanamo Bay,,
-  KG4?,United States,,
-  KG4??,Guantanamo Bay,,
-  KG4???,United States,,
-  """
-
-fn with_table(table_text: Str, scene: fn()) {
-  scenarios.run(main, autostart: false, () => {
-    write_file("t.csv", table_text)
-    scene()
-  })
-}
+const guantanamo: List<Text> = [
+  "K,United States,,",
+  "W,United States,,",
+  "VP2E,Anguilla,,",
+  "KG4,Guantanamo Bay,,",
+  "KG4?,United States,,",
+  "KG4??,Guantanamo Bay,,",
+  "KG4???,United States,,",
+]
 
 // Logs the contacts an hour apart from 09:00, and confirms the first few.
 fn write_contacts(contacts: [(Str, Str)], confirmed: Size) {
   var log = List<Text>(), cards = List<Text>()
   for at, (call, band) in contacts {
     time_on = "{(9 + at).zero_pad(2)}00"
-    log.push(adif_record(call, time_on).replace("20m", band))
-    cards.push(adif_record(call, time_on, marks: received).replace("20m", band))
+    log.push(adif_record(call, time_on, band: band))
+    cards.push(card(call, time_on, band: band))
   }
 
   write_records("log.adi", log)
@@ -876,7 +850,8 @@ fn write_band_award(name: Str, needs: [(Str, Int)]) {
 }
 
 test "question marks tell Guantanamo Bay from the United States" with scenarios {
-  with_table(guantanamo, () => {
+  with_samples(() => {
+    write_table("t.csv", guantanamo)
     write_band_award("Four Bands", [("40m", 2), ("20m", 2), ("15m", 1), ("10m", 1)])
     write_contacts(
       [
@@ -913,8 +888,14 @@ test "question marks tell Guantanamo Bay from the United States" with scenarios 
 }
 
 test "one row with a question mark covers Japan" with scenarios {
-  rows = "JD1,Ogasawara,,\nJ?,Japan,,\nJW,Svalbard,,\nW,United States,,\nQ?,,,\n"
-  with_table("match,territory,from,to\n{rows}", () => {
+  with_samples(() => {
+    write_table("t.csv", [
+      "JD1,Ogasawara,,",
+      "J?,Japan,,",
+      "JW,Svalbard,,",
+      "W,United States,,",
+      "Q?,,,",
+    ])
     write_band_award("Three Bands", [("40m", 1), ("20m", 3), ("15m", 1)])
     write_contacts(
       [
@@ -950,63 +931,52 @@ test "one row with a question mark covers Japan" with scenarios {
 }
 
 test "locate shows the row that decided with its marks" with scenarios {
-  with_table(guantanamo, () => {
+  with_samples(() => {
+    write_table("t.csv", guantanamo)
     expect run_command("locate KG4ABC --on 2024-03-01 -t t.csv")
       == printed("KG4ABC: United States (prefix KG4???)")
     expect run_command("locate VP2E/KG4AB --on 2024-03-01 -t t.csv")
       == printed("VP2E/KG4AB: Anguilla (prefix VP2E)")
 
-    rows = "KG4,Guantanamo Bay,,\nkg4??,Guantanamo Bay,,\nKG4???,United States,1996-01-01,\n"
-    write_file("t.csv", "match,territory,from,to\n{rows}")
+    write_table("t.csv", [
+      "KG4,Guantanamo Bay,,",
+      "kg4??,Guantanamo Bay,,",
+      "KG4???,United States,1996-01-01,",
+    ])
     expect run_command("locate KG4ABC --on 1995-12-31 -t t.csv")
       == printed("KG4ABC: Guantanamo Bay (prefix KG4??)")
   })
 }
 
 test "a misplaced question mark is refused, and so is one match in two territories" with scenarios {
-  with_table("match,territory,from,to\nJ?,Japan,,\nK?6,Hawaii,,\n", () => {
+  with_samples(() => {
+    write_table("t.csv", ["J?,Japan,,", "K?6,Hawaii,,"])
     expect run_command("locate JA1AAA --on 2024-03-01 -t t.csv")
       == refusal(`t.csv: line 3: "K?6" is neither a prefix nor = and a call sign`)
 
-    write_file(
-      "t.csv",
-      """
-        match,territory,from,to
-        KG4??,Guantanamo Bay,,1996-01-01
-        KG4A?,United States,,
-        KG4??,United States,1996-01-01,
-        """,
-    )
+    write_table("t.csv", [
+      "KG4??,Guantanamo Bay,,1996-01-01",
+      "KG4A?,United States,,",
+      "KG4??,United States,1996-01-01,",
+    ])
     expect run_command("locate KG4AB --on 2024-03-01 -t t.csv")
       == refusal(`t.csv: line 4: an earlier row puts "KG4??" elsewhere on some of these days`)
   })
 }
 
 test "a call sign can't have a question mark, though a prefix can" with scenarios {
-  with_table(guantanamo, () => {
+  with_samples(() => {
+    write_table("t.csv", guantanamo)
     expect run_command("locate KG4A? --on 2024-03-01 -t t.csv")
       == refusal("KG4A? isn't a call sign")
 
     write_band_award("One Band", [("20m", 1)])
     write_contacts([("KG4AB", "20m")], confirmed: 1)
     name = each("log.adi", "qsl.adi")
-    write_file(name, adif_record("KG4A?", "0900", marks: received))
+    write_file(name, card("KG4A?", "0900"))
     expect run_command(report_command) == refusal(name + `: line 1: "KG4A?" isn't a valid CALL`)
   })
 }
-
-const island_table = """
-  match,territory,from,to
-  K,United States,,
-  W,United States,,
-  KH6,Hawaii,,
-  VE,Canada,,
-  DL,Germany,,
-  F,France,,
-  VP2E,Anguilla,,
-  VK9X,Christmas Island,,
-  J?,Japan,,
-  """
 
 // `conditions` ends in a comma, unless it's empty.
 fn mixed_award(name: Str, needed: Int, conditions: Str = "") -> Text {
@@ -1016,14 +986,14 @@ fn mixed_award(name: Str, needed: Int, conditions: Str = "") -> Text {
 
 test "a length that runs into <EOH> is refused, so the header's place earns nothing"
     with scenarios {
-  with_table(island_table, () => {
+  with_samples(() => {
     (place, conditions) = each(
       ("<GRIDSQUARE:4>JO62", `"counts": "grids",`),
       ("<STATE:2>WA", `"counts": "states", "territories": ["United States"],`),
       ("<CQZ:2>14", `"counts": "zones",`),
     )
     write_file("awards.json", "[{mixed_award("Places", 1, conditions)}]")
-    write_file("log.adi", entry("W1AW", "1200"))
+    write_file("log.adi", adif_record("W1AW", "1200"))
     write_file("qsl.adi", card("W1AW", "1200"))
 
     name = each("log.adi", "qsl.adi")
@@ -1034,15 +1004,15 @@ test "a length that runs into <EOH> is refused, so the header's place earns noth
 }
 
 test "a length that stops short of a zone or a call sign is refused" with scenarios {
-  with_table(island_table, () => {
+  with_samples(() => {
     write_file("awards.json", "[{mixed_award("Zones", 1, `"counts": "zones",`)}]")
-    write_file("log.adi", entry("DL1ABC", "1200"))
+    write_file("log.adi", adif_record("DL1ABC", "1200"))
     write_file("qsl.adi", card("DL1ABC", "1200", "<CQZ:1>14 "))
     expect run_command(report_command)
       == refusal("qsl.adi: line 1: the length of CQZ stops short of its value's end")
 
     write_file("awards.json", "[{mixed_award("Places", 1)}]")
-    write_file("log.adi", "\n" + entry("W1AW", "1200").replace("W1AW", "W1AW/KH6 "))
+    write_file("log.adi", "\n" + adif_record("W1AW", "1200").replace("W1AW", "W1AW/KH6 "))
     write_file("qsl.adi", card("W1AW", "1200"))
     expect run_command(report_command)
       == refusal("log.adi: line 2: the length of CALL stops short of its value's end")
@@ -1050,10 +1020,13 @@ test "a length that stops short of a zone or a call sign is refused" with scenar
 }
 
 test "a short length is let be in a skipped field, and in a value beyond ASCII" with scenarios {
-  with_table(island_table, () => {
+  with_samples(() => {
     conditions = `"counts": "states", "territories": ["United States", "Canada"],`
     write_file("awards.json", "[{mixed_award("States", 2, conditions)}]")
-    write_records("log.adi", [entry("W1AW", "1200", "<NAME:3>Anna "), entry("VE2ABC", "1300")])
+    write_records("log.adi", [
+      adif_record("W1AW", "1200", "<NAME:3>Anna "),
+      adif_record("VE2ABC", "1300"),
+    ])
     write_records("qsl.adi", [
       card("W1AW", "1200", "<STATE:2>CT // Connecticut\n"),
       card("VE2ABC", "1300", "<STATE:6>Québec "),
@@ -1070,14 +1043,14 @@ test "a short length is let be in a skipped field, and in a value beyond ASCII" 
 }
 
 test "text in angle brackets doesn't stop the report" with scenarios {
-  with_table(island_table, () => {
+  with_samples(() => {
     grids = mixed_award("Grids", 2, `"counts": "grids",`)
     write_file("awards.json", "[{mixed_award("Places", 3)}, {grids}]")
     write_records("log.adi", [
       "Exported <12:30>\n<EOH>\n",
-      entry("W1AW", "1200", "<COMMENT:15>sked at <14:30> "),
-      entry("DL1ABC", "1300", "<COMMENT:11>SWR <1.5:1>"),
-      entry("F5ABC", "1400", "<NOTES:15>again <at 9:45> "),
+      adif_record("W1AW", "1200", "<COMMENT:15>sked at <14:30> "),
+      adif_record("DL1ABC", "1300", "<COMMENT:11>SWR <1.5:1>"),
+      adif_record("F5ABC", "1400", "<NOTES:15>again <at 9:45> "),
     ])
     write_records("qsl.adi", [
       "My cards, sorted by <band>\nEach record ends with <EOR>\n<GRIDSQUARE:4>JO62 <EOH>\n",
@@ -1104,13 +1077,13 @@ test "text in angle brackets doesn't stop the report" with scenarios {
 }
 
 test "listeners' reports in an export aren't contacts" with scenarios {
-  with_table(island_table, () => {
+  with_samples(() => {
     write_file("awards.json", "[{mixed_award("Places", 2)}]")
     write_records("log.adi", [
       card("W1AW", "1200", "<SWL:1>N"),
       card("F-12345", "1300", "<SWL:1>Y"),
       card("DL0815", "1400", "<APP_EQSL_SWL:1>y"),
-      entry("VE2ABC", "1500", "<QSL_RCVD:1>N"),
+      adif_record("VE2ABC", "1500", "<QSL_RCVD:1>N"),
     ])
     expect run_command("report -l log.adi -c log.adi -t t.csv -a awards.json --places")
       == printed("""
@@ -1129,7 +1102,15 @@ test "listeners' reports in an export aren't contacts" with scenarios {
 }
 
 test "call signs with one home call are near matches, where the tables can tell" with scenarios {
-  with_table(island_table, () => {
+  with_samples(() => {
+    write_table("t.csv", [
+      "K,United States,,",
+      "W,United States,,",
+      "KH6,Hawaii,,",
+      "DL,Germany,,",
+      "VP2E,Anguilla,,",
+      "VK9X,Christmas Island,,",
+    ])
     write_file("awards.json", "[{mixed_award("Hawaii", 1, `"territories": ["Hawaii"],`)}]")
     exchanges = [
       ("0800", "DL2024/P", "DL2024/QRP"),
@@ -1138,7 +1119,7 @@ test "call signs with one home call are near matches, where the tables can tell"
       ("1400", "VP2E/K2XYZ", "VP2E/W4GHI"),
       ("1600", "VP9X/W3DEF", "ZK1A/W3DEF"),
     ]
-    write_records("log.adi", exchanges.map(((time_on, logged, _)) => entry(logged, time_on)))
+    write_records("log.adi", exchanges.map(((time_on, logged, _)) => adif_record(logged, time_on)))
     write_records("qsl.adi", exchanges.map(((time_on, _, sender)) => card(sender, time_on)))
     expect run_command("{report_command} --places") == printed("""
       5 contacts, 0 confirmed. 5 confirmations left over.
