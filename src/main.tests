@@ -53,6 +53,28 @@ fn card(
   adif_record(call, time_on, "{fields}{received}", band, mode, date)
 }
 
+fn write_awards(offered: [Text]) { write_file("awards.json", "[{offered.join(", ")}]") }
+
+// `conditions` has any further members of the award, as they're written in JSON.
+fn award(name: Str, categories: [Text], conditions: Str = "") -> Text {
+  named(name, "\"categories\": [{categories.join(", ")}]", conditions)
+}
+
+fn category(name: Str, needed: Int, conditions: Str = "") -> Text {
+  named(name, "\"needed\": {needed}", conditions)
+}
+
+fn named(name: Str, required: Str, conditions: Str) -> Text {
+  others = if conditions.is_empty() { "" } else { ", {conditions}" }
+  "\{\"name\": \"{name}\", {required}{others}}"
+}
+
+// The usual category, which takes any band and mode.
+fn mixed(needed: Int) -> Text { category("Mixed", needed) }
+
+// A category that's named for its only band.
+fn on_band(band: Str, needed: Int) -> Text { category(band, needed, "\"bands\": [\"{band}\"]") }
+
 fn printed(text: Str) -> CommandResult { CommandResult { stdout: "{text}\n" } }
 
 fn refusal(message: Str) -> CommandResult {
@@ -105,7 +127,7 @@ test "--tolerance changes what's confirmed, and a repeated file doesn't" with sc
 test "the report words what the sample doesn't have, and leaves out an empty section"
     with scenarios {
   with_samples(() => {
-    write_file("awards.json", "[]")
+    write_awards([])
     write_table("none.csv", ["=DL0BAD,,,"])
     write_records("log.adi", [
       adif_record("G1A", "100005"),
@@ -138,15 +160,7 @@ test "the report says EARNED only if every category is complete" with scenarios 
     // The sample has three places on 20m, and one on 40m.
     first = each(2, 3, 4)
     second = each(1, 2)
-    write_file(
-      "awards.json",
-      """
-        [\{"name": "Both", "categories": [
-          \{"name": "20m", "needed": {first}, "bands": ["20m"]},
-          \{"name": "40m", "needed": {second}, "bands": ["40m"]}
-        ]}]
-        """,
-    )
+    write_awards([award("Both", [on_band("20m", first), on_band("40m", second)])])
     verdict = if first <= 3 and second == 1 { "EARNED" } else { "not yet" }
     expect run_command(report_command).stdout
       .contains("  Both: {verdict}\n    20m: 3 of {first}\n    40m: 1 of {second}\n")
@@ -294,13 +308,9 @@ test "a second file of awards doesn't silently displace the first" with scenario
   })
 }
 
-fn write_award(category: Str) {
-  write_file("awards.json", `[{"name": "Places", "categories": [` + category + "]}]")
-}
-
 test "a logger's export confirms only the contacts that it marks" with scenarios {
   with_samples(() => {
-    write_award(`{"name": "Mixed", "needed": 2}`)
+    write_awards([award("Places", [mixed(2)])])
     write_records("log.adi", [
       card("DL1ABC", "1000"),
       adif_record("JA1AAA", "1100"),
@@ -324,7 +334,7 @@ test "a logger's export confirms only the contacts that it marks" with scenarios
 
 test "a service's own fields count in the confirmations, and not in the log" with scenarios {
   with_samples(() => {
-    write_award(`{"name": "Mixed", "needed": 3}`)
+    write_awards([award("Places", [mixed(3)])])
     write_records("log.adi", [
       adif_record("DL1ABC", "1000"),
       adif_record("JA1AAA", "1100"),
@@ -368,7 +378,7 @@ test "the sample's log doesn't confirm itself" with scenarios {
 
 test "a file with no marks is refused, even beside one that has some" with scenarios {
   with_samples(() => {
-    write_award(`{"name": "Mixed", "needed": 2}`)
+    write_awards([award("Places", [mixed(2)])])
     write_records("log.adi", [adif_record("DL1ABC", "1000"), adif_record("JA1AAA", "1100")])
     write_file("qsl.adi", card("DL1ABC", "1000"))
     write_records("unmarked.adi", [
@@ -382,7 +392,7 @@ test "a file with no marks is refused, even beside one that has some" with scena
 test "three marks are one confirmation, and a file may have only denials or nothing"
     with scenarios {
   with_samples(() => {
-    write_award(`{"name": "Mixed", "needed": 1}`)
+    write_awards([award("Places", [mixed(1)])])
     marks = "<QSL_RCVD:1>Y <LOTW_QSL_RCVD:1>Y <EQSL_QSL_RCVD:1>Y"
     write_records("log.adi", [adif_record("DL1ABC", "1000"), adif_record("DL1ABC", "1010")])
     write_file("qsl.adi", adif_record("DL1ABC", "1000", marks))
@@ -403,7 +413,7 @@ test "three marks are one confirmation, and a file may have only denials or noth
 
 test "a suffix that isn't a place earns none" with scenarios {
   with_samples(() => {
-    write_award(`{"name": "Mixed", "needed": 5}`)
+    write_awards([award("Places", [mixed(5)])])
     write_table("t.csv", [
       "DL,Germany,,",
       "F,France,,",
@@ -446,7 +456,7 @@ test "a suffix whose prefix has lapsed doesn't fall back on its first letter" wi
 
 test "OFDM and numbered PSK and MFSK modes are digital" with scenarios {
   with_samples(() => {
-    write_award(`{"name": "Digital", "needed": 3, "modes": ["digital"]}`)
+    write_awards([award("Places", [category("Digital", 3, `"modes": ["digital"]`)])])
     write_records("log.adi", [
       adif_record("DL1ABC", "1000", mode: "PSK250"),
       adif_record("JA1AAA", "1100", mode: "ofdm"),
@@ -469,7 +479,7 @@ test "OFDM and numbered PSK and MFSK modes are digital" with scenarios {
 
 test "a slip in a mode's number is refused" with scenarios {
   with_samples(() => {
-    write_award(`{"name": "Mixed", "needed": 1}`)
+    write_awards([award("Places", [mixed(1)])])
     write_file("log.adi", adif_record("DL1ABC", "1000", mode: "PSK25O"))
     write_file("qsl.adi", card("DL1ABC", "1000", mode: "PSK"))
     expect run_command(report_command) == refusal(`log.adi: line 1: "PSK25O" isn't a valid MODE`)
@@ -495,20 +505,15 @@ test "an award for states keeps to its territories and places, and shows what's 
       card("W3DDD", "1300", "<STATE:2>DC"),
       card("VK2EE", "1400", "<STATE:3>NSW"),
     ])
-    write_file(
-      "awards.json",
-      `
-        [
-          {"name": "West", "counts": "states", "territories": ["United States", "Hawaii"],
-            "places": ["WA", "or", "ID", "HI"],
-            "categories": [{"name": "Mixed", "needed": 4},
-              {"name": "40m", "needed": 1, "bands": ["40m"]},
-              {"name": "80m", "needed": 1, "bands": ["80m"]}]},
-          {"name": "Down Under", "counts": "states", "territories": ["Australia"],
-            "categories": [{"name": "Mixed", "needed": 2}]}
-        ]
-        `,
-    )
+    write_awards([
+      award(
+        "West",
+        [mixed(4), on_band("40m", 1), on_band("80m", 1)],
+        `"counts": "states", "territories": ["United States", "Hawaii"], `
+          + `"places": ["WA", "or", "ID", "HI"]`,
+      ),
+      award("Down Under", [mixed(2)], `"counts": "states", "territories": ["Australia"]`),
+    ])
     expect run_command("{report_command} --places") == printed("""
       6 contacts, 6 confirmed. 0 confirmations left over.
 
@@ -549,19 +554,16 @@ test "zones and grids are credited, and a ship brings only its grid" with scenar
       card("JA1AAA", "1300", "<CQZ:2>41 <GRIDSQUARE:2>PM"),
       card("VK2EE", "1400", "<CQZ:1>0 <GRIDSQUARE:4>SS11"),
     ])
-    write_file(
-      "awards.json",
-      `
-        [
-          {"name": "Zones", "counts": "zones", "categories": [{"name": "Mixed", "needed": 3}]},
-          {"name": "Two Zones", "counts": "zones", "places": ["14", "5"],
-            "categories": [{"name": "Mixed", "needed": 2}]},
-          {"name": "Grids", "counts": "grids", "categories": [{"name": "Mixed", "needed": 3}]},
-          {"name": "European Grids", "counts": "grids", "territories": ["England", "Germany"],
-            "categories": [{"name": "Mixed", "needed": 2}]}
-        ]
-        `,
-    )
+    write_awards([
+      award("Zones", [mixed(3)], `"counts": "zones"`),
+      award("Two Zones", [mixed(2)], `"counts": "zones", "places": ["14", "5"]`),
+      award("Grids", [mixed(3)], `"counts": "grids"`),
+      award(
+        "European Grids",
+        [mixed(2)],
+        `"counts": "grids", "territories": ["England", "Germany"]`,
+      ),
+    ])
     expect run_command("{report_command} --places") == printed("""
       6 contacts, 6 confirmed. 0 confirmations left over.
 
@@ -602,20 +604,17 @@ test "a lead is judged across all kinds of award" with scenarios {
       adif_record("W6EEE", "1500", "<CQZ:1>3"),
     ])
     write_records("qsl.adi", [card("W1AW", "0800", "<STATE:2>CT <CQZ:1>5 <GRIDSQUARE:4>FN31")])
-    write_file(
-      "awards.json",
-      `
-        [
-          {"name": "Places", "counts": "territories", "categories": [{"name": "Mixed", "needed": 2}]},
-          {"name": "States", "counts": "states", "territories": ["United States", "Hawaii"],
-            "places": ["CT", "HI", "WA"],
-            "categories": [{"name": "Mixed", "needed": 3}]},
-          {"name": "Zones", "counts": "zones", "categories": [{"name": "Mixed", "needed": 3}]},
-          {"name": "Grids", "counts": "grids",
-            "categories": [{"name": "20m", "needed": 2, "bands": ["20m"]}]}
-        ]
-        `,
-    )
+    write_awards([
+      award("Places", [mixed(2)], `"counts": "territories"`),
+      award(
+        "States",
+        [mixed(3)],
+        `"counts": "states", "territories": ["United States", "Hawaii"], `
+          + `"places": ["CT", "HI", "WA"]`,
+      ),
+      award("Zones", [mixed(3)], `"counts": "zones"`),
+      award("Grids", [on_band("20m", 2)], `"counts": "grids"`),
+    ])
     expect run_command(report_command) == printed("""
       8 contacts, 1 confirmed. 0 confirmations left over.
 
@@ -657,8 +656,7 @@ test "an award whose kind or places make no sense is refused in words" with scen
       (`"counts": "zones", "places": ["5", "41"]`, "has a place that doesn't fit"),
       (`"places": ["CT"]`, "counts territories, so it can't have places"),
     ] {
-      categories = `"categories": [{"name": "Mixed", "needed": 1}]`
-      write_file("awards.json", "[\{\"name\": \"Test\", {conditions}, {categories}}]")
+      write_awards([award("Test", [mixed(1)], conditions)])
       expect run_command(report_command) == refusal("awards.json: \"[0]\": {message}")
     }
   })
@@ -677,17 +675,11 @@ test "the log's places earn nothing, and are shown if a card lacks them" with sc
       card("K7BBB", "0900"),
       card("W7CCC", "1100", "<CQZ:1>4"),
     ])
-    write_file(
-      "awards.json",
-      `
-        [
-          {"name": "States", "counts": "states", "territories": ["United States", "Hawaii"],
-            "categories": [{"name": "Mixed", "needed": 3}]},
-          {"name": "Zones", "counts": "zones", "categories": [{"name": "Mixed", "needed": 2}]},
-          {"name": "Grids", "counts": "grids", "categories": [{"name": "Mixed", "needed": 1}]}
-        ]
-        `,
-    )
+    write_awards([
+      award("States", [mixed(3)], `"counts": "states", "territories": ["United States", "Hawaii"]`),
+      award("Zones", [mixed(2)], `"counts": "zones"`),
+      award("Grids", [mixed(1)], `"counts": "grids"`),
+    ])
     expect run_command("{report_command} --places") == printed("""
       4 contacts, 3 confirmed. 0 confirmations left over.
 
@@ -734,17 +726,11 @@ test "copies of a confirmation pool their places, even across files" with scenar
       card("W7AAA", "1100", "<STATE:2>OR <CQZ:2>03"),
       adif_record("K0BBB", "1200", "<STATE:2>CO <CQZ:1>4 <GRIDSQUARE:4>DM79 <QSL_RCVD:1>N"),
     ])
-    write_file(
-      "awards.json",
-      `
-        [
-          {"name": "States", "counts": "states", "territories": ["United States", "Hawaii"],
-            "categories": [{"name": "Mixed", "needed": 2}]},
-          {"name": "Zones", "counts": "zones", "categories": [{"name": "Mixed", "needed": 2}]},
-          {"name": "Grids", "counts": "grids", "categories": [{"name": "Mixed", "needed": 2}]}
-        ]
-        `,
-    )
+    write_awards([
+      award("States", [mixed(2)], `"counts": "states", "territories": ["United States", "Hawaii"]`),
+      award("Zones", [mixed(2)], `"counts": "zones"`),
+      award("Grids", [mixed(2)], `"counts": "grids"`),
+    ])
     expect run_command("{report_command} -c more.adi --places") == printed("""
       4 contacts, 3 confirmed. 0 confirmations left over.
 
@@ -786,15 +772,7 @@ test "a contact brings its own confirmation's grid, whatever another gives" with
       card("W1AW", "0005", "<GRIDSQUARE:4>FN31", date: "20240302"),
       card("W6EEE", "1500", "<GRIDSQUARE:4>CM98", band: "40m"),
     ])
-    write_file(
-      "awards.json",
-      `
-        [
-          {"name": "One Day", "counts": "grids", "to": "2024-03-01",
-            "categories": [{"name": "Mixed", "needed": 4}]}
-        ]
-        `,
-    )
+    write_awards([award("One Day", [mixed(4)], `"counts": "grids", "to": "2024-03-01"`)])
     expect run_command("{report_command} --places") == printed("""
       5 contacts, 4 confirmed. 2 confirmations left over.
 
@@ -841,18 +819,17 @@ fn write_contacts(contacts: [(Str, Str)], confirmed: Size) {
   write_records("qsl.adi", cards[..confirmed])
 }
 
-fn write_band_award(name: Str, needs: [(Str, Int)]) {
-  categories = needs.map(((band, needed)) => {
-    "\{\"name\": \"{band}\", \"needed\": {needed}, \"bands\": [\"{band}\"]}"
-  })
-
-  write_file("awards.json", "[\{\"name\": \"{name}\", \"categories\": [{categories.join(",")}]}]")
-}
-
 test "question marks tell Guantanamo Bay from the United States" with scenarios {
   with_samples(() => {
     write_table("t.csv", guantanamo)
-    write_band_award("Four Bands", [("40m", 2), ("20m", 2), ("15m", 1), ("10m", 1)])
+    write_awards([
+      award("Four Bands", [
+        on_band("40m", 2),
+        on_band("20m", 2),
+        on_band("15m", 1),
+        on_band("10m", 1),
+      ]),
+    ])
     write_contacts(
       [
         ("KG4ABC", "20m"),
@@ -896,7 +873,7 @@ test "one row with a question mark covers Japan" with scenarios {
       "W,United States,,",
       "Q?,,,",
     ])
-    write_band_award("Three Bands", [("40m", 1), ("20m", 3), ("15m", 1)])
+    write_awards([award("Three Bands", [on_band("40m", 1), on_band("20m", 3), on_band("15m", 1)])])
     write_contacts(
       [
         ("JA1AAA", "20m"),
@@ -970,7 +947,7 @@ test "a call sign can't have a question mark, though a prefix can" with scenario
     expect run_command("locate KG4A? --on 2024-03-01 -t t.csv")
       == refusal("KG4A? isn't a call sign")
 
-    write_band_award("One Band", [("20m", 1)])
+    write_awards([award("One Band", [on_band("20m", 1)])])
     write_contacts([("KG4AB", "20m")], confirmed: 1)
     name = each("log.adi", "qsl.adi")
     write_file(name, card("KG4A?", "0900"))
@@ -978,21 +955,15 @@ test "a call sign can't have a question mark, though a prefix can" with scenario
   })
 }
 
-// `conditions` ends in a comma, unless it's empty.
-fn mixed_award(name: Str, needed: Int, conditions: Str = "") -> Text {
-  category = "\{\"name\": \"Mixed\", \"needed\": {needed}}"
-  "\{\"name\": \"{name}\", {conditions} \"categories\": [{category}]}"
-}
-
 test "a length that runs into <EOH> is refused, so the header's place earns nothing"
     with scenarios {
   with_samples(() => {
     (place, conditions) = each(
-      ("<GRIDSQUARE:4>JO62", `"counts": "grids",`),
-      ("<STATE:2>WA", `"counts": "states", "territories": ["United States"],`),
-      ("<CQZ:2>14", `"counts": "zones",`),
+      ("<GRIDSQUARE:4>JO62", `"counts": "grids"`),
+      ("<STATE:2>WA", `"counts": "states", "territories": ["United States"]`),
+      ("<CQZ:2>14", `"counts": "zones"`),
     )
-    write_file("awards.json", "[{mixed_award("Places", 1, conditions)}]")
+    write_awards([award("Places", [mixed(1)], conditions)])
     write_file("log.adi", adif_record("W1AW", "1200"))
     write_file("qsl.adi", card("W1AW", "1200"))
 
@@ -1005,13 +976,13 @@ test "a length that runs into <EOH> is refused, so the header's place earns noth
 
 test "a length that stops short of a zone or a call sign is refused" with scenarios {
   with_samples(() => {
-    write_file("awards.json", "[{mixed_award("Zones", 1, `"counts": "zones",`)}]")
+    write_awards([award("Zones", [mixed(1)], `"counts": "zones"`)])
     write_file("log.adi", adif_record("DL1ABC", "1200"))
     write_file("qsl.adi", card("DL1ABC", "1200", "<CQZ:1>14 "))
     expect run_command(report_command)
       == refusal("qsl.adi: line 1: the length of CQZ stops short of its value's end")
 
-    write_file("awards.json", "[{mixed_award("Places", 1)}]")
+    write_awards([award("Places", [mixed(1)])])
     write_file("log.adi", "\n" + adif_record("W1AW", "1200").replace("W1AW", "W1AW/KH6 "))
     write_file("qsl.adi", card("W1AW", "1200"))
     expect run_command(report_command)
@@ -1021,8 +992,8 @@ test "a length that stops short of a zone or a call sign is refused" with scenar
 
 test "a short length is let be in a skipped field, and in a value beyond ASCII" with scenarios {
   with_samples(() => {
-    conditions = `"counts": "states", "territories": ["United States", "Canada"],`
-    write_file("awards.json", "[{mixed_award("States", 2, conditions)}]")
+    conditions = `"counts": "states", "territories": ["United States", "Canada"]`
+    write_awards([award("States", [mixed(2)], conditions)])
     write_records("log.adi", [
       adif_record("W1AW", "1200", "<NAME:3>Anna "),
       adif_record("VE2ABC", "1300"),
@@ -1044,8 +1015,7 @@ test "a short length is let be in a skipped field, and in a value beyond ASCII" 
 
 test "text in angle brackets doesn't stop the report" with scenarios {
   with_samples(() => {
-    grids = mixed_award("Grids", 2, `"counts": "grids",`)
-    write_file("awards.json", "[{mixed_award("Places", 3)}, {grids}]")
+    write_awards([award("Places", [mixed(3)]), award("Grids", [mixed(2)], `"counts": "grids"`)])
     write_records("log.adi", [
       "Exported <12:30>\n<EOH>\n",
       adif_record("W1AW", "1200", "<COMMENT:15>sked at <14:30> "),
@@ -1078,7 +1048,7 @@ test "text in angle brackets doesn't stop the report" with scenarios {
 
 test "listeners' reports in an export aren't contacts" with scenarios {
   with_samples(() => {
-    write_file("awards.json", "[{mixed_award("Places", 2)}]")
+    write_awards([award("Places", [mixed(2)])])
     write_records("log.adi", [
       card("W1AW", "1200", "<SWL:1>N"),
       card("F-12345", "1300", "<SWL:1>Y"),
@@ -1111,7 +1081,7 @@ test "call signs with one home call are near matches, where the tables can tell"
       "VP2E,Anguilla,,",
       "VK9X,Christmas Island,,",
     ])
-    write_file("awards.json", "[{mixed_award("Hawaii", 1, `"territories": ["Hawaii"],`)}]")
+    write_awards([award("Hawaii", [mixed(1)], `"territories": ["Hawaii"]`)])
     exchanges = [
       ("0800", "DL2024/P", "DL2024/QRP"),
       ("1000", "VP2E/W1AW", "VK9X/W1AW"),
