@@ -1,4 +1,5 @@
-// These tests run the real main on a simulated machine.
+// These tests run the real main on a simulated machine. This file has the setup, and the tests of
+// the options, the output and bad input. The rest are in command/, by subject.
 import server/scenarios { CommandResult, run_command, start_command, write_file }
 
 const sample_table: [u8] = embed "../sample/territories.csv"
@@ -7,10 +8,10 @@ const sample_confirmations: [u8] = embed "../sample/confirmations.adi"
 const sample_awards: [u8] = embed "../sample/awards.json"
 const sample_report: [u8] = embed "../sample/report.txt"
 
-const report_command = "report -l log.adi -c qsl.adi -t t.csv -a awards.json"
+pub const report_command = "report -l log.adi -c qsl.adi -t t.csv -a awards.json"
 
 // Starts each test with the sample's four files, which it may write over.
-fn with_samples(scene: fn()) {
+pub fn with_samples(scene: fn()) {
   scenarios.run(main, autostart: false, () => {
     write_file("t.csv", sample_table)
     write_file("log.adi", sample_log)
@@ -20,14 +21,14 @@ fn with_samples(scene: fn()) {
   })
 }
 
-fn write_table(name: Str, rows: [Text]) {
+pub fn write_table(name: Str, rows: [Text]) {
   write_file(name, "match,territory,from,to\n{rows.join("\n")}\n")
 }
 
-fn write_records(name: Str, records: [Text]) { write_file(name, records.join("")) }
+pub fn write_records(name: Str, records: [Text]) { write_file(name, records.join("")) }
 
 // `fields` has any further fields, as they're written in ADIF.
-fn adif_record(
+pub fn adif_record(
   call: Str,
   time_on: Str,
   fields: Str = "",
@@ -39,10 +40,10 @@ fn adif_record(
     + "<BAND:{band.size}>{band}<MODE:{mode.size}>{mode}{fields}<EOR>\n"
 }
 
-const received = "<QSL_RCVD:1>Y"
+pub const received = "<QSL_RCVD:1>Y"
 
 // A record that's marked as received.
-fn card(
+pub fn card(
   call: Str,
   time_on: Str,
   fields: Str = "",
@@ -53,14 +54,14 @@ fn card(
   adif_record(call, time_on, "{fields}{received}", band, mode, date)
 }
 
-fn write_awards(offered: [Text]) { write_file("awards.json", "[{offered.join(", ")}]") }
+pub fn write_awards(offered: [Text]) { write_file("awards.json", "[{offered.join(", ")}]") }
 
 // `conditions` has any further members of the award, as they're written in JSON.
-fn award(name: Str, categories: [Text], conditions: Str = "") -> Text {
+pub fn award(name: Str, categories: [Text], conditions: Str = "") -> Text {
   named(name, "\"categories\": [{categories.join(", ")}]", conditions)
 }
 
-fn category(name: Str, needed: Int, conditions: Str = "") -> Text {
+pub fn category(name: Str, needed: Int, conditions: Str = "") -> Text {
   named(name, "\"needed\": {needed}", conditions)
 }
 
@@ -70,14 +71,14 @@ fn named(name: Str, required: Str, conditions: Str) -> Text {
 }
 
 // The usual category, which takes any band and mode.
-fn mixed(needed: Int) -> Text { category("Mixed", needed) }
+pub fn mixed(needed: Int) -> Text { category("Mixed", needed) }
 
 // A category that's named for its only band.
-fn on_band(band: Str, needed: Int) -> Text { category(band, needed, "\"bands\": [\"{band}\"]") }
+pub fn on_band(band: Str, needed: Int) -> Text { category(band, needed, "\"bands\": [\"{band}\"]") }
 
-fn printed(text: Str) -> CommandResult { CommandResult { stdout: "{text}\n" } }
+pub fn printed(text: Str) -> CommandResult { CommandResult { stdout: "{text}\n" } }
 
-fn refusal(message: Str) -> CommandResult {
+pub fn refusal(message: Str) -> CommandResult {
   CommandResult { exit_code: 2, stderr: "credits: {message}\n" }
 }
 
@@ -308,109 +309,6 @@ test "a second file of awards doesn't silently displace the first" with scenario
   })
 }
 
-test "a logger's export confirms only the contacts that it marks" with scenarios {
-  with_samples(() => {
-    write_awards([award("Places", [mixed(2)])])
-    write_records("log.adi", [
-      card("DL1ABC", "1000"),
-      adif_record("JA1AAA", "1100"),
-      adif_record("F5DDD", "1200", "<QSL_RCVD:0>"),
-    ])
-    expect run_command("report -l log.adi -c log.adi -t t.csv -a awards.json") == printed("""
-      3 contacts, 1 confirmed. 0 confirmations left over.
-
-      Awards
-        Places: not yet
-          Mixed: 1 of 2
-
-      Worth confirming
-        France advances 1 award: Places (Mixed; earns it)
-          F5DDD 2024-03-01 12:00 20m cw
-        Japan advances 1 award: Places (Mixed; earns it)
-          JA1AAA 2024-03-01 11:00 20m cw
-      """)
-  })
-}
-
-test "a service's own fields count in the confirmations, and not in the log" with scenarios {
-  with_samples(() => {
-    write_awards([award("Places", [mixed(3)])])
-    write_records("log.adi", [
-      adif_record("DL1ABC", "1000"),
-      adif_record("JA1AAA", "1100"),
-      adif_record("F5DDD", "1200", "<LOTW_QSL_RCVD:1>Y"),
-      adif_record("G4CCC", "1300"),
-    ])
-    write_records("qsl.adi", [
-      adif_record("DL1ABC", "1000", "<QSL_RCVD:1>N <LOTW_QSL_RCVD:1>Y"),
-      adif_record("JA1AAA", "1100", "<EQSL_QSL_RCVD:1>v"),
-      adif_record("F5DDD", "1200", "<LOTW_QSL_RCVD:1>N"),
-      adif_record("G4CCC", "1300", "<EQSL_QSL_RCVD:1>Y <APP_EQSL_SWL:1>y"),
-      adif_record("W1AW", "1400"),
-    ])
-    expect run_command("{report_command} --places") == printed("""
-      4 contacts, 2 confirmed. 0 confirmations left over.
-
-      Awards
-        Places: not yet
-          Mixed: 2 of 3
-            Germany  DL1ABC 2024-03-01 10:00 20m cw
-            Japan    JA1AAA 2024-03-01 11:00 20m cw
-
-      Worth confirming
-        England advances 1 award: Places (Mixed; earns it)
-          G4CCC 2024-03-01 13:00 20m cw
-        France advances 1 award: Places (Mixed; earns it)
-          F5DDD 2024-03-01 12:00 20m cw
-      """)
-  })
-}
-
-const no_marks =
-  "line 1: no record has QSL_RCVD, LOTW_QSL_RCVD or EQSL_QSL_RCVD to say whether it's confirmed"
-
-test "the sample's log doesn't confirm itself" with scenarios {
-  with_samples(() => {
-    expect run_command("report -l log.adi -c log.adi -t t.csv -a awards.json")
-      == refusal("log.adi: {no_marks}")
-  })
-}
-
-test "a file with no marks is refused, even beside one that has some" with scenarios {
-  with_samples(() => {
-    write_awards([award("Places", [mixed(2)])])
-    write_records("log.adi", [adif_record("DL1ABC", "1000"), adif_record("JA1AAA", "1100")])
-    write_file("qsl.adi", card("DL1ABC", "1000"))
-    write_records("unmarked.adi", [
-      adif_record("JA1AAA", "1100"),
-      adif_record("F5DDD", "1200", "<QSL_RCVD:0>"),
-    ])
-    expect run_command("{report_command} -c unmarked.adi") == refusal("unmarked.adi: {no_marks}")
-  })
-}
-
-test "three marks are one confirmation, and a file may have only denials or nothing"
-    with scenarios {
-  with_samples(() => {
-    write_awards([award("Places", [mixed(1)])])
-    marks = "<QSL_RCVD:1>Y <LOTW_QSL_RCVD:1>Y <EQSL_QSL_RCVD:1>Y"
-    write_records("log.adi", [adif_record("DL1ABC", "1000"), adif_record("DL1ABC", "1010")])
-    write_file("qsl.adi", adif_record("DL1ABC", "1000", marks))
-    write_file("none.adi", "Nothing new\n<EOH>\n")
-    write_file("denied.adi", adif_record("DL1ABC", "1010", "<EQSL_QSL_RCVD:1>N"))
-    expect run_command("{report_command} -c none.adi -c denied.adi") == printed("""
-      2 contacts, 1 confirmed. 0 confirmations left over.
-
-      Awards
-        Places: EARNED
-          Mixed: 1 of 1
-
-      Near matches that failed
-        DL1ABC 2024-03-01 10:10 20m cw: the confirmation for 2024-03-01 10:00 validates another contact
-      """)
-  })
-}
-
 test "a suffix that isn't a place earns none" with scenarios {
   with_samples(() => {
     write_awards([award("Places", [mixed(5)])])
@@ -451,38 +349,6 @@ test "a suffix whose prefix has lapsed doesn't fall back on its first letter" wi
       == printed("W1AW/FF: French West Africa (prefix FF)")
     expect run_command("locate W1AW/FF --on {each("1960-08-07", "2024-03-01")} -t t.csv")
       == printed("W1AW/FF: no territory (no prefix is listed for that date)")
-  })
-}
-
-test "OFDM and numbered PSK and MFSK modes are digital" with scenarios {
-  with_samples(() => {
-    write_awards([award("Places", [category("Digital", 3, `"modes": ["digital"]`)])])
-    write_records("log.adi", [
-      adif_record("DL1ABC", "1000", mode: "PSK250"),
-      adif_record("JA1AAA", "1100", mode: "ofdm"),
-      adif_record("F5DDD", "1200", mode: "MFSK32"),
-    ])
-    write_records("qsl.adi", [
-      card("DL1ABC", "1000", mode: "bpsk250"),
-      card("JA1AAA", "1100", mode: "DATA"),
-      card("F5DDD", "1200", mode: "QPSK500"),
-    ])
-    expect run_command(report_command) == printed("""
-      3 contacts, 3 confirmed. 0 confirmations left over.
-
-      Awards
-        Places: EARNED
-          Digital: 3 of 3
-      """)
-  })
-}
-
-test "a slip in a mode's number is refused" with scenarios {
-  with_samples(() => {
-    write_awards([award("Places", [mixed(1)])])
-    write_file("log.adi", adif_record("DL1ABC", "1000", mode: "PSK25O"))
-    write_file("qsl.adi", card("DL1ABC", "1000", mode: "PSK"))
-    expect run_command(report_command) == refusal(`log.adi: line 1: "PSK25O" isn't a valid MODE`)
   })
 }
 
@@ -952,122 +818,6 @@ test "a call sign can't have a question mark, though a prefix can" with scenario
     name = each("log.adi", "qsl.adi")
     write_file(name, card("KG4A?", "0900"))
     expect run_command(report_command) == refusal(name + `: line 1: "KG4A?" isn't a valid CALL`)
-  })
-}
-
-test "a length that runs into <EOH> is refused, so the header's place earns nothing"
-    with scenarios {
-  with_samples(() => {
-    (place, conditions) = each(
-      ("<GRIDSQUARE:4>JO62", `"counts": "grids"`),
-      ("<STATE:2>WA", `"counts": "states", "territories": ["United States"]`),
-      ("<CQZ:2>14", `"counts": "zones"`),
-    )
-    write_awards([award("Places", [mixed(1)], conditions)])
-    write_file("log.adi", adif_record("W1AW", "1200"))
-    write_file("qsl.adi", card("W1AW", "1200"))
-
-    name = each("log.adi", "qsl.adi")
-    write_file(name, "My cards {place} <PROGRAMID:{each(4, 8)}>Log<EOH>\n{card("W1AW", "1200")}")
-    expect run_command(report_command)
-      == refusal("{name}: line 1: the value of PROGRAMID takes in part or all of an <EOH>")
-  })
-}
-
-test "a length that stops short of a zone or a call sign is refused" with scenarios {
-  with_samples(() => {
-    write_awards([award("Zones", [mixed(1)], `"counts": "zones"`)])
-    write_file("log.adi", adif_record("DL1ABC", "1200"))
-    write_file("qsl.adi", card("DL1ABC", "1200", "<CQZ:1>14 "))
-    expect run_command(report_command)
-      == refusal("qsl.adi: line 1: the length of CQZ stops short of its value's end")
-
-    write_awards([award("Places", [mixed(1)])])
-    write_file("log.adi", "\n" + adif_record("W1AW", "1200").replace("W1AW", "W1AW/KH6 "))
-    write_file("qsl.adi", card("W1AW", "1200"))
-    expect run_command(report_command)
-      == refusal("log.adi: line 2: the length of CALL stops short of its value's end")
-  })
-}
-
-test "a short length is let be in a skipped field, and in a value beyond ASCII" with scenarios {
-  with_samples(() => {
-    conditions = `"counts": "states", "territories": ["United States", "Canada"]`
-    write_awards([award("States", [mixed(2)], conditions)])
-    write_records("log.adi", [
-      adif_record("W1AW", "1200", "<NAME:3>Anna "),
-      adif_record("VE2ABC", "1300"),
-    ])
-    write_records("qsl.adi", [
-      card("W1AW", "1200", "<STATE:2>CT // Connecticut\n"),
-      card("VE2ABC", "1300", "<STATE:6>Québec "),
-    ])
-    expect run_command("{report_command} --places") == printed("""
-      2 contacts, 2 confirmed. 0 confirmations left over.
-
-      Awards
-        States: not yet
-          Mixed: 1 of 2
-            CT  W1AW 2024-03-01 12:00 20m cw
-      """)
-  })
-}
-
-test "text in angle brackets doesn't stop the report" with scenarios {
-  with_samples(() => {
-    write_awards([award("Places", [mixed(3)]), award("Grids", [mixed(2)], `"counts": "grids"`)])
-    write_records("log.adi", [
-      "Exported <12:30>\n<EOH>\n",
-      adif_record("W1AW", "1200", "<COMMENT:15>sked at <14:30> "),
-      adif_record("DL1ABC", "1300", "<COMMENT:11>SWR <1.5:1>"),
-      adif_record("F5ABC", "1400", "<NOTES:15>again <at 9:45> "),
-    ])
-    write_records("qsl.adi", [
-      "My cards, sorted by <band>\nEach record ends with <EOR>\n<GRIDSQUARE:4>JO62 <EOH>\n",
-      card("W1AW", "1200", "<QSLMSG:15><14:30> tnx QSO "),
-      card("DL1ABC", "1300", "<GRIDSQUARE:4>JN58 "),
-    ])
-    expect run_command("{report_command} --places") == printed("""
-      3 contacts, 2 confirmed. 0 confirmations left over.
-
-      Awards
-        Places: not yet
-          Mixed: 2 of 3
-            Germany        DL1ABC 2024-03-01 13:00 20m cw
-            United States  W1AW 2024-03-01 12:00 20m cw
-        Grids: not yet
-          Mixed: 1 of 2
-            JN58  DL1ABC 2024-03-01 13:00 20m cw
-
-      Worth confirming
-        France advances 1 award: Places (Mixed; earns it)
-          F5ABC 2024-03-01 14:00 20m cw
-      """)
-  })
-}
-
-test "listeners' reports in an export aren't contacts" with scenarios {
-  with_samples(() => {
-    write_awards([award("Places", [mixed(2)])])
-    write_records("log.adi", [
-      card("W1AW", "1200", "<SWL:1>N"),
-      card("F-12345", "1300", "<SWL:1>Y"),
-      card("DL0815", "1400", "<APP_EQSL_SWL:1>y"),
-      adif_record("VE2ABC", "1500", "<QSL_RCVD:1>N"),
-    ])
-    expect run_command("report -l log.adi -c log.adi -t t.csv -a awards.json --places")
-      == printed("""
-        2 contacts, 1 confirmed. 0 confirmations left over.
-
-        Awards
-          Places: not yet
-            Mixed: 1 of 2
-              United States  W1AW 2024-03-01 12:00 20m cw
-
-        Worth confirming
-          Canada advances 1 award: Places (Mixed; earns it)
-            VE2ABC 2024-03-01 15:00 20m cw
-        """)
   })
 }
 
