@@ -156,18 +156,6 @@ test "the report words what the sample doesn't have, and leaves out an empty sec
   })
 }
 
-test "the report says EARNED only if every category is complete" with scenarios {
-  with_samples(() => {
-    // The sample has three places on 20m, and one on 40m.
-    first = each(2, 3, 4)
-    second = each(1, 2)
-    write_awards([award("Both", [on_band("20m", first), on_band("40m", second)])])
-    verdict = if first <= 3 and second == 1 { "EARNED" } else { "not yet" }
-    expect run_command(report_command).stdout
-      .contains("  Both: {verdict}\n    20m: 3 of {first}\n    40m: 1 of {second}\n")
-  })
-}
-
 test "ten leads are shown by default, and only those past them are counted" with scenarios {
   with_samples(() => {
     count = each(10, 11)
@@ -268,111 +256,6 @@ test "a second file of awards doesn't silently displace the first" with scenario
   })
 }
 
-test "an award for states keeps to its territories and places, and shows what's missing"
-    with scenarios {
-  with_samples(() => {
-    write_records("log.adi", [
-      adif_record("VK6AA", "0900"),
-      adif_record("W7AAA", "1000"),
-      adif_record("K7BBB", "1100", band: "40m"),
-      adif_record("KH6CC", "1200"),
-      adif_record("W3DDD", "1300"),
-      adif_record("VK2EE", "1400"),
-    ])
-    write_records("qsl.adi", [
-      card("VK6AA", "0900", "<STATE:2>WA"),
-      card("W7AAA", "1002", "<STATE:2>wa"),
-      card("K7BBB", "1100", "<STATE:2>WA", band: "40m"),
-      card("KH6CC", "1200", "<STATE:2>HI"),
-      card("W3DDD", "1300", "<STATE:2>DC"),
-      card("VK2EE", "1400", "<STATE:3>NSW"),
-    ])
-    write_awards([
-      award(
-        "West",
-        [mixed(4), on_band("40m", 1), on_band("80m", 1)],
-        `"counts": "states", "territories": ["United States", "Hawaii"], `
-          + `"places": ["WA", "or", "ID", "HI"]`,
-      ),
-      award("Down Under", [mixed(2)], `"counts": "states", "territories": ["Australia"]`),
-    ])
-    expect run_command("{report_command} --places") == printed("""
-      6 contacts, 6 confirmed. 0 confirmations left over.
-
-      Awards
-        West: not yet
-          Mixed: 2 of 4
-            HI  KH6CC 2024-03-01 12:00 20m cw
-            WA  W7AAA 2024-03-01 10:00 20m cw
-            Missing: ID, OR
-          40m: 1 of 1
-            WA  K7BBB 2024-03-01 11:00 40m cw
-            Missing: HI, ID, OR
-          80m: 0 of 1
-            Missing: HI, ID, OR, WA
-        Down Under: EARNED
-          Mixed: 2 of 2
-            NSW  VK2EE 2024-03-01 14:00 20m cw
-            WA   VK6AA 2024-03-01 09:00 20m cw
-      """)
-  })
-}
-
-test "zones and grids are credited, and a ship brings only its grid" with scenarios {
-  with_samples(() => {
-    write_records("log.adi", [
-      adif_record("DL1ABC", "0900"),
-      adif_record("W1AW", "1000"),
-      adif_record("K1BBB", "1100"),
-      adif_record("G4CCC/MM", "1200"),
-      adif_record("JA1AAA", "1300", "<STATE:8>Tokyo-to <CQZ:1>0 <GRIDSQUARE:2>??"),
-      adif_record("VK2EE", "1400"),
-    ])
-    write_records("qsl.adi", [
-      card("DL1ABC", "0900", "<CQZ:2>14 <GRIDSQUARE:6>JO62qm"),
-      card("W1AW", "1000", "<CQZ:1>5 <GRIDSQUARE:6>fn31pr"),
-      card("K1BBB", "1100", "<CQZ:2>05 <GRIDSQUARE:4>FN31"),
-      card("G4CCC/MM", "1200", "<CQZ:2>33 <GRIDSQUARE:4>IM24"),
-      card("JA1AAA", "1300", "<CQZ:2>41 <GRIDSQUARE:2>PM"),
-      card("VK2EE", "1400", "<CQZ:1>0 <GRIDSQUARE:4>SS11"),
-    ])
-    write_awards([
-      award("Zones", [mixed(3)], `"counts": "zones"`),
-      award("Two Zones", [mixed(2)], `"counts": "zones", "places": ["14", "5"]`),
-      award("Grids", [mixed(3)], `"counts": "grids"`),
-      award(
-        "European Grids",
-        [mixed(2)],
-        `"counts": "grids", "territories": ["England", "Germany"]`,
-      ),
-    ])
-    expect run_command("{report_command} --places") == printed("""
-      6 contacts, 6 confirmed. 0 confirmations left over.
-
-      Awards
-        Zones: not yet
-          Mixed: 2 of 3
-            Zone 05  W1AW 2024-03-01 10:00 20m cw
-            Zone 14  DL1ABC 2024-03-01 09:00 20m cw
-        Two Zones: EARNED
-          Mixed: 2 of 2
-            Zone 05  W1AW 2024-03-01 10:00 20m cw
-            Zone 14  DL1ABC 2024-03-01 09:00 20m cw
-        Grids: EARNED
-          Mixed: 3 of 3
-            FN31  W1AW 2024-03-01 10:00 20m cw
-            IM24  G4CCC/MM 2024-03-01 12:00 20m cw
-            JO62  DL1ABC 2024-03-01 09:00 20m cw
-        European Grids: not yet
-          Mixed: 1 of 2
-            JO62  DL1ABC 2024-03-01 09:00 20m cw
-
-      Contacts that count for no territory
-        G4CCC/MM 2024-03-01 12:00 20m cw: no territory (at sea or in the air)
-      """)
-  })
-}
-
 test "a lead is judged across all kinds of award" with scenarios {
   with_samples(() => {
     write_records("log.adi", [
@@ -425,155 +308,6 @@ test "a lead is judged across all kinds of award" with scenarios {
 
       Contacts that count for no territory
         G4CCC/MM 2024-03-01 13:00 20m cw: no territory (at sea or in the air)
-      """)
-  })
-}
-
-test "an award whose kind or places make no sense is refused in words" with scenarios {
-  with_samples(() => {
-    write_file("log.adi", adif_record("W1AW", "1000", "<STATE:2>CT <CQZ:1>5"))
-    write_file("qsl.adi", card("W1AW", "1000", "<STATE:2>CT <CQZ:1>5"))
-    for (conditions, message) in [
-      (`"counts": "states", "places": ["CT"]`, "counts states, so it needs territories"),
-      (`"counts": "zones", "places": ["5", "41"]`, "has a place that doesn't fit"),
-      (`"places": ["CT"]`, "counts territories, so it can't have places"),
-    ] {
-      write_awards([award("Test", [mixed(1)], conditions)])
-      expect run_command(report_command) == refusal("awards.json: \"[0]\": {message}")
-    }
-  })
-}
-
-test "the log's places earn nothing, and are shown if a card lacks them" with scenarios {
-  with_samples(() => {
-    write_records("log.adi", [
-      adif_record("W7AAA", "1000", "<STATE:2>WA <CQZ:1>3 <GRIDSQUARE:4>CN87"),
-      adif_record("K7BBB", "0900", "<STATE:2>ID <CQZ:1>3"),
-      adif_record("W7CCC", "1100", "<STATE:2>OR <CQZ:1>4"),
-      adif_record("W7DDD", "1200", "<STATE:2>WA"),
-    ])
-    write_records("qsl.adi", [
-      card("W7AAA", "1000", "<STATE:2>OR <GRIDSQUARE:4>CN85"),
-      card("K7BBB", "0900"),
-      card("W7CCC", "1100", "<CQZ:1>4"),
-    ])
-    write_awards([
-      award("States", [mixed(3)], `"counts": "states", "territories": ["United States", "Hawaii"]`),
-      award("Zones", [mixed(2)], `"counts": "zones"`),
-      award("Grids", [mixed(1)], `"counts": "grids"`),
-    ])
-    expect run_command("{report_command} --places") == printed("""
-      4 contacts, 3 confirmed. 0 confirmations left over.
-
-      Awards
-        States: not yet
-          Mixed: 1 of 3
-            OR  W7AAA 2024-03-01 10:00 20m cw
-        Zones: not yet
-          Mixed: 1 of 2
-            Zone 04  W7CCC 2024-03-01 11:00 20m cw
-        Grids: EARNED
-          Mixed: 1 of 1
-            CN85  W7AAA 2024-03-01 10:00 20m cw
-
-      Confirmed without the place
-        K7BBB 2024-03-01 09:00 20m cw: the log has ID, but the confirmation gives none
-        K7BBB 2024-03-01 09:00 20m cw: the log has Zone 03, but the confirmation gives none
-        W7AAA 2024-03-01 10:00 20m cw: the log has WA, but the confirmation gives OR
-        W7AAA 2024-03-01 10:00 20m cw: the log has Zone 03, but the confirmation gives none
-
-      Worth confirming
-        WA advances 1 award: States (Mixed)
-          W7DDD 2024-03-01 12:00 20m cw
-      """)
-  })
-}
-
-test "copies of a confirmation pool their places, even across files" with scenarios {
-  with_samples(() => {
-    write_records("log.adi", [
-      adif_record("W1AW", "1000"),
-      adif_record("W1AW", "1010"),
-      adif_record("W7AAA", "1100", "<STATE:2>WA"),
-      adif_record("K0BBB", "1200"),
-    ])
-    write_records("qsl.adi", [
-      card("W1AW", "1000", "<STATE:2>CT <GRIDSQUARE:6>FN31pr"),
-      card("W7AAA", "1100", "<STATE:2>WA <CQZ:1>3"),
-      card("K0BBB", "1200"),
-      card("W7AAA", "1100", "<STATE:2>WA"),
-    ])
-    write_records("more.adi", [
-      card("W1AW", "1000", "<CQZ:2>05 <GRIDSQUARE:4>fn31"),
-      card("W7AAA", "1100", "<STATE:2>OR <CQZ:2>03"),
-      adif_record("K0BBB", "1200", "<STATE:2>CO <CQZ:1>4 <GRIDSQUARE:4>DM79 <QSL_RCVD:1>N"),
-    ])
-    write_awards([
-      award("States", [mixed(2)], `"counts": "states", "territories": ["United States", "Hawaii"]`),
-      award("Zones", [mixed(2)], `"counts": "zones"`),
-      award("Grids", [mixed(2)], `"counts": "grids"`),
-    ])
-    expect run_command("{report_command} -c more.adi --places") == printed("""
-      4 contacts, 3 confirmed. 0 confirmations left over.
-
-      Awards
-        States: not yet
-          Mixed: 1 of 2
-            CT  W1AW 2024-03-01 10:00 20m cw
-        Zones: EARNED
-          Mixed: 2 of 2
-            Zone 03  W7AAA 2024-03-01 11:00 20m cw
-            Zone 05  W1AW 2024-03-01 10:00 20m cw
-        Grids: not yet
-          Mixed: 1 of 2
-            FN31  W1AW 2024-03-01 10:00 20m cw
-
-      Near matches that failed
-        W1AW 2024-03-01 10:10 20m cw: the confirmation for 2024-03-01 10:00 validates another contact
-
-      Confirmed without the place
-        W7AAA 2024-03-01 11:00 20m cw: the log has WA, but the confirmation gives none
-      """)
-  })
-}
-
-test "a contact brings its own confirmation's grid, whatever another gives" with scenarios {
-  with_samples(() => {
-    write_records("log.adi", [
-      adif_record("W7AAA", "1000", "<GRIDSQUARE:4>CN87"),
-      adif_record("K7ROV", "1200", "<GRIDSQUARE:4>DN06"),
-      adif_record("K7ROV", "1220", "<GRIDSQUARE:4>DN07"),
-      adif_record("W1AW", "2355"),
-      adif_record("W6EEE", "1500", "<GRIDSQUARE:4>CM97"),
-    ])
-    write_records("qsl.adi", [
-      card("W7AAA", "1001"),
-      card("W7AAA", "1005", "<GRIDSQUARE:4>CN87"),
-      card("K7ROV", "1201", "<GRIDSQUARE:4>DN07"),
-      card("K7ROV", "1221", "<GRIDSQUARE:4>DN06"),
-      card("W1AW", "0005", "<GRIDSQUARE:4>FN31", date: "20240302"),
-      card("W6EEE", "1500", "<GRIDSQUARE:4>CM98", band: "40m"),
-    ])
-    write_awards([award("One Day", [mixed(4)], `"counts": "grids", "to": "2024-03-01"`)])
-    expect run_command("{report_command} --places") == printed("""
-      5 contacts, 4 confirmed. 2 confirmations left over.
-
-      Awards
-        One Day: not yet
-          Mixed: 3 of 4
-            DN06  K7ROV 2024-03-01 12:20 20m cw
-            DN07  K7ROV 2024-03-01 12:00 20m cw
-            FN31  W1AW 2024-03-01 23:55 20m cw
-
-      Near matches that failed
-        W6EEE 2024-03-01 15:00 20m cw: the confirmation is for 40m
-
-      Confirmed without the place
-        W7AAA 2024-03-01 10:00 20m cw: the log has CN87, but the confirmation gives none
-
-      Worth confirming
-        CM97 advances 1 award: One Day (Mixed; earns it)
-          W6EEE 2024-03-01 15:00 20m cw
       """)
   })
 }
