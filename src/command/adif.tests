@@ -127,3 +127,105 @@ test "a slip in a mode's number is refused" with scenarios {
     expect run_command(report_command) == refusal(`log.adi: line 1: "PSK25O" isn't a valid MODE`)
   })
 }
+
+test "joined files are read whole, and none of their headers lends a place" with scenarios {
+  with_samples(() => {
+    write_awards([award("Places", [mixed(3)]), award("Grids", [mixed(3)], `"counts": "grids"`)])
+    write_records("log.adi", [
+      adif_record("W1AW", "1200", "<NOTES:8>one\ntwo<NAME:3>Ann "),
+      "More, by <band> <CQZ:1>14 <EOH>\n",
+      "<CALL:6>DL1ABC <QSO_DATE:8>20240301 <TIME_ON:4>1300 <FREQ:5>7.025 <MODE:2>CW <EOR>\n",
+      adif_record("F5ABC", "1400"),
+    ])
+    write_records("qsl.adi", [
+      card("W1AW", "1200", "<GRIDSQUARE:4>FN31 "),
+      "Nothing new <GRIDSQUARE:4>IO91 <EOH>\n",
+      "Each ends with <EOR> <GRIDSQUARE:4>IO92 <eoh>\n",
+      card("DL1ABC", "1300", band: "40m"),
+      "<GRIDSQUARE:4>IO93 <EOH>\n",
+      card("F5ABC", "1400", "<GRIDSQUARE:4>JN18 "),
+      "73 <3\n",
+    ])
+    expect run_command("{report_command} --places") == printed("""
+      3 contacts, 3 confirmed. 0 confirmations left over.
+
+      Awards
+        Places: EARNED
+          Mixed: 3 of 3
+            France         F5ABC 2024-03-01 14:00 20m cw
+            Germany        DL1ABC 2024-03-01 13:00 40m cw
+            United States  W1AW 2024-03-01 12:00 20m cw
+        Grids: not yet
+          Mixed: 2 of 3
+            FN31  W1AW 2024-03-01 12:00 20m cw
+            JN18  F5ABC 2024-03-01 14:00 20m cw
+      """)
+  })
+}
+
+test "a length that runs into a field that quotes a tag is refused" with scenarios {
+  with_samples(() => {
+    write_records("log.adi", [
+      adif_record("W1AW", "1200"),
+      adif_record("DL1ABC", "1300", "<NAME:4>Ann<NOTES:7><CALL:3 "),
+    ])
+    expect run_command("{report_command} --places")
+      == refusal("log.adi: line 2: the length of NAME runs into another field")
+  })
+}
+
+test "a record that a header quotes is a record, and a length may stop at a space" with scenarios {
+  with_samples(() => {
+    write_awards([
+      award("Grids", [mixed(2)], `"counts": "grids"`),
+      award("States", [mixed(2)], `"counts": "states", "territories": ["United States"]`),
+    ])
+    write_records("log.adi", [adif_record("W1AW", "1200"), adif_record("W2AAA", "1300")])
+    write_records("qsl.adi", [
+      "My cards <GRIDSQUARE:4>JO62 such as {card("W1AW", "1200")}<EOH>\n",
+      card("W2AAA", "1300", "<STATE:3>New York "),
+    ])
+    expect run_command("{report_command} --places") == printed("""
+      2 contacts, 2 confirmed. 0 confirmations left over.
+
+      Awards
+        Grids: not yet
+          Mixed: 1 of 2
+            JO62  W1AW 2024-03-01 12:00 20m cw
+        States: not yet
+          Mixed: 1 of 2
+            NEW  W2AAA 2024-03-01 13:00 20m cw
+      """)
+  })
+}
+
+test "PROP_MODE, DXCC and VUCC_GRIDS aren't read" with scenarios {
+  with_samples(() => {
+    write_awards([award("Places", [mixed(3)]), award("Grids", [mixed(1)], `"counts": "grids"`)])
+    write_records("log.adi", [
+      adif_record("DL1ABC", "1000", "<PROP_MODE:3>ECH"),
+      adif_record("KH6ABC", "1100"),
+      adif_record("W1AW", "1200", "<GRIDSQUARE:4>FN31"),
+    ])
+    write_records("qsl.adi", [
+      card("DL1ABC", "1000", "<PROP_MODE:3>ECH"),
+      card("KH6ABC", "1100", "<DXCC:3>291"),
+      card("W1AW", "1200", "<VUCC_GRIDS:9>FN31,FN32"),
+    ])
+    expect run_command("{report_command} --places") == printed("""
+      3 contacts, 3 confirmed. 0 confirmations left over.
+
+      Awards
+        Places: EARNED
+          Mixed: 3 of 3
+            Germany        DL1ABC 2024-03-01 10:00 20m cw
+            Hawaii         KH6ABC 2024-03-01 11:00 20m cw
+            United States  W1AW 2024-03-01 12:00 20m cw
+        Grids: not yet
+          Mixed: 0 of 1
+
+      Confirmed without the place
+        W1AW 2024-03-01 12:00 20m cw: the log has FN31, but the confirmation gives none
+      """)
+  })
+}

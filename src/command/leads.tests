@@ -1,8 +1,8 @@
 // The section "Worth confirming".
-import server/scenarios { run_command }
+import server/scenarios { run_command, write_file }
 import ../main {
-  adif_record, award, card, mixed, on_band, printed, report_command, with_samples, write_awards,
-  write_records, write_table,
+  adif_record, award, card, category, mixed, on_band, printed, report_command, with_samples,
+  write_awards, write_records, write_table,
 }
 
 test "a lead is judged across all kinds of award" with scenarios {
@@ -86,6 +86,40 @@ test "--top says how many leads it leaves out" with scenarios {
         Hawaii advances 2 awards: Two Bands (40m; earns it), Pacific 2024 (CW)
           W1AW/KH6 2024-03-02 05:00 40m cw
         and 2 more, which --top shows
+      """)
+  })
+}
+
+test "awards that share a name make separate leads with one heading" with scenarios {
+  with_samples(() => {
+    write_awards([
+      award("Low", [category("Band", 2, `"bands": ["40m"]`)]),
+      award("Low", [category("Band", 2, `"bands": ["80m"]`)]),
+    ])
+    write_records("log.adi", [
+      adif_record("VE1AAA", "0900", band: "40m"),
+      adif_record("VE2BBB", "1000", band: "80m"),
+      adif_record("VE3CCC", "0800", band: "40m"),
+      adif_record("F5ABC", "1100", band: "40m"),
+      adif_record("DL1ABC", "1200"),
+    ])
+    write_file("qsl.adi", card("DL1ABC", "1200"))
+    expect run_command("{report_command} --top 2") == printed("""
+      5 contacts, 1 confirmed. 0 confirmations left over.
+
+      Awards
+        Low: not yet
+          Band: 0 of 2
+        Low: not yet
+          Band: 0 of 2
+
+      Worth confirming
+        Canada advances 1 award: Low (Band)
+          VE2BBB 2024-03-01 10:00 80m cw
+        Canada advances 1 award: Low (Band)
+          VE1AAA 2024-03-01 09:00 40m cw
+          VE3CCC 2024-03-01 08:00 40m cw
+        and 1 more, which --top shows
       """)
   })
 }

@@ -1,7 +1,8 @@
 // Tables, and the territory that they give a call sign.
 import server/scenarios { CommandResult, run_command, write_file }
 import ../main {
-  award, card, mixed, printed, refusal, with_samples, write_awards, write_records, write_table,
+  adif_record, award, card, mixed, printed, refusal, report_command, with_samples, write_awards,
+  write_records, write_table,
 }
 
 test "locate gives the territory and the reason" with scenarios {
@@ -85,5 +86,59 @@ test "a suffix whose prefix has lapsed doesn't fall back on its first letter" wi
       == printed("W1AW/FF: French West Africa (prefix FF)")
     expect run_command("locate W1AW/FF --on {each("1960-08-07", "2024-03-01")} -t t.csv")
       == printed("W1AW/FF: no territory (no prefix is listed for that date)")
+  })
+}
+
+test "prefixes, exceptions and an award's first day all go by the contact's date" with scenarios {
+  with_samples(() => {
+    write_table("t.csv", [
+      "OK,Czechoslovakia,,1992-12-31",
+      "OK,Czechia,1993-01-01,",
+      "KH6,Hawaii,,",
+      "W,United States,,",
+      "DL,Germany,,",
+      "=KH6XX,United States,1993-01-01,",
+      "=DL0BAD,,,",
+    ])
+    write_awards([
+      award("Places", [mixed(3)]),
+      award("Since 1993", [mixed(2)], `"from": "1993-01-01"`),
+    ])
+    write_records("log.adi", [
+      adif_record("OK1ABC", "2355", date: "19921231"),
+      adif_record("KH6XX", "1200", date: "19921231"),
+      adif_record("KH6XX/P", "1200", date: "19930101"),
+      adif_record("DL0BAD", "1300", date: "19930101"),
+    ])
+    write_records("qsl.adi", [
+      card("OK1ABC", "0010", date: "19930101"),
+      card("KH6XX", "1200", date: "19921231"),
+      card("KH6XX/P", "1200", date: "19930101"),
+      card("DL0BAD", "1300", date: "19930101"),
+    ])
+    expect run_command("{report_command} --places") == printed("""
+      4 contacts, 4 confirmed. 0 confirmations left over.
+
+      Awards
+        Places: EARNED
+          Mixed: 3 of 3
+            Czechoslovakia  OK1ABC 1992-12-31 23:55 20m cw
+            Hawaii          KH6XX 1992-12-31 12:00 20m cw
+            United States   KH6XX/P 1993-01-01 12:00 20m cw
+        Since 1993: not yet
+          Mixed: 1 of 2
+            United States  KH6XX/P 1993-01-01 12:00 20m cw
+
+      Contacts that count for no territory
+        DL0BAD 1993-01-01 13:00 20m cw: no territory (exception for DL0BAD)
+      """)
+  })
+}
+
+test "a prefix with a slash is refused, and isn't passed over" with scenarios {
+  with_samples(() => {
+    write_table("t.csv", ["F,France,,", "FR/G,Glorioso,,"])
+    expect run_command("locate FR5AB --on 2024-03-01 -t t.csv")
+      == refusal("t.csv: line 3: FR/G is neither a prefix nor = and a call sign")
   })
 }
