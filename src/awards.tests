@@ -1,13 +1,4 @@
-import ./helpers { record }
-
-fn placed(
-  territory: Territory,
-  when: Str = "2024-03-01 12:00",
-  band: Band = :m20,
-  mode: Mode = :cw,
-) -> Placed {
-  Placed { contact: record("W1AW", when, band, mode), territory }
-}
+import ./helpers { giving, noon, placed, record }
 
 fn award(conditions: Str) -> Award { read(`[{"name": "Test", ` + conditions + "}]")[0] }
 
@@ -16,7 +7,7 @@ fn counts(standing: Standing) -> List<Int> { standing.progress.map(each => each.
 const any_two = `"categories": [{"name": "Mixed", "needed": 2}]`
 
 test "a place counts once, for its first contact" {
-  first = placed("Japan", "2020-01-01 00:00", :m40, :phone)
+  first = placed("Japan", record("W1AW", "2020-01-01 00:00", :m40, :phone))
   standing = award(any_two).standing([placed("Japan"), first, placed("Japan")])
   expect standing.progress[0].credits == Map.of_pairs([("Japan", first.contact)])
   expect not standing.is_earned()
@@ -35,28 +26,26 @@ test "a place counts in each category that it fits, and every category has to be
       \{"name": "Low voice", "needed": 1, "bands": ["80m", "40M"], "modes": ["phone"]}
     ]
     """)
-  two_ways = [placed("Japan"), placed("Japan", band: :m40), placed("Japan", mode: :phone)]
+  on_40m = placed("Japan", record("W1AW", noon, :m40))
+  by_phone = placed("Japan", record("W1AW", noon, mode: :phone))
+  low_voice = placed("Japan", record("W1AW", noon, :m40, :phone))
+  two_ways = [placed("Japan"), on_40m, by_phone]
   expect counts(three_ways.standing(two_ways)) == [1, 1, 0]
   expect not three_ways.standing(two_ways).is_earned()
-  expect three_ways.standing([placed("Japan"), placed("Japan", band: :m40, mode: :phone)])
-    .is_earned()
+  expect three_ways.standing([placed("Japan"), low_voice]).is_earned()
 }
 
 test "an award's first and last days are included" {
   in_2024 = award(`"from": "2024-01-01", "to": "2024-12-31", ` + any_two)
-  expect counts(in_2024.standing([placed("Japan", each("2024-01-01 00:00", "2024-12-31 23:59"))]))
-    == [1]
-  expect counts(in_2024.standing([placed("Japan", each("2023-12-31 23:59", "2025-01-01 00:00"))]))
-    == [0]
+  inside = record("W1AW", each("2024-01-01 00:00", "2024-12-31 23:59"))
+  expect counts(in_2024.standing([placed("Japan", inside)])) == [1]
+  outside = record("W1AW", each("2023-12-31 23:59", "2025-01-01 00:00"))
+  expect counts(in_2024.standing([placed("Japan", outside)])) == [0]
 }
 
 test "an award may be for some territories only" {
   asia = award(`"territories": ["Japan", "Japan", "India"], ` + any_two)
   expect counts(asia.standing([placed("Japan"), placed("Canada")])) == [1]
-}
-
-fn giving(territory: Territory?, given: Places) -> Placed {
-  Placed { contact: record("W1AW", "2024-03-01 12:00"), territory, places: given }
 }
 
 fn credited(conditions: Str, confirmed: [Placed]) -> List<Place> {

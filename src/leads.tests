@@ -1,6 +1,5 @@
-import ./helpers { record }
+import ./helpers { giving, noon, placed, record }
 import ./places { Places }
-import ./territories { Territory }
 
 const conditions = `
   [
@@ -13,15 +12,11 @@ const conditions = `
   ]
   `
 
-fn placed(territory: Territory, contact: Record) -> Placed { Placed { contact, territory } }
-
 // Japan is confirmed on 20m CW.
 fn leads_for(unconfirmed: [Placed]) -> List<Lead> {
   japan = placed("Japan", record("JA1A", "2020-01-01 00:00"))
   rank(unconfirmed, awards.read(conditions).map(award => award.standing([japan])))
 }
-
-const noon = "2024-03-01 12:00"
 
 test "the contact that advances the most awards comes first" {
   found = leads_for([
@@ -85,10 +80,6 @@ test "contacts that would bring different credits are separate leads, whatever t
   expect found.map(lead => lead.contacts) == [[later], [earlier]]
 }
 
-fn with_places(territory: Territory?, given: Places) -> Placed {
-  Placed { contact: record("W1AW", noon), territory, places: given }
-}
-
 // Each award has these conditions, and needs nine places.
 fn titles(offered: [Str], confirmed: [Placed], unconfirmed: [Placed]) -> List<Text> {
   rest = `"name": "Test", "categories": [{"name": "Mixed", "needed": 9}]`
@@ -105,23 +96,20 @@ const every_kind = [
 ]
 
 test "a lead has just the places that would advance an award, in the order of their kinds" {
-  hawaii = with_places("Hawaii", Places("HI", "31", "BL11"))
+  hawaii = giving("Hawaii", Places("HI", "31", "BL11"))
   expect titles(every_kind, [], [hawaii]) == ["Hawaii + HI + Zone 31 + BL11"]
   expect titles(every_kind[1..3], [], [hawaii]) == ["HI + Zone 31"]
-  expect titles(every_kind, [with_places("Hawaii", Places(zone: "31"))], [hawaii]) == ["HI + BL11"]
+  expect titles(every_kind, [giving("Hawaii", Places(zone: "31"))], [hawaii]) == ["HI + BL11"]
   expect titles(every_kind, [], [Placed { ..hawaii, territory: none }]) == ["BL11"]
 }
 
 test "contacts are one lead if they differ only in places that would advance nothing" {
-  unconfirmed = [
-    with_places("Hawaii", Places("HI", "31")),
-    with_places("Tonga", Places(zone: "31")),
-  ]
+  unconfirmed = [giving("Hawaii", Places("HI", "31")), giving("Tonga", Places(zone: "31"))]
   expect titles([`"counts": "zones"`], [], unconfirmed) == ["Zone 31"]
 }
 
 test "a place that an award doesn't list is no lead" {
-  unconfirmed = ["3", "4", "5"].map(zone => with_places("Canada", Places(zone: zone)))
+  unconfirmed = ["3", "4", "5"].map(zone => giving("Canada", Places(zone: zone)))
   expect titles([`"counts": "zones", "places": ["3", "4"]`], unconfirmed[..1], unconfirmed)
     == ["Zone 04"]
 }
@@ -132,15 +120,15 @@ test "one code in two countries' awards makes two leads" {
     `"counts": "states", "territories": ["United States"]`,
   ]
 
-  unconfirmed = [with_places("Australia", Places("WA")), with_places("United States", Places("WA"))]
+  unconfirmed = [giving("Australia", Places("WA")), giving("United States", Places("WA"))]
   expect titles(offered, [], unconfirmed) == ["WA", "WA"]
 }
 
 test "ties go by the places as text" {
   unconfirmed = [
-    with_places("Congo", Places(zone: "36")),
-    with_places("Congo", Places(zone: "9")),
-    with_places("Congo (Kinshasa)", Places(zone: "36")),
+    giving("Congo", Places(zone: "36")),
+    giving("Congo", Places(zone: "9")),
+    giving("Congo (Kinshasa)", Places(zone: "36")),
   ]
 
   expect titles(every_kind, [], each(unconfirmed, unconfirmed.reversed()))

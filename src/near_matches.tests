@@ -1,6 +1,4 @@
-import ./helpers { record }
-
-const noon = "2024-03-01 12:00"
+import ./helpers { noon, record }
 
 fn near(log: [Record], confirmations: [Record]) -> List<NearMatch> {
   find(pairing.pair_up(log, confirmations, 30m), Atlas.new(), 30m)
