@@ -29,6 +29,25 @@ fn territory_of(call: Call, date: Str = "2020-01-01") -> Territory? {
   sample().locate(call, day(date)).territory()
 }
 
+// Each prefix is for a territory of its own name.
+fn listing(prefixes: [Text]) -> Atlas {
+  var atlas = Atlas.new()
+  for prefix in prefixes {
+    atlas.add(:prefix, Entry { pattern: Pattern(prefix), territory: Territory(prefix) })
+  }
+
+  atlas
+}
+
+// The prefix that decides, in a table that `listing` made.
+fn decider(atlas: Atlas, call: Str) -> Territory? {
+  atlas.locate(Call(call), day("2020-01-01")).territory()
+}
+
+const letters: List<Text> = "ABCDEFGHIJKLMNOPQRSTUVWXYZ".chars.map(letter => "{letter}")
+
+// Prefixes
+
 test "the longest prefix decides" {
   expect territory_of("K1ABC") == "USA"
   expect territory_of(each("KH6ABC", "W1AW/KH6", "KH6/DL1ABC/P")) == "Hawaii"
@@ -41,6 +60,8 @@ test "a prefix changes hands from one day to the next" {
   expect territory_of("KZ5A", "1992-12-31") == "Canal Zone"
   expect territory_of("KZ5A", "9999-12-31") == "USA"
 }
+
+// Exceptions
 
 test "an exception beats a prefix, on its own days" {
   expect territory_of(each("KH6XX", "KH6XX/P", "KH6XX/P/QRP")) == "USA"
@@ -72,6 +93,8 @@ test "an exception doesn't cover other call signs" {
   expect territory_of("DL/KH6XX") == "Germany"
 }
 
+// Portable call signs
+
 test "the table tells a prefix from a home call that looks like it" {
   expect territory_of(each("VP2E/K1A", "K1A/VP2E", "W1AW/VP2E")) == "Anguilla"
   expect sample().locate(each("DL1ABC/W1AW", "DL/KH6", "DL/W1AW/KH6"), day("2020-01-01"))
@@ -81,30 +104,6 @@ test "the table tells a prefix from a home call that looks like it" {
 test "a station that's away from home isn't credited to its home" {
   expect sample().locate("K1ABC/MM", day("2020-01-01")) is :at_sea_or_aloft
   expect sample().locate("ZL/K1ABC", day("2020-01-01")) is :unlisted
-}
-
-test "rows may repeat each other, but not disagree" {
-  var atlas = sample()
-  atlas.add(:prefix, Entry { pattern: "DL", territory: "Germany" })
-  period = Period { from: day("1992-12-31") }
-  expect atlas.add(:prefix, Entry {
-    pattern: "OK",
-    territory: "Czechia",
-    period,
-  }) fails Conflict.overlap("OK")
-
-  expect atlas.add(:exception, Entry {
-    pattern: "DL0BAD",
-    territory: "Germany",
-  }) fails Conflict.overlap("DL0BAD")
-}
-
-test "a territory has one spelling" {
-  var atlas = sample()
-  expect atlas.add(:prefix, Entry { pattern: "DK", territory: "GERMANY" }) fails Conflict.respelled(
-    "GERMANY",
-    "Germany",
-  )
 }
 
 test "a call area moves a station whose call sign has a long number, or none" {
@@ -124,6 +123,98 @@ test "a call area moves a station whose call sign has a long number, or none" {
   expect atlas.locate("EA100AB/8", date).territory() == "Canary Islands"
   expect atlas.locate("R900AB/1", date).territory() == "European Russia"
   expect atlas.locate("C4A/2", date).territory() == "Cyprus"
+}
+
+test "a suffix of any two letters is a place just while those very letters are listed" {
+  last_day = day("1999-12-31")
+  next_day = day("2000-01-01")
+  first = each(letters)
+  for second in letters {
+    pair = Call(first + second)
+    if pair is "AE" | "AG" | "AM" | "KT" | "LH" | "MM" | "YL" { continue }
+
+    var atlas = listing([first, "9A"])
+    entry = Entry { pattern: pair, territory: "Listed", period: Period { to: last_day } }
+    atlas.add(:prefix, entry)
+    for suffixes in ["{pair}", "{pair}/P", "QRP/{pair}"] {
+      expect atlas.locate(Call("9A1A/{suffixes}"), last_day) == :by_prefix(entry)
+      expect atlas.locate(Call("9A1A/{suffixes}"), next_day) == :unlisted
+    }
+
+    expect atlas.locate(Call("{pair}/9A1A"), next_day).territory() == first
+    atlas.add(:exception, Entry { pattern: Call("9A1A/{pair}"), territory: "9A" })
+    expect atlas.locate(Call("9A1A/{pair}/P"), next_day).territory() == "9A"
+  }
+}
+
+test "a suffix of any other shape goes by its longest listed prefix" {
+  suffix = each("F", "F5", "FF5", "4X", "MM0", "MM4", "MM12", "AM1")
+  atlas = listing(letters + ["4"])
+  expect atlas.locate(Call("LU1ABC/{suffix}"), day("2020-01-01")).territory() == suffix[..1]
+}
+
+test "a ship's region makes no difference, wherever the suffix stands" {
+  var atlas = listing(letters + ["MM", "MM1", "MM2", "MM3"])
+  atlas.add(:exception, Entry { pattern: "G4ABC", territory: "F" })
+  ship = "{each("G4ABC", "DL/G4ABC", "G4ABC/P", "G4ABC/4", "JY1")}/MM{each("", "1", "2", "3")}"
+  expect atlas.locate(Call(ship + each("", "/QRP", "/DL")), day("2020-01-01")) == :at_sea_or_aloft
+
+  atlas.add(:exception, Entry { pattern: Call(ship), territory: "K" })
+  expect atlas.locate(Call("{ship}/P"), day("2020-01-01")).territory() == "K"
+}
+
+// Rows that are refused
+
+test "rows may repeat each other, but not disagree" {
+  var atlas = sample()
+  atlas.add(:prefix, Entry { pattern: "DL", territory: "Germany" })
+  period = Period { from: day("1992-12-31") }
+  expect atlas.add(:prefix, Entry {
+    pattern: "OK",
+    territory: "Czechia",
+    period,
+  }) fails Conflict.overlap("OK")
+
+  expect atlas.add(:exception, Entry {
+    pattern: "DL0BAD",
+    territory: "Germany",
+  }) fails Conflict.overlap("DL0BAD")
+}
+
+test "a prefix with a slash is refused, and leaves the tables as they were" {
+  var atlas = sample()
+  rotuma = Entry { pattern: "3D2AG/P", territory: "Rotuma" }
+  expect atlas.add(:prefix, rotuma) fails Conflict.slash_in_prefix("3D2AG/P")
+  expect atlas == sample() and not atlas.lists("Rotuma")
+
+  atlas.add(:exception, rotuma)
+  expect atlas.locate("3D2AG/P", day("2020-01-01")) == :by_exception(rotuma)
+}
+
+test "a row is accepted just when it would apply to the call sign that it spells" (
+  picks: List<u8>,
+) {
+  pieces = ["/", "/P", "/MM", "F", "4", "KH6", "3D2AG"]
+  pattern = calls.parse(picks.map(pick => pieces[Int(pick) % pieces.size]).join("")) else return
+  entry = Entry { pattern, territory: "Rotuma" }
+  kind = each(Kind.all)
+  var atlas = Atlas.new()
+  atlas.add(kind, entry) catch _ {
+    expect kind is :prefix and pattern.has('/') and atlas == Atlas.new()
+    return
+  }
+
+  expect atlas.locate(pattern, day("2020-01-01")).territory() == "Rotuma"
+}
+
+// A territory's spelling
+
+test "a territory has one spelling" {
+  var atlas = sample()
+  expect atlas.add(:prefix, Entry { pattern: "DK", territory: "GERMANY" }) fails Conflict.respelled(
+    "GERMANY",
+    "Germany",
+  )
 }
 
 // These are written out, so that the test doesn't share the code's idea of what can't be seen.
@@ -164,86 +255,7 @@ test "names that read differently are different places" {
   expect names.all(name => atlas.lists(name))
 }
 
-// Each prefix is for a territory of its own name.
-fn listing(prefixes: [Text]) -> Atlas {
-  var atlas = Atlas.new()
-  for prefix in prefixes {
-    atlas.add(:prefix, Entry { pattern: Pattern(prefix), territory: Territory(prefix) })
-  }
-
-  atlas
-}
-
-const letters: List<Text> = "ABCDEFGHIJKLMNOPQRSTUVWXYZ".chars.map(letter => "{letter}")
-
-test "a suffix of any two letters is a place just while those very letters are listed" {
-  last_day = day("1999-12-31")
-  next_day = day("2000-01-01")
-  first = each(letters)
-  for second in letters {
-    pair = Call(first + second)
-    if pair is "AE" | "AG" | "AM" | "KT" | "LH" | "MM" | "YL" { continue }
-
-    var atlas = listing([first, "9A"])
-    entry = Entry { pattern: pair, territory: "Listed", period: Period { to: last_day } }
-    atlas.add(:prefix, entry)
-    for suffixes in ["{pair}", "{pair}/P", "QRP/{pair}"] {
-      expect atlas.locate(Call("9A1A/{suffixes}"), last_day) == :by_prefix(entry)
-      expect atlas.locate(Call("9A1A/{suffixes}"), next_day) == :unlisted
-    }
-
-    expect atlas.locate(Call("{pair}/9A1A"), next_day).territory() == first
-    atlas.add(:exception, Entry { pattern: Call("9A1A/{pair}"), territory: "9A" })
-    expect atlas.locate(Call("9A1A/{pair}/P"), next_day).territory() == "9A"
-  }
-}
-
-test "a suffix of any other shape goes by its longest listed prefix" {
-  suffix = each("F", "F5", "FF5", "4X", "MM0", "MM4", "MM12", "AM1")
-  atlas = listing(letters + ["4"])
-  expect atlas.locate(Call("LU1ABC/{suffix}"), day("2020-01-01")).territory() == suffix[..1]
-}
-
-test "a ship's region makes no difference, wherever the suffix stands" {
-  var atlas = listing(letters + ["MM", "MM1", "MM2", "MM3"])
-  atlas.add(:exception, Entry { pattern: "G4ABC", territory: "F" })
-  ship = "{each("G4ABC", "DL/G4ABC", "G4ABC/P", "G4ABC/4", "JY1")}/MM{each("", "1", "2", "3")}"
-  expect atlas.locate(Call(ship + each("", "/QRP", "/DL")), day("2020-01-01")) == :at_sea_or_aloft
-
-  atlas.add(:exception, Entry { pattern: Call(ship), territory: "K" })
-  expect atlas.locate(Call("{ship}/P"), day("2020-01-01")).territory() == "K"
-}
-
-test "a prefix with a slash is refused, and leaves the tables as they were" {
-  var atlas = sample()
-  rotuma = Entry { pattern: "3D2AG/P", territory: "Rotuma" }
-  expect atlas.add(:prefix, rotuma) fails Conflict.slash_in_prefix("3D2AG/P")
-  expect atlas == sample() and not atlas.lists("Rotuma")
-
-  atlas.add(:exception, rotuma)
-  expect atlas.locate("3D2AG/P", day("2020-01-01")) == :by_exception(rotuma)
-}
-
-test "a row is accepted just when it would apply to the call sign that it spells" (
-  picks: List<u8>,
-) {
-  pieces = ["/", "/P", "/MM", "F", "4", "KH6", "3D2AG"]
-  pattern = calls.parse(picks.map(pick => pieces[Int(pick) % pieces.size]).join("")) else return
-  entry = Entry { pattern, territory: "Rotuma" }
-  kind = each(Kind.all)
-  var atlas = Atlas.new()
-  atlas.add(kind, entry) catch _ {
-    expect kind is :prefix and pattern.has('/') and atlas == Atlas.new()
-    return
-  }
-
-  expect atlas.locate(pattern, day("2020-01-01")).territory() == "Rotuma"
-}
-
-// The prefix that decides, in a table that `listing` made.
-fn decider(atlas: Atlas, call: Str) -> Territory? {
-  atlas.locate(Call(call), day("2020-01-01")).territory()
-}
+// Wildcards
 
 test "a question mark stands for one letter, and never for a digit or for nothing" {
   atlas = listing(["J?", "KG4??"])
@@ -308,6 +320,8 @@ test "a prefix with marks may have dates or no territory, and only contradicts i
   expect atlas.locate("JA1AAA", day("1993-01-01")) == :by_prefix(nowhere)
   expect atlas.add(:prefix, Entry { pattern: "J?", territory: "J" }) fails Conflict.overlap("J?")
 }
+
+// A model of which prefix decides
 
 // The characters are few, so that rows often fit a call sign, and tie with each other.
 type Pick = Int where 0 <= it <= 2
