@@ -1,8 +1,9 @@
+// What a record means. The tests of headers, lengths and plain text are in adif/.
 import ./helpers { record }
 
-const fields = "<CALL:4>W1AW <QSO_DATE:8>20240301 <TIME_ON:4>1200 <BAND:3>20m <MODE:2>CW"
+pub const fields = "<CALL:4>W1AW <QSO_DATE:8>20240301 <TIME_ON:4>1200 <BAND:3>20m <MODE:2>CW"
 
-fn w1aw() -> Record { record("W1AW", "2024-03-01 12:00") }
+pub fn w1aw() -> Record { record("W1AW", "2024-03-01 12:00") }
 
 test "a log is read, with its header and fields that aren't needed" {
   log = """
@@ -13,11 +14,6 @@ test "a log is read, with its header and fields that aren't needed" {
     """
   second = record("DL/W1AW", "1999-12-31 23:59", :m40, :digital)
   expect read_log(log) == [w1aw(), Record { ..second, at: second.at + 30s }]
-}
-
-test "a header is optional, and so are records" {
-  expect read_log("{fields}<EOR>") == [w1aw()]
-  expect read_log(each("", "\n", "Nothing yet <EOH>")).is_empty()
 }
 
 test "a name that isn't in UTF-8 does no harm" {
@@ -145,13 +141,6 @@ test "a length that's too long doesn't hide a mark or a listener's flag" {
   )
   file = concat([fields, overlong, hidden, "<EOR>"])
   expect read_confirmations(file) fails Error { line: 1, problem: :overlong(_) }
-}
-
-test "no value may take in an <EOH>, even a comment whose length is right" {
-  comment = each("<COMMENT:5><EOH>", "<COMMENT:13>see <eoh> too", "<COMMENT:7><EOH:0>")
-  file = each("\n{comment}<EOH>", "{fields}<EOR>\n{fields}{comment}<EOR>")
-  expect read_log(file) fails error and error == Error { line: 2, problem: :hides_eoh("COMMENT") }
-  expect read_log("{fields}<COMMENT:15>EOH <EOHX> <EOH<EOR>") == [w1aw()]
 }
 
 test "a length that runs into a skipped field is forgiven, unless that field quotes a tag" {
@@ -308,48 +297,6 @@ test "the contacts are just the records that aren't from listeners, whatever tho
   expect read_log(file) == contacts
 }
 
-table Heading | name: Str    | value: Str {
-  program     | "PROGRAMID"  | "Log"
-  version     | "ADIF_VER"   | "3.1.4"
-  remark      | "COMMENT"    | "1 < 2"
-  own_state   | "STATE"      | "WA"
-  own_zone    | "CQZ"        | "14"
-  own_grid    | "GRIDSQUARE" | "JO62"
-}
-
-type Headings = List<Heading> where 1 <= it.size <= 4
-
-test "whatever length a header's field has, the header gives no record a place" (
-  drawn: Headings,
-  pick: u8,
-  is_joined: Bool,
-) {
-  headings = Set.of(drawn).keys()
-  wrong = headings[Int(pick) % headings.size]
-  gap = each("", "\n")
-  ending = each("<EOH>", "<eoh>")
-  bare = "{fields}<QSL_RCVD:1>Y<EOR>\n"
-  earlier = if is_joined { bare[..] } else { "" }
-  expected = List.filled(2 + Int(is_joined), w1aw())
-
-  for length in 0..250 {
-    header = headings.map(heading => {
-      size = if heading == wrong { length } else { heading.value.size }
-      "<{heading.name}:{size}>{heading.value}{gap}"
-    })
-
-    file = "{earlier}My cards {header.join("")}{ending}{bare}{bare}"
-    for is_log in [false, true] {
-      found = (if is_log { read_log(file) } else { read_confirmations(file) }) catch _ {
-        expect length > wrong.value.size
-        continue
-      }
-
-      expect found == expected
-    }
-  }
-}
-
 test "a short length is refused in any record, even one that's passed over" {
   status = each("<QSL_RCVD:1>N", "<QSL_RCVD:1>Y<APP_EQSL_SWL:1>Y")
   field = each(Field.all.filter(field => field is not :qsl_rcvd | :app_eqsl_swl))
@@ -430,96 +377,4 @@ test "no length that's too short changes what's read" (
       }
     }
   }
-}
-
-test "other text in angle brackets is still taken for a field" {
-  header = each("", "Sorted by <band> <EOH>")
-  for (text, problem) in [
-    ("<BAND>", Problem.bad_length(:band)),
-    ("<COMMENT:12>see <page:3>", Problem.overlong("COMMENT")),
-    ("<NAME:4>Ann<NOTES:7><CALL:3", Problem.overlong("NAME")),
-    ("<COMMENT:11><час:30>", Problem.overlong("COMMENT")),
-  ] {
-    file = each("{header}{text}{fields}<EOR>", "{header}{fields}{text}<SWL:1>N<EOR>{header}")
-    expect read_log(file) fails error and error == Error { line: 1, problem }
-  }
-}
-
-test "a file that ends inside a tag is cut short, whatever text comes before" {
-  ending = each("<", "<C", "<CALL:", "<CALL:4", "<CAL\r\n")
-  expect read_log("{fields}<EOR> <14:30> <3\n{ending}") fails Error {
-    line: 2,
-    problem: :unfinished_record,
-  }
-}
-
-test "a header that mentions <EOR> has no record, and lends no place" {
-  header = each("<CQZ:2>14 ends with <EOR> <BAND:0><EOH>", "<EOR><CQZ:2>14<EOR><EOH>")
-  expect read_confirmations(header).is_empty()
-  expect read_confirmations("{header}{fields}<QSL_RCVD:1>Y<EOR>") == [w1aw()]
-  expect read_log("Ends with <EOR> <PROGRAMID:4>Log<EOH>") fails Error {
-    line: 1,
-    problem: :hides_eoh("PROGRAMID"),
-  }
-}
-
-table Remark    | text: Str      | is_for_headers: Bool {
-  words         | "tnx QSO "     | false
-  clock         | "<14:30>"      | false
-  seconds       | "<0:05:00>"    | false
-  ratio         | "<1.5:1>"      | false
-  far_off       | "<73:9999>"    | false
-  nameless      | "<:7>"         | false
-  arrow         | "<→:7>"        | false
-  spaced        | "<at 9:45>"    | false
-  wrapped       | "<at\r\n9:45>" | false
-  padded        | "< CALL:4>"    | false
-  heart         | "<3"           | false
-  less          | "< 5 W"        | false
-  band          | "<band>"       | true
-  grid          | "<GRIDSQUARE>" | true
-  no_length     | "<CALL:n>"     | true
-  end_of_record | "<EOR>"        | true
-}
-
-type Remarks = List<Remark> where it.size <= 3
-
-fn comment(tag: Str, text: Str) -> Text { "<{tag}:{text.size}>{text}" }
-
-test "plain text changes nothing that's read, wherever it stands" (drawn: Remarks) {
-  in_header = drawn.map(remark => remark.text).join("")
-  in_record = drawn.filter(remark => not remark.is_for_headers).map(remark => remark.text).join("")
-  gap = each("", " ")
-
-  // The lengths of PROGRAMID and NAME are too long, which is forgiven before a skipped field.
-  header = [
-    in_header,
-    "<GRIDSQUARE:4>JO62",
-    in_header,
-    "<PROGRAMID:5>Log",
-    comment("NOTES", in_header),
-    comment("COMMENT", in_header),
-    in_header,
-    "<EOH>",
-  ].join(gap)
-
-  // The space keeps a word from running on from the mode.
-  contact = [
-    in_record,
-    comment("QSLMSG", in_record),
-    "{fields} ",
-    in_record,
-    "<NAME:5>Ann",
-    comment("NOTES", in_record),
-    "<QSL_RCVD:1>Y",
-    comment("COMMENT", in_record),
-    "<EOR>",
-    in_record,
-  ].join(gap)
-
-  // Files may be joined, with or without their headers. H is a header, and R a record.
-  layout = each("H", "R", "HRR", "RHR", "HRHHR")
-  file = layout.bytes.map(section => if section == 'H' { header } else { contact }).join(gap)
-  expected = List.filled(layout.count("R"), w1aw())
-  expect read_log(file) == expected and read_confirmations(file) == expected
 }
