@@ -14,17 +14,56 @@ pub fn is_call(text: Str) -> Bool {
 // Accepts any case, and spaces around the call sign.
 pub fn parse(text: Str) -> Call? { Call.of(text.trim().upper_ascii()) }
 
+// A call sign's parts, by what they're for. Notes such as /P are left out.
+pub data Parts {
+  names: List<Str>,       // The home call and any prefixes, in the order that they're written.
+  call_areas: List<Str>,  // The lone digits, as in UA1ABC/9.
+  is_at_sea_or_aloft: Bool,
+}
+
+// The first part is always a name: in MM/W1AW, MM is Scotland.
+pub fn take_apart(call: Call) -> Parts {
+  claim never panics
+  claim terminates
+  claim result.names.size > 0 and result.names[0] == call.split('/').list()[0]
+  claim every name in result.names { call.split('/').list().has(name) and not name.has('?') }
+  claim every area in result.call_areas { is_call_area(area) }
+
+  var parts = Parts { names: [], call_areas: [], is_at_sea_or_aloft: false }
+  for part in call.split('/') {
+    if parts.names.is_empty() {
+      parts.names.push(part)
+    } else if is_at_sea_or_aloft(part) {
+      parts.is_at_sea_or_aloft = true
+    } else if is_call_area(part) {
+      parts.call_areas.push(part)
+    } else if not is_note(part) {
+      parts.names.push(part)
+    }
+  }
+
+  parts
+}
+
+// One is a prefix and the other the home call, as in VP2E/K1A, and only the tables can tell which.
+pub data LookAlikes { first: Str, second: Str }
+
+pub fn Parts.look_alikes(self) -> LookAlikes? {
+  [first, second] = @names else return none
+  if is_whole_call(first) == is_whole_call(second) { LookAlikes { first, second } } else { none }
+}
+
 pub type Whereabouts =
   | under(Text)         // The station is in the territory of the prefix that fits this best.
   | exactly(Text)       // It's in this very prefix's territory, and a shorter prefix won't do.
-  | either(Text, Text)  // One is a prefix and the other the home call, but they look alike.
+  | either(LookAlikes)  // It's in the territory of the one that's a prefix.
   | at_sea_or_aloft
   | unclear
 
 pub spec fn Whereabouts.has_mark(self) -> Bool {
   match self {
     :under(text) | :exactly(text) => text.has('?')
-    :either(a, b) => a.has('?') or b.has('?')
+    :either(pair) => pair.first.has('?') or pair.second.has('?')
     :at_sea_or_aloft | :unclear => false
   }
 }
@@ -33,30 +72,21 @@ pub fn whereabouts(call: Call) -> Whereabouts {
   // Nothing that's looked up can be taken for a prefix with question marks.
   claim not result.has_mark()
 
-  parts = call.split('/').list()
+  parts = take_apart(call)
+  if parts.is_at_sea_or_aloft { return :at_sea_or_aloft }
 
-  // The first part is never a note: in MM/W1AW, MM is Scotland.
-  suffixes = parts[1..]
-  if suffixes.any(is_at_sea_or_aloft) { return :at_sea_or_aloft }
-
-  first = parts[0]
-  match suffixes.filter(suffix => not is_note(suffix)) {
-    [] => :under(first)
-    [second] => whereabouts_of_two(first, second)
+  match (parts.names[..], parts.call_areas[..]) {
+    ([home], []) => :under(home)
+    ([home], [area]) => in_call_area(home, area)
+    ([_, _], []) if parts.look_alikes() is some(pair) => :either(pair)
+    ([first, second], []) => if is_whole_call(first) { by_suffix(second) } else { :under(first) }
     else => :unclear
   }
 }
 
-fn whereabouts_of_two(first: Str, second: Str) -> Whereabouts {
-  if is_call_area(second) { return in_call_area(first, second) }
-
-  match (is_whole_call(first), is_whole_call(second)) {
-    // Two letters may not be a place at all: DL1ABC/FF is in a nature reserve, and not France (F).
-    (true, false) if second.bytes is ['A'..='Z', 'A'..='Z'] => :exactly(second)
-    (true, false) => :under(second)
-    (false, true) => :under(first)
-    else => :either(first, second)
-  }
+// Two letters may not be a place at all: DL1ABC/FF is in a nature reserve, and not France (F).
+fn by_suffix(suffix: Str) -> Whereabouts {
+  if suffix.bytes is ['A'..='Z', 'A'..='Z'] { :exactly(suffix) } else { :under(suffix) }
 }
 
 // A lone digit replaces the home call's own number, so UA1ABC/9 and UA100AB/9 are in UA9.
@@ -95,7 +125,7 @@ fn is_note(suffix: Str) -> Bool {
 }
 
 // Whether a part has a letter, a later digit and a final letter, as W1AW has and 9A and KH6 don't.
-fn is_whole_call(part: Str) -> Bool {
+pub fn is_whole_call(part: Str) -> Bool {
   letter_at = part.bytes.find_where(byte => byte.is_letter()) else return false
   part.bytes[letter_at..].any(byte => byte.is_digit()) and part[part.size - 1].is_letter()
 }
@@ -124,51 +154,6 @@ pub fn forms(call: Call) -> List<Text> {
 
 spec fn without_note(form: Str) -> Str? {
   if form.cut_last('/') is (shorter, some(suffix)) and is_note(suffix) { shorter } else { none }
-}
-
-// What's left of a call sign once suffixes such as /P, /4 and /MM are set aside.
-pub type Core =
-  | one(Str)
-  | alike(Str, Str)  // One is a prefix and the other the home call, and only the tables can tell.
-  | other
-
-pub fn core(call: Call) -> Core {
-  claim never panics
-  claim terminates
-
-  (first, some(suffixes)) = call.cut('/') else return :one(call)
-  match suffixes.split('/').filter(suffix => not is_set_aside(suffix)) {
-    [] => :one(first)
-    [second] if is_whole_call(first) == is_whole_call(second) => :alike(first, second)
-    else => :other
-  }
-}
-
-fn is_set_aside(suffix: Str) -> Bool {
-  is_note(suffix) or is_call_area(suffix) or is_at_sea_or_aloft(suffix)
-}
-
-// Whether their shapes alone show that two call signs have the same home call, as those of W1AW,
-// W1AW/P and VP2E/W1AW do.
-pub fn plainly_share_home(a: Call, b: Call) -> Bool {
-  claim never panics
-  claim terminates
-
-  has_home_of(a, b) or has_home_of(b, a)
-}
-
-fn has_home_of(call: Call, other: Call) -> Bool {
-  if not call.has('/') { return false }
-
-  // A prefix may look like a whole call, so every such part has to be there.
-  var has_one = false
-  for part in other.split('/') {
-    if not is_whole_call(part) and part != other { continue }
-    if not call.split('/').has(part) { return false }
-    has_one = true
-  }
-
-  has_one
 }
 
 // Whether one character was changed, added or dropped, or two neighbors were swapped.

@@ -3,6 +3,20 @@ test "a call sign is read in any case" {
   expect parse(each("", " ", "/", "W1AW/", "/W1AW", "DL//W1AW", "W1 AW", "W1AW?", "DØX")) is none
 }
 
+test "a call sign's names are what's left without its suffixes, which never come first" {
+  expect take_apart(each("DL2024", "DL2024/P", "DL2024/4/MM")).names == ["DL2024"]
+  expect take_apart("MM/DL2024/P")
+    == Parts { names: ["MM", "DL2024"], call_areas: [], is_at_sea_or_aloft: false }
+  expect take_apart("W1AW/4/VP2E/AM")
+    == Parts { names: ["W1AW", "VP2E"], call_areas: ["4"], is_at_sea_or_aloft: true }
+}
+
+test "two names look alike if both look like whole calls, or neither does" {
+  expect take_apart("MM/DL2024/P").look_alikes() == LookAlikes { first: "MM", second: "DL2024" }
+  expect take_apart("W1AW/4/VP2E").look_alikes() == LookAlikes { first: "W1AW", second: "VP2E" }
+  expect take_apart(each("DL2024/P", "DL/W1AW", "VP2E/W1AW/VK9X")).look_alikes() is none
+}
+
 test "notes don't move a station" {
   note = each("", "/P", "/M", "/QRP", "/P/QRP", "/LH", "/YOTA", "/100")
   expect whereabouts("DL1ABC{note}") == :under("DL1ABC")
@@ -72,8 +86,8 @@ test "an American call area is on the mainland" {
 }
 
 test "what the shape doesn't settle isn't guessed" {
-  expect whereabouts("VP2E/K1A") == :either("VP2E", "K1A")
-  expect whereabouts("DL/W1AW/F") == :unclear
+  expect whereabouts("VP2E/K1A") == :either(LookAlikes { first: "VP2E", second: "K1A" })
+  expect whereabouts(each("DL/W1AW/F", "DL/W1AW/4", "VP2E/W1AW/4", "W1AW/4/5")) == :unclear
 }
 
 test "only final notes are dropped from a call sign's forms" {
@@ -88,25 +102,6 @@ test "any call sign can be interpreted" (picks: List<u8>) {
   call = parse(picks.map(pick => pieces[Int(pick) % pieces.size]).join("")) else return
   _ = whereabouts(call)
   expect forms(call).all(form => call.starts_with(form))
-}
-
-test "portable forms share a home call" {
-  expect plainly_share_home(
-    each("W1AW", "W1AW/4", "DL/W1AW"),
-    each("W1AW/P", "VP2E/W1AW", "W1AW/DL"),
-  )
-  expect plainly_share_home("RAEM/P", "RAEM")
-  expect not plainly_share_home(
-    each("VP2E/W1AW", "DL/W1AW/P"),
-    each("VP2E/K1A", "DL/K1A/P", "W1AWA"),
-  )
-}
-
-test "a call sign's core is what's left without its suffixes, which never come first" {
-  expect core(each("DL2024", "DL2024/P", "DL2024/4/MM")) == :one("DL2024")
-  expect core("MM/DL2024/P") == :alike("MM", "DL2024")
-  expect core("W1AW/4/VP2E") == :alike("W1AW", "VP2E")
-  expect core(each("DL/W1AW", "VP2E/W1AW/VK9X")) == :other
 }
 
 test "a slip is one change to a call sign" {

@@ -2,6 +2,7 @@
 import time { Date }
 import ./bands { Band }
 import ./calls { Call }
+import ./home_calls { Station }
 import ./modes { Mode }
 import ./pairing { Pairing, Tolerance }
 import ./records { Record }
@@ -83,15 +84,14 @@ spec fn differs_as_said(near: NearMatch, atlas: Atlas, tolerance: Tolerance) -> 
 
   // Whether the call sign, the time, the band and the mode agree.
   same = (a.call == b.call, gap <= tolerance, a.band == b.band, a.mode == b.mode)
+  shares_home = Station(a.call, atlas, time.date(a.at)).shares_home(b.call)
   match near.reason {
-    :portable_form =>
-      same is (_, true, true, true) and atlas.share_home(a.call, b.call, time.date(a.at))
+    :portable_form => same is (_, true, true, true) and shares_home
     :time => same is (true, false, true, true) and gap <= tolerance + 24h
     :band => same is (true, true, false, true)
     :mode => same is (true, true, true, false)
-    :spelling => same is (_, true, true, true)
-      and calls.differ_by_one_slip(a.call, b.call)
-      and not atlas.share_home(a.call, b.call, time.date(a.at))
+    :spelling =>
+      same is (_, true, true, true) and calls.differ_by_one_slip(a.call, b.call) and not shares_home
     :taken => same is (true, true, true, true)
   }
 }
@@ -238,18 +238,17 @@ fn Candidates.likeliest(self, contact: Record, atlas: Atlas, tolerance: Toleranc
 
   spec first = found
 
-  date = contact.date()
+  station = Station(contact.call, atlas, contact.date())
   for at, confirmation in same_channel {
     invariant every near: NearMatch {
       found.has(near)
         == (first.has(near)
           or (near.contact == contact
             and same_channel[..at].has(near.confirmation)
-            and other_call_reason(contact.call, near.confirmation.call, atlas, date)
-              == near.reason))
+            and other_call_reason(station, near.confirmation.call) == near.reason))
     }
 
-    if other_call_reason(contact.call, confirmation.call, atlas, date) is some(reason) {
+    if other_call_reason(station, confirmation.call) is some(reason) {
       found.push(NearMatch { contact, confirmation, reason })
     }
   }
@@ -314,7 +313,7 @@ fn same_call_reason(contact: Record, confirmation: Record, tolerance: Tolerance)
   )
 }
 
-fn other_call_reason(logged: Call, confirmed: Call, atlas: Atlas, date: Date) -> Reason? {
-  if atlas.share_home(logged, confirmed, date) { return :portable_form }
-  if calls.differ_by_one_slip(logged, confirmed) { :spelling } else { none }
+fn other_call_reason(logged: Station, confirmed: Call) -> Reason? {
+  if logged.shares_home(confirmed) { return :portable_form }
+  if calls.differ_by_one_slip(logged.call, confirmed) { :spelling } else { none }
 }

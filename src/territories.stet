@@ -1,7 +1,7 @@
 // Dated tables of prefixes and exceptions, and where they put a call sign on a given day.
 import time { Date }
 import unicode
-import ./calls { Call, Whereabouts }
+import ./calls { Call, LookAlikes, Whereabouts }
 import ./patterns { Pattern, fits, mark_count }
 import ./periods { Period }
 
@@ -286,35 +286,14 @@ pub fn Atlas.locate(self, call: Call, date: Date) -> Finding {
   @locate_by_prefix(calls.whereabouts(call), date)
 }
 
-// Whether two call signs are forms of one another on that day, as VP2E/W1AW and VK9X/W1AW are.
-pub fn Atlas.share_home(self, a: Call, b: Call, date: Date) -> Bool {
-  claim never panics
-  claim terminates
+pub data ToldApart { prefix: read Entry, home_call: Str }
 
-  if calls.plainly_share_home(a, b) { return true }
-
-  // A call sign with no slash is its own home call, so its shape has already settled it.
-  if not a.has('/') or not b.has('/') { return false }
-
-  home = @home_call(a, date) else return false
-  b.contains(home) and @home_call(b, date) == home
-}
-
-fn Atlas.home_call(self, call: Call, date: Date) -> Str? {
-  // Of two parts that look alike, it's the unlisted one, if just one is listed letter for letter.
-  claim if calls.core(call) is :alike(a, b) {
-    (result is none) == (@knows(:prefix, a, date) == @knows(:prefix, b, date))
-      and if result is some(home) { (home == a or home == b) and not @knows(:prefix, home, date) }
-  }
-
-  match calls.core(call) {
-    :one(home) => home
-    :alike(a, b) => match (in_force(@prefixes, a, date), in_force(@prefixes, b, date)) {
-      (none, some(_)) => a
-      (some(_), none) => b
-      else => none
-    }
-    :other => none
+// The prefix is the one that's listed letter for letter on that day, if just one is.
+pub fn Atlas.tell_apart(self, pair: LookAlikes, date: Date) -> ToldApart? {
+  match (in_force(@prefixes, pair.first, date), in_force(@prefixes, pair.second, date)) {
+    (some(prefix), none) => ToldApart { prefix, home_call: pair.second }
+    (none, some(prefix)) => ToldApart { prefix, home_call: pair.first }
+    else => none
   }
 }
 
@@ -379,9 +358,10 @@ fn Atlas.locate_by_prefix(self, place: Whereabouts, date: Date) -> Finding {
     } else {
       :unlisted
     }
-    :either(a, b) => match (in_force(@prefixes, a, date), in_force(@prefixes, b, date)) {
-      (some(entry), none) | (none, some(entry)) => :by_prefix(entry)
-      else => :unclear
+    :either(pair) => if @tell_apart(pair, date) is some(told) {
+      :by_prefix(told.prefix)
+    } else {
+      :unclear
     }
     :at_sea_or_aloft => :at_sea_or_aloft
     :unclear => :unclear
@@ -395,10 +375,11 @@ spec fn Atlas.follows_prefixes(self, found: Finding, place: Whereabouts, date: D
     (:under(text), :unlisted) => every other: Pattern { not @applies(other, text, date) }
     (:exactly(text), :by_prefix(entry)) => @has(:prefix, entry) and entry.pattern == text
     (:exactly(text), :unlisted) => not @knows(:prefix, text, date)
-    (:either(a, b), :by_prefix(entry)) => @has(:prefix, entry)
-      and (entry.pattern == a or entry.pattern == b)
-      and @knows(:prefix, a, date) != @knows(:prefix, b, date)
-    (:either(a, b), :unclear) => @knows(:prefix, a, date) == @knows(:prefix, b, date)
+    (:either(pair), :by_prefix(entry)) => @has(:prefix, entry)
+      and (entry.pattern == pair.first or entry.pattern == pair.second)
+      and @knows(:prefix, pair.first, date) != @knows(:prefix, pair.second, date)
+    (:either(pair), :unclear) =>
+      @knows(:prefix, pair.first, date) == @knows(:prefix, pair.second, date)
     (:at_sea_or_aloft, :at_sea_or_aloft) | (:unclear, :unclear) => true
     else => false
   }
@@ -418,7 +399,7 @@ spec fn beats(a: Pattern, b: Pattern) -> Bool {
   a.size > b.size or (a.size == b.size and mark_count(a) < mark_count(b))
 }
 
-fn in_force(index: Index, pattern: Str, date: Date) -> Entry? {
+fn in_force(index: Index, pattern: Str, date: Date) -> read Entry? {
   entries_for(index, pattern).first_where(entry => entry.period.covers(date))
 }
 
