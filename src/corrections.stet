@@ -60,6 +60,16 @@ fn correction(placed: Placed, kind: Kind, standings: [Standing]) -> Correction? 
   logged = try placed.contact.places.get(kind)
   given = placed.places.get(kind)
   as_logged = Placed { ..placed, places: placed.contact.places }
-  if given == logged or leads.new_place(as_logged, kind, standings) is none { return none }
+  if given == logged or not would_be_lead(as_logged, kind, standings) { return none }
   Correction { contact: placed.contact, kind, logged, given }
+}
+
+// One category that would advance is enough here, so this stops at the first.
+fn would_be_lead(placed: Placed, kind: Kind, standings: [Standing]) -> Bool {
+  claim result == (leads.new_place(placed, kind, standings) is not none)
+
+  standings.any(standing => {
+    standing.award.counts == kind
+      and standing.progress.any(each => leads.advances(standing, each, placed))
+  })
 }

@@ -3,6 +3,8 @@ import ./awards { Placed, Progress, Standing }
 import ./places { Kind, Place }
 import ./records { Record }
 
+part proofs/leads
+
 // Contacts that would all bring the same credits, so that one confirmation among them is enough.
 pub data Lead {
   places: List<Place>,     // Just those that would advance an award, in the order of their kinds.
@@ -15,74 +17,147 @@ pub fn Lead.title(self) -> Text { @places.join(" + ") }
 
 pub data Gain { award: Text, categories: List<Text>, earns_award: Bool }
 
-// What confirming a contact would do. Names may repeat, so each category that it would advance is
-// given by its award's position and its own.
-data Effect { places: List<Place>, advanced: List<(Size, Size)> }
-
 // Each lead is judged as if it were the only one to be confirmed.
 pub fn rank(unconfirmed: [Placed], standings: [Standing]) -> List<Lead> {
-  claim every at in 1..result.size { result[at - 1].gains.size >= result[at].gains.size }
   claim every at in 1..result.size { may_precede(result[at - 1], result[at]) }
   claim are_right_for(result, unconfirmed, standings)
 
-  var by_effect = Map<Effect, Lead>()
-  by_time = unconfirmed.sorted_by(each => each.contact.at)
-  for at, placed in reverse by_time {
-    invariant every effect, lead in by_effect {
-      lead.places == effect.places
-        and is_lead(lead.places, lead.gains, lead.contacts, unconfirmed, standings)
-        and any first in unconfirmed {
-          are_advanced(effect.advanced, first, standings)
-            and are_gains(lead.gains, first, standings)
-        }
-    }
+  found = by_effect(unconfirmed, standings).map((effect, contacts) => {
+    Lead { places: effect.places, gains: gains_of(effect.advanced, standings), contacts }
+  })
 
-    invariant every done in by_time[at..] {
-      if standings.any(standing => would_advance(standing, done)) {
-        any _, lead in by_effect {
-          are_new(lead.places, done, standings) and lead.contacts.has(done.contact)
-        }
-      }
-    }
-
-    advanced = advanced_by(placed, standings)
-    if advanced.is_empty() { continue }
-
-    effect = Effect {
-      places: Kind.all.filter_map(kind => new_place(placed, kind, standings)),
-      advanced,
-    }
-
-    if edit by_effect.get(effect) is some(lead) {
-      prove every first in unconfirmed {
-        if are_advanced(effect.advanced, first, standings)
-            and are_gains(lead.gains, first, standings) {
-          are_gains(lead.gains, placed, standings)
-        }
-      } by {
-        if are_advanced(effect.advanced, first, standings)
-            and are_gains(lead.gains, first, standings) {
-          same_gains(lead.gains, effect.advanced, first, placed, standings)
-        }
-      }
-
-      lead.contacts.push(placed.contact)
-    } else {
-      by_effect[effect] = Lead {
-        places: effect.places,
-        gains: gains_of(placed, standings),
-        contacts: [placed.contact],
-      }
-    }
-  }
-
-  found = by_effect.values()
   found.sorted_by(lead => {
     earned = lead.gains.count(each => each.earns_award)
     categories = lead.gains.sum(each => each.categories.size)
     (-lead.gains.size, -earned, -categories, lead.title())
   })
 }
+
+// What confirming a contact would do. All that a lead says is read from this.
+data Effect { places: List<Place>, advanced: List<Position> }
+
+// A category of an award. Names may repeat, so both are given by where they stand in their lists.
+data Position { award: Size, category: Size }
+
+// Groups the contacts that would advance an award, latest first.
+fn by_effect(unconfirmed: [Placed], standings: [Standing]) -> Map<Effect, List<Record>> {
+  claim are_grouped(result, unconfirmed, standings) and has_leads_of(result, unconfirmed, standings)
+
+  var groups = Map<Effect, List<Record>>()
+  by_time = unconfirmed.sorted_by(each => each.contact.at)
+  for at, placed in reverse by_time {
+    invariant are_grouped(groups, unconfirmed, standings)
+    invariant has_leads_of(groups, by_time[at..], standings)
+
+    effect = effect_of(placed, standings)
+    if not effect.advanced.is_empty() { groups.get_or_insert(effect, []).push(placed.contact) }
+  }
+
+  groups
+}
+
+fn effect_of(placed: Placed, standings: [Standing]) -> Effect {
+  claim are_new(result.places, placed, standings)
+  claim are_advanced(result.advanced, placed, standings)
+  claim result.advanced.is_empty() == not standings.any(standing => would_advance(standing, placed))
+
+  advanced = advanced_by(placed, standings)
+  brought = Kind.all.filter_map(kind => place_brought(placed, kind, advanced, standings))
+  Effect { places: brought, advanced }
+}
+
+fn place_brought(
+  placed: Placed,
+  kind: Kind,
+  advanced: [Position],
+  standings: [Standing],
+) -> Place? {
+  proved require are_advanced(advanced, placed, standings)
+  claim result == new_place(placed, kind, standings)
+
+  is_new = advanced.any(each => standings[each.award].award.counts == kind)
+  if is_new { placed.brings(kind) } else { none }
+}
+
+fn advanced_by(placed: Placed, standings: [Standing]) -> List<Position> {
+  claim are_advanced(result, placed, standings)
+  claim result.is_empty() == not standings.any(standing => would_advance(standing, placed))
+
+  // Nobody is sent after a confirmation for an award that she already has.
+  claim every each in result { not standings[each.award].is_earned() }
+
+  var advanced = List<Position>()
+  for award, standing in standings {
+    invariant are_advanced(advanced, placed, standings[..award])
+
+    for category, progress in standing.progress {
+      invariant every each in advanced { each.award <= award }
+      invariant every done, other in standings[..award] {
+        are_filled(of_award(advanced, done), other.progress, other, placed)
+      }
+
+      invariant are_filled(
+        of_award(advanced, award),
+        standing.progress[..category],
+        standing,
+        placed,
+      )
+
+      if advances(standing, progress, placed) { advanced.push(Position { award, category }) }
+    }
+  }
+
+  advanced
+}
+
+pub fn advances(standing: Standing, progress: Progress, placed: Placed) -> Bool {
+  claim result == would_fill(standing, progress, placed)
+
+  not progress.is_complete()
+    and placed.brings(standing.award.counts) is some(place)
+    and not progress.credits.has(place)
+    and (standing.award.places is none or progress.missing.has(place))
+    and standing.award.accepts(progress.category, placed)
+}
+
+fn gains_of(advanced: [Position], standings: [Standing]) -> List<Gain> {
+  claim every placed: Placed {
+    if are_advanced(advanced, placed, standings) {
+      are_gains(result, placed, standings)
+        and result.is_empty() == not standings.any(standing => would_advance(standing, placed))
+    }
+  }
+
+  by_award = advanced.group_by(each => each.award)
+  var gains = List<Gain>()
+  for award, standing in standings {
+    invariant every placed: Placed {
+      if are_advanced(advanced, placed, standings) { are_gains(gains, placed, standings[..award]) }
+    }
+
+    if by_award.get(award) is some(filled) { gains.push(gain(standing, filled)) }
+  }
+
+  gains
+}
+
+fn gain(standing: Standing, filled: [Position]) -> Gain {
+  claim every placed: Placed {
+    if are_filled(filled, standing.progress, standing, placed) { is_gain(result, standing, placed) }
+  }
+
+  categories = filled.map(each => copy standing.progress[each.category].category.name)
+  var earns_award = true
+  for at, progress in standing.progress {
+    is_one_short = progress.credits.size + 1 == progress.category.needed
+    earns_award = earns_award
+      and (progress.is_complete() or (is_one_short and filled.any(each => each.category == at)))
+  }
+
+  Gain { award: standing.award.name, categories, earns_award }
+}
+
+// What the claims mean
 
 // More awards advanced come first, then more earned, then more categories, and then the title.
 pub spec fn may_precede(a: Lead, b: Lead) -> Bool {
@@ -134,22 +209,14 @@ spec fn are_new(brought: [Place], placed: Placed, standings: [Standing]) -> Bool
 }
 
 // The contact's place of this kind, if it would advance an award.
-pub fn new_place(placed: Placed, kind: Kind, standings: [Standing]) -> Place? {
-  claim result
-    == if any standing in standings {
-      standing.award.counts == kind and would_advance(standing, placed)
-    } {
-      placed.brings(kind)
-    } else {
-      none
-    }
-
-  is_new = standings.any(standing => {
-    standing.award.counts == kind
-      and standing.progress.any(each => advances(standing, each, placed))
-  })
-
-  if is_new { placed.brings(kind) } else { none }
+pub spec fn new_place(placed: Placed, kind: Kind, standings: [Standing]) -> Place? {
+  if any standing in standings {
+    standing.award.counts == kind and would_advance(standing, placed)
+  } {
+    placed.brings(kind)
+  } else {
+    none
+  }
 }
 
 spec fn are_gains(gains: [Gain], placed: Placed, standings: [Standing]) -> Bool {
@@ -180,131 +247,4 @@ spec fn would_fill(standing: Standing, progress: Progress, placed: Placed) -> Bo
     and not progress.credits.has(place)
     and (standing.award.places is none or progress.missing.has(place))
     and awards.meets_conditions(placed, standing.award, progress.category)
-}
-
-fn gains_of(placed: Placed, standings: [Standing]) -> List<Gain> {
-  claim are_gains(result, placed, standings)
-  claim result.is_empty() == not standings.any(standing => would_advance(standing, placed))
-
-  var gains = List<Gain>()
-  for standing in standings {
-    if gain(standing, placed) is some(found) { gains.push(found) }
-  }
-
-  gains
-}
-
-fn advanced_by(placed: Placed, standings: [Standing]) -> List<(Size, Size)> {
-  claim are_advanced(result, placed, standings)
-  claim result.is_empty() == not standings.any(standing => would_advance(standing, placed))
-
-  var advanced = List<(Size, Size)>()
-  for award, standing in standings {
-    // The list is right for the awards so far.
-    invariant are_advanced(advanced, placed, standings[..award])
-      and advanced.all(each => each.0 < award)
-
-    for category, progress in standing.progress {
-      invariant advanced.all(each => each.0 < award or (each.0 == award and each.1 < category))
-
-      if advances(standing, progress, placed) { advanced.push((award, category)) }
-    }
-  }
-
-  advanced
-}
-
-spec fn are_advanced(advanced: [(Size, Size)], placed: Placed, standings: [Standing]) -> Bool {
-  every award, standing in standings {
-    every category, progress in standing.progress {
-      advanced.any(each => each.0 == award and each.1 == category)
-        == would_fill(standing, progress, placed)
-    }
-  }
-}
-
-// Two contacts that advance the same categories have the same gains.
-proof fn same_gains(
-  gains: [Gain],
-  advanced: [(Size, Size)],
-  a: Placed,
-  b: Placed,
-  standings: [Standing],
-) {
-  require are_advanced(advanced, a, standings), are_advanced(advanced, b, standings)
-  require are_gains(gains, a, standings)
-  claim are_gains(gains, b, standings)
-
-  prove every standing in standings {
-    every progress in standing.progress {
-      would_fill(standing, progress, a) == would_fill(standing, progress, b)
-    }
-  }
-
-  // So they advance the same awards.
-  filter_same(
-    standings,
-    standing => would_advance(standing, a),
-    standing => would_advance(standing, b),
-  )
-
-  advancing = standings.filter(standing => would_advance(standing, a))
-  prove every at, each in gains { is_gain(each, advancing[at], b) } by {
-    same_gain(each, advancing[at], a, b)
-  }
-}
-
-proof fn same_gain(found: Gain, standing: Standing, a: Placed, b: Placed) {
-  require is_gain(found, standing, a)
-  require every each in standing.progress {
-    would_fill(standing, each, a) == would_fill(standing, each, b)
-  }
-
-  claim is_gain(found, standing, b)
-
-  prove identical(
-    standing.progress.filter(each => would_fill(standing, each, a)),
-    standing.progress.filter(each => would_fill(standing, each, b)),
-  )
-}
-
-fn gain(standing: Standing, placed: Placed) -> Gain? {
-  // An award advances when a category that's still short would get a new place.
-  claim (result is not none) == any each in standing.progress {
-    each.credits.size < each.category.needed
-      and placed.brings(standing.award.counts) is some(place)
-      and not each.credits.has(place)
-      and (standing.award.places is none or each.missing.has(place))
-      and awards.meets_conditions(placed, standing.award, each.category)
-  }
-
-  // Nobody is sent after a confirmation for an award that she already has.
-  claim if standing.is_earned() { result is none }
-
-  claim if result is some(found) { is_gain(found, standing, placed) }
-
-  categories = standing.progress.filter_map(each => if advances(standing, each, placed) {
-    copy each.category.name
-  } else {
-    none
-  })
-
-  if categories.is_empty() { return none }
-
-  earns_award = standing.progress.all(each => {
-    each.is_complete()
-      or (advances(standing, each, placed) and each.credits.size + 1 == each.category.needed)
-  })
-
-  Gain { award: standing.award.name, categories, earns_award }
-}
-
-fn advances(standing: Standing, progress: Progress, placed: Placed) -> Bool {
-  claim result == would_fill(standing, progress, placed)
-
-  not progress.is_complete()
-    and placed.brings(standing.award.counts) is some(place)
-    and not progress.credits.has(place)
-    and (standing.award.places is none or progress.missing.has(place))
-    and standing.award.accepts(progress.category, placed)
 }
