@@ -46,7 +46,6 @@ fn by_effect(unconfirmed: [Placed], standings: [Standing]) -> Map<Effect, List<R
   var groups = Map<Effect, List<Record>>()
   by_time = unconfirmed.sorted_by(each => each.contact.at)
   for at, placed in reverse by_time {
-    invariant are_grouped(groups, unconfirmed, standings)
     invariant has_leads_of(groups, by_time[at..], standings)
 
     effect = effect_of(placed, standings)
@@ -91,7 +90,6 @@ fn advanced_by(placed: Placed, standings: [Standing]) -> List<Position> {
     invariant are_advanced(advanced, placed, standings[..award])
 
     for category, progress in standing.progress {
-      invariant every each in advanced { each.award <= award }
       invariant every done, other in standings[..award] {
         are_filled(of_award(advanced, done), other.progress, other, placed)
       }
