@@ -60,7 +60,7 @@ pub type Whereabouts =
   | at_sea_or_aloft
   | unclear
 
-pub spec fn Whereabouts.has_mark(self) -> Bool {
+pub spec fn Whereabouts.has_wildcard(self) -> Bool {
   match self {
     :under(text) | :exactly(text) => text.has('?')
     :either(pair) => pair.first.has('?') or pair.second.has('?')
@@ -69,8 +69,8 @@ pub spec fn Whereabouts.has_mark(self) -> Bool {
 }
 
 pub fn whereabouts(call: Call) -> Whereabouts {
-  // Nothing that's looked up can be taken for a prefix with question marks.
-  claim not result.has_mark()
+  // Nothing that's looked up can be taken for a prefix with wildcards.
+  claim not result.has_wildcard()
 
   parts = take_apart(call)
   if parts.is_at_sea_or_aloft { return :at_sea_or_aloft }

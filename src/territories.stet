@@ -2,7 +2,7 @@
 import time { Date }
 import unicode
 import ./calls { Call, LookAlikes, Whereabouts }
-import ./patterns { Pattern, fits, mark_count }
+import ./patterns { Pattern, fits, wildcard_count }
 import ./periods { Period }
 
 part proofs/territories
@@ -20,7 +20,7 @@ pub fn spelling_key(name: Str) -> Text {
   unicode.name_key(unicode.words(visible).join(" "))
 }
 
-// One row of a table. An entry with no territory marks an operation that counts for none.
+// One row of a table. An entry with no territory wildcards an operation that counts for none.
 pub data Entry { pattern: Pattern, territory: Territory?, period: Period = Period {} }
 
 // Each pattern's entries.
@@ -29,7 +29,7 @@ type Index = Map<Text, List<Entry>>
 pub type Atlas {
   exceptions: Index = Map(),
   prefixes: Index = Map(),
-  most_marks: Size = 0,  // No prefix has more question marks, so a search needn't try more.
+  most_wildcards: Size = 0,  // No prefix has more wildcards, so a search needn't try more.
   spellings: Map<Text, Territory> = Map(),  // Each territory, under its `spelling_key`.
 }
   // The tables never give two answers for one day, so the order of their rows doesn't matter.
@@ -51,7 +51,7 @@ pub type Atlas {
   claim every pattern, _ in @exceptions { not pattern.has('?') }
 
   claim every _, entries in @prefixes {
-    every entry in entries { mark_count(entry.pattern) <= @most_marks }
+    every entry in entries { wildcard_count(entry.pattern) <= @most_wildcards }
   }
 
   // Each territory has one spelling.
@@ -91,7 +91,7 @@ pub type Conflict =
   | overlap(pattern: Text)
   | respelled(name: Text, known_as: Text)
   | slash_in_prefix(pattern: Text)
-  | mark_in_exception(pattern: Text)
+  | wildcard_in_exception(pattern: Text)
 
 Conflict is Shown {
   fn text(self) -> LogLine {
@@ -99,7 +99,8 @@ Conflict is Shown {
       :overlap(pattern) => "an earlier row puts {pattern} elsewhere on some of these days"
       :respelled(name, known_as) => "{name} is spelled {known_as} in an earlier row"
       :slash_in_prefix(pattern) => "{pattern} has a slash, so it can only be an exception"
-      :mark_in_exception(pattern) => "{pattern} has a question mark, so it can't be an exception"
+      :wildcard_in_exception(pattern) =>
+        "{pattern} has a question mark, so it can't be an exception"
     }
   }
 }
@@ -151,7 +152,7 @@ pub fn Atlas.add(edit self, kind: Kind, entry: Entry) {
 
   claim if fails { identical(self, old self) }
 
-  // A row is refused just when it's a prefix with a slash or an exception with a question mark,
+  // A row is refused just when it's a prefix with a slash or an exception with a wildcard,
   // respells a territory, or disagrees with a row on some day.
   claim fails
     == ((kind is :prefix and entry.pattern.has('/'))
@@ -164,7 +165,7 @@ pub fn Atlas.add(edit self, kind: Kind, entry: Entry) {
   if not kind.allows(entry.pattern) {
     fail match kind {
       :prefix => Conflict.slash_in_prefix(entry.pattern)
-      :exception => Conflict.mark_in_exception(entry.pattern)
+      :exception => Conflict.wildcard_in_exception(entry.pattern)
     }
   }
 
@@ -179,7 +180,7 @@ pub fn Atlas.add(edit self, kind: Kind, entry: Entry) {
     :exception => insert(edit @exceptions, entry)
     :prefix => {
       insert(edit @prefixes, entry)
-      @most_marks = max(@most_marks, mark_count(entry.pattern))
+      @most_wildcards = max(@most_wildcards, wildcard_count(entry.pattern))
     }
   }
 
@@ -264,16 +265,16 @@ pub fn Atlas.locate(self, call: Call, date: Date) -> Finding {
     @follows_prefixes(result, calls.whereabouts(call), date)
   }
 
-  // A question mark stands for just one letter. It's never used for a two-letter suffix, or to
+  // A wildcard stands for just one letter. It's never used for a two-letter suffix, or to
   // choose between parts that look alike.
   claim if result is :by_prefix(entry) and entry.pattern.has('?') {
     calls.whereabouts(call) is :under(text) and fits(entry.pattern, text)
   }
 
   // A two-letter suffix never earns a place by its first letter alone. A prefix of one character,
-  // with or without question marks, is only used if that begins the call sign, or a suffix of
+  // with or without wildcards, is only used if that begins the call sign, or a suffix of
   // another shape.
-  claim if result is :by_prefix(entry) and entry.pattern.size - mark_count(entry.pattern) == 1 {
+  claim if result is :by_prefix(entry) and entry.pattern.size - wildcard_count(entry.pattern) == 1 {
     any at, part in call.split('/').list() {
       part.starts_with(entry.pattern[..1]) and not (at > 0 and part.bytes is ['A'..='Z', 'A'..='Z'])
     }
@@ -311,8 +312,8 @@ pub proof fn order_is_ignored(a: Atlas, b: Atlas, call: Call, date: Date) {
   same_rows_know_the_same(b, a, date)
 }
 
-// In tables with no question marks, the longest prefix that begins the text decides.
-pub proof fn longest_decides_without_marks(atlas: Atlas, call: Call, date: Date) {
+// In tables with no wildcards, the longest prefix that begins the text decides.
+pub proof fn longest_decides_without_wildcards(atlas: Atlas, call: Call, date: Date) {
   require every entry: Entry {
     if atlas.has(:prefix, entry) { not entry.pattern.has('?') }
   }
@@ -341,11 +342,11 @@ spec fn Atlas.knows_no_prefix(self, text: Str, longer_than: Int, date: Date) -> 
 }
 
 fn Atlas.locate_by_prefix(self, place: Whereabouts, date: Date) -> Finding {
-  proved require not place.has_mark()
+  proved require not place.has_wildcard()
   claim @follows_prefixes(result, place, date)
   claim if result is :by_prefix(entry) { entry.period.covers(date) }
 
-  // Only `:under` lets a question mark stand for a letter. The others need a row for that very
+  // Only `:under` lets a wildcard stand for a letter. The others need a row for that very
   // text, or F? would put DL1ABC/FF in France, and KG4?? would make VP2E/KG4AB unclear.
   match place {
     :under(text) => if @best_prefix(text, date) is some(entry) {
@@ -396,7 +397,7 @@ spec fn Atlas.applies(self, prefix: Str, text: Str, date: Date) -> Bool {
 }
 
 spec fn beats(a: Pattern, b: Pattern) -> Bool {
-  a.size > b.size or (a.size == b.size and mark_count(a) < mark_count(b))
+  a.size > b.size or (a.size == b.size and wildcard_count(a) < wildcard_count(b))
 }
 
 fn in_force(index: Index, pattern: Str, date: Date) -> read Entry? {
@@ -424,17 +425,17 @@ fn Atlas.best_prefix(self, text: Str, date: Date) -> Entry? {
 
     if in_force(@prefixes, text[..size], date) is some(entry) { return entry }
 
-    for first_mark in reverse max(size - @most_marks, 1)..size {
-      invariant every at in first_mark..size { text[at] is 'A'..='Z' }
+    for first_wildcard in reverse max(size - @most_wildcards, 1)..size {
+      invariant every at in first_wildcard..size { text[at] is 'A'..='Z' }
       invariant every other: Pattern {
         if @applies(other, text, date) and other.size == size {
-          size - mark_count(other) < first_mark
+          size - wildcard_count(other) < first_wildcard
         }
       }
 
-      if text[first_mark] is not 'A'..='Z' { break }
+      if text[first_wildcard] is not 'A'..='Z' { break }
 
-      pattern = text[..first_mark] + "?".repeat(size - first_mark)
+      pattern = text[..first_wildcard] + "?".repeat(size - first_wildcard)
       if in_force(@prefixes, pattern, date) is some(entry) { return entry }
     }
   }

@@ -257,7 +257,7 @@ test "names that read differently are different places" {
 
 // Wildcards
 
-test "a question mark stands for one letter, and never for a digit or for nothing" {
+test "a wildcard stands for one letter, and never for a digit or for nothing" {
   atlas = listing(["J?", "KG4??"])
   expect letters.all(letter => decider(atlas, "J{letter}1AAA") == "J?")
   expect decider(atlas, "J{each(0..10)}8AA") is none
@@ -265,7 +265,7 @@ test "a question mark stands for one letter, and never for a digit or for nothin
   expect decider(atlas, each("J", "J/W1AW", "KG4", "KG4A", "KG4A/P", "KG4A1B", "KG44AB")) is none
 }
 
-test "the longest prefix wins, counting its marks, and then the one with fewer" {
+test "the longest prefix wins, counting its wildcards, and then the one with fewer" {
   prefixes: List<Text> = ["K", "KG4", "KG4?", "KG4A", "KG4??", "KG4A?", "KG4AB", "KG4???"]
   atlas = listing(each(prefixes, prefixes.reversed()))
   for (call, prefix) in [
@@ -282,14 +282,14 @@ test "the longest prefix wins, counting its marks, and then the one with fewer" 
   }
 }
 
-test "a prefix with marks applies to the part of a portable call sign that names the place" {
+test "a prefix with wildcards applies to the part of a portable call sign that names the place" {
   atlas = listing(["J?", "W", "UA9", "UA9?"])
   expect decider(atlas, each("JR/W1AW", "W1AW/JA1", "JA1AAA/P", "JA1AAA/2")) == "J?"
   expect decider(atlas, "W4/JA1AAA") == "W"
   expect decider(atlas, "UA1ABC/9") == "UA9"
 }
 
-test "a prefix with marks doesn't choose between parts that look alike" {
+test "a prefix with wildcards doesn't choose between parts that look alike" {
   call = each("VP2E/KG4AB", "KG4AB/VP2E")
   expect decider(listing(["VP2E", "KG4??"]), call) == "VP2E"
   expect listing(each(["VP2?"], ["KG4??"])).locate(Call(call), day("2020-01-01")) is :unclear
@@ -301,17 +301,17 @@ test "nor does it give a two-letter suffix a place by its first letter" {
   expect decider(atlas, "DL1ABC/FG") == "FG"
 }
 
-test "an exception beats a prefix with marks, and can't have any itself" {
+test "an exception beats a prefix with wildcards, and can't have any itself" {
   var atlas = listing(["KG4??"])
   refused = Entry { pattern: "KG4A?", territory: "USA" }
-  expect atlas.add(:exception, refused) fails Conflict.mark_in_exception("KG4A?")
+  expect atlas.add(:exception, refused) fails Conflict.wildcard_in_exception("KG4A?")
   expect atlas == listing(["KG4??"])
 
   atlas.add(:exception, Entry { pattern: "KG4AB", territory: "USA" })
   expect decider(atlas, each("KG4AB", "KG4AB/P")) == "USA"
 }
 
-test "a prefix with marks may have dates or no territory, and only contradicts itself" {
+test "a prefix with wildcards may have dates or no territory, and only contradicts itself" {
   var atlas = listing(["J", "JW"])
   period = Period { from: day("1993-01-01") }
   nowhere = Entry { pattern: "J?", territory: none, period }
@@ -327,7 +327,7 @@ test "a prefix with marks may have dates or no territory, and only contradicts i
 type Pick = Int where 0 <= it <= 2
 type Spelling = List<Pick> where 1 <= it.size <= 5
 
-data DrawnRow { kept: Pick, marks: Pick, is_other: Bool, territory: Pick, period: Pick }
+data DrawnRow { kept: Pick, wildcards: Pick, is_other: Bool, territory: Pick, period: Pick }
 
 fn spell(picks: [Pick]) -> Text { picks.map(pick => "AZ4"[pick..pick + 1]).join("") }
 
@@ -337,7 +337,7 @@ fn drawn_entry(row: DrawnRow, call: Str) -> Entry {
   territories: [Territory?] = ["Here", "There", none]
   periods = [Period {}, Period { to: day("1992-12-31") }, Period { from: day("1993-01-01") }]
   Entry {
-    pattern: Pattern(stem + "?".repeat(row.marks)),
+    pattern: Pattern(stem + "?".repeat(row.wildcards)),
     territory: territories[row.territory],
     period: periods[row.period],
   }

@@ -1,5 +1,5 @@
 // Reads a CSV table with the columns match, territory, from and to. A match is a prefix, which may
-// end in question marks, or a whole call sign after an equals sign.
+// end in wildcards, or a whole call sign after an equals sign.
 import csv
 import time { Date }
 import ./patterns

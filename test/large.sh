@@ -38,14 +38,14 @@ grep -q '^  All: EARNED$' out
 test "$(grep -c '^    One: 338 of 339$' out)" = 35
 test "$(grep -c ': the confirmation is for 20' out)" = 30000
 
-# The same places, by prefixes with question marks: BA0 to BA9 are now found by B?, and the other
+# The same places, by prefixes with wildcards: BA0 to BA9 are now found by B?, and the other
 # call signs by their first three characters and two letters. The report is the same.
 awk -F , '
   NR == 1 || /^=/ { print; next }
   $1 == "BA" { print "B?," $2 ",,"; next }
   { for (n = 0; n < 10; n++) print $1 n "??," $2 ",,\n" $1 n "?,,,\n" $1 n "???,,," }
-' t.csv > marks.csv
-"$PROGRAM" report -l log.adi -c qsl.adi -t marks.csv -a a.json | diff out -
+' t.csv > wildcards.csv
+"$PROGRAM" report -l log.adi -c qsl.adi -t wildcards.csv -a a.json | diff out -
 
 # The hardest case for pairing: one station, over and over within the tolerance.
 awk 'BEGIN {

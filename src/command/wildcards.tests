@@ -1,4 +1,4 @@
-// Prefixes that end in question marks.
+// Prefixes that end in wildcards, as KG4?? does.
 import server/scenarios { run_command, write_file }
 import ../main {
   adif_record, award, card, on_band, printed, refusal, report_command, with_samples, write_awards,
@@ -28,7 +28,7 @@ fn write_contacts(contacts: [(Str, Str)], confirmed: Size) {
   write_records("qsl.adi", cards[..confirmed])
 }
 
-test "question marks tell Guantanamo Bay from the United States" with scenarios {
+test "wildcards tell Guantanamo Bay from the United States" with scenarios {
   with_samples(() => {
     write_table("t.csv", guantanamo)
     write_awards([
@@ -73,7 +73,7 @@ test "question marks tell Guantanamo Bay from the United States" with scenarios 
   })
 }
 
-test "one row with a question mark covers Japan" with scenarios {
+test "one row with a wildcard covers Japan" with scenarios {
   with_samples(() => {
     write_table("t.csv", [
       "JD1,Ogasawara,,",
@@ -116,7 +116,7 @@ test "one row with a question mark covers Japan" with scenarios {
   })
 }
 
-test "locate shows the row that decided with its marks" with scenarios {
+test "locate shows the row that decided with its wildcards" with scenarios {
   with_samples(() => {
     write_table("t.csv", guantanamo)
     expect run_command("locate KG4ABC --on 2024-03-01 -t t.csv")
@@ -134,7 +134,7 @@ test "locate shows the row that decided with its marks" with scenarios {
   })
 }
 
-test "a misplaced question mark is refused, and so is one match in two territories" with scenarios {
+test "a misplaced wildcard is refused, and so is one match in two territories" with scenarios {
   with_samples(() => {
     write_table("t.csv", ["J?,Japan,,", "K?6,Hawaii,,"])
     expect run_command("locate JA1AAA --on 2024-03-01 -t t.csv")
@@ -150,7 +150,7 @@ test "a misplaced question mark is refused, and so is one match in two territori
   })
 }
 
-test "a call sign can't have a question mark, though a prefix can" with scenarios {
+test "a call sign can't have a wildcard, though a prefix can" with scenarios {
   with_samples(() => {
     write_table("t.csv", guantanamo)
     expect run_command("locate KG4A? --on 2024-03-01 -t t.csv")

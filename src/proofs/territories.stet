@@ -3,11 +3,11 @@ part of territories
 
 // Whether `best_prefix` comes to this prefix, unless it finds a better one first.
 spec fn Atlas.is_tried(self, prefix: Pattern, text: Str) -> Bool {
-  marks = mark_count(prefix)
-  marks <= @most_marks
+  wildcards = wildcard_count(prefix)
+  wildcards <= @most_wildcards
     and prefix.size <= text.size
-    and prefix.bytes == text.bytes[..prefix.size - marks] + "?".repeat(marks).bytes
-    and every at in prefix.size - marks..prefix.size { text[at] is 'A'..='Z' }
+    and prefix.bytes == text.bytes[..prefix.size - wildcards] + "?".repeat(wildcards).bytes
+    and every at in prefix.size - wildcards..prefix.size { text[at] is 'A'..='Z' }
 }
 
 proof fn applying_prefix_is_tried(atlas: Atlas, prefix: Pattern, text: Str, date: Date) {
