@@ -32,8 +32,8 @@ test "any other letter is a prefix, and any other two have to be listed as they 
   letters = "ABCDEFGHIJKLMNOPQRSTUVWXYZ".chars.map(letter => "{letter}")
   suffixes = letters + letters.flat_map(first => letters.map(second => first + second))
   others = suffixes.filter(suffix => {
-    place: Whereabouts = if suffix.size == 1 { :under(suffix) } else { :exactly(suffix) }
-    whereabouts(Call("W1AW/{suffix}")) != place
+    expected: Whereabouts = if suffix.size == 1 { :under(suffix) } else { :exactly(suffix) }
+    whereabouts(Call("W1AW/{suffix}")) != expected
   })
 
   expect others.join(" ") == "A B J M P R T AE AG AM KT LH MM YL"

@@ -2,7 +2,7 @@
 
 pub type Mode = cw | phone | digital | image
 
-// ADIF's modes, and the submodes and group names that logs often have in their place. They're all
+// ADIF's modes, and the submodes and group names that logs often have instead. They're all
 // listed, here or by family, so that a slip such as SBB is refused and not credited as digital.
 table names(mode: Mode) -> List<Text> {
   :cw      => words("CW PCW")

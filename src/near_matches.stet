@@ -97,7 +97,7 @@ spec fn differs_as_said(near: NearMatch, atlas: Atlas, tolerance: Tolerance) -> 
 }
 
 // This repeats the order of `Reason` on purpose, so that moving a case there breaks the proof.
-spec fn place_in_order(reason: Reason) -> Int {
+spec fn precedence(reason: Reason) -> Int {
   match reason {
     :portable_form => 1
     :time => 2
@@ -109,7 +109,7 @@ spec fn place_in_order(reason: Reason) -> Int {
 }
 
 spec fn is_as_likely(a: NearMatch, b: NearMatch) -> Bool {
-  place_in_order(a.reason) < place_in_order(b.reason)
+  precedence(a.reason) < precedence(b.reason)
     or (a.reason == b.reason
       and (a.contact.at - a.confirmation.at).abs() <= (b.contact.at - b.confirmation.at).abs())
 }

@@ -76,11 +76,11 @@ spec fn is_consistent(entries: [Entry]) -> Bool {
   }
 }
 
-pub type Kind = exception | prefix
+pub type EntryKind = exception | prefix
 
 // A prefix is compared with one part of a call sign, so one with a slash would never apply. An
 // exception is for just one call sign.
-pub fn Kind.allows(self, pattern: Pattern) -> Bool {
+pub fn EntryKind.allows(self, pattern: Pattern) -> Bool {
   match self {
     :prefix => not pattern.has('/')
     :exception => not pattern.has('?')
@@ -106,34 +106,34 @@ Conflict is Shown {
 }
 
 // Whether the tables have this row.
-pub spec fn Atlas.has(self, kind: Kind, entry: Entry) -> Bool {
+pub spec fn Atlas.has(self, kind: EntryKind, entry: Entry) -> Bool {
   @rows(kind, entry.pattern).has(entry)
 }
 
 pub spec fn Atlas.has_row_for(self, territory: Str) -> Bool {
-  any kind: Kind {
+  any kind: EntryKind {
     any entry: Entry { @has(kind, entry) and entry.territory == territory }
   }
 }
 
 // Whether the tables have a row for this pattern on this day.
-pub spec fn Atlas.knows(self, kind: Kind, pattern: Str, date: Date) -> Bool {
+pub spec fn Atlas.knows(self, kind: EntryKind, pattern: Str, date: Date) -> Bool {
   any entry in @rows(kind, pattern) { entry.period.covers(date) }
 }
 
-pub spec fn Atlas.rows(self, kind: Kind, pattern: Str) -> [Entry] {
+pub spec fn Atlas.rows(self, kind: EntryKind, pattern: Str) -> [Entry] {
   if kind is :exception { @exceptions.get(pattern) else [] } else { @prefixes.get(pattern) else [] }
 }
 
 pub fn Atlas.new() -> Atlas {
-  claim every kind: Kind {
+  claim every kind: EntryKind {
     every pattern: Text { result.rows(kind, pattern).is_empty() }
   }
 
   Atlas {}
 }
 
-pub fn Atlas.add(edit self, kind: Kind, entry: Entry) {
+pub fn Atlas.add(edit self, kind: EntryKind, entry: Entry) {
   claim if succeeds and kind is :exception { entries_for(@exceptions, entry.pattern).has(entry) }
 
   // No later row displaces an exception.
@@ -142,7 +142,7 @@ pub fn Atlas.add(edit self, kind: Kind, entry: Entry) {
   }
 
   // The tables have just the rows that were added, each as the kind that it was given as.
-  claim every other_kind: Kind {
+  claim every other_kind: EntryKind {
     every other: Entry {
       @has(other_kind, other)
         == ((old self).has(other_kind, other)
@@ -194,7 +194,7 @@ spec fn Atlas.respells(self, entry: Entry) -> Bool {
 }
 
 // No place can count twice under two spellings.
-pub proof fn one_spelling(atlas: Atlas, a: Entry, a_kind: Kind, b: Entry, b_kind: Kind) {
+pub proof fn one_spelling(atlas: Atlas, a: Entry, a_kind: EntryKind, b: Entry, b_kind: EntryKind) {
   require atlas.has(a_kind, a), atlas.has(b_kind, b)
   claim if a.territory is some(x)
       and b.territory is some(y)
@@ -300,7 +300,7 @@ pub fn Atlas.tell_apart(self, pair: LookAlikes, date: Date) -> ToldApart? {
 
 // Tables with the same rows give the same territory, in whatever order the rows were added.
 pub proof fn order_is_ignored(a: Atlas, b: Atlas, call: Call, date: Date) {
-  require every kind: Kind {
+  require every kind: EntryKind {
     every entry: Entry { a.has(kind, entry) == b.has(kind, entry) }
   }
 
@@ -341,14 +341,14 @@ spec fn Atlas.knows_no_prefix(self, text: Str, longer_than: Int, date: Date) -> 
   }
 }
 
-fn Atlas.locate_by_prefix(self, place: Whereabouts, date: Date) -> Finding {
-  proved require not place.has_wildcard()
-  claim @follows_prefixes(result, place, date)
+fn Atlas.locate_by_prefix(self, whereabouts: Whereabouts, date: Date) -> Finding {
+  proved require not whereabouts.has_wildcard()
+  claim @follows_prefixes(result, whereabouts, date)
   claim if result is :by_prefix(entry) { entry.period.covers(date) }
 
   // Only `:under` lets a wildcard stand for a letter. The others need a row for that very
   // text, or F? would put DL1ABC/FF in France, and KG4?? would make VP2E/KG4AB unclear.
-  match place {
+  match whereabouts {
     :under(text) => if @best_prefix(text, date) is some(entry) {
       :by_prefix(entry)
     } else {
@@ -370,8 +370,8 @@ fn Atlas.locate_by_prefix(self, place: Whereabouts, date: Date) -> Finding {
 }
 
 // What the prefixes say about a station with these whereabouts.
-spec fn Atlas.follows_prefixes(self, found: Finding, place: Whereabouts, date: Date) -> Bool {
-  match (place, found) {
+spec fn Atlas.follows_prefixes(self, found: Finding, whereabouts: Whereabouts, date: Date) -> Bool {
+  match (whereabouts, found) {
     (:under(text), :by_prefix(entry)) => @is_best(entry, text, date)
     (:under(text), :unlisted) => every other: Pattern { not @applies(other, text, date) }
     (:exactly(text), :by_prefix(entry)) => @has(:prefix, entry) and entry.pattern == text

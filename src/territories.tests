@@ -197,7 +197,7 @@ test "a row is accepted just when it would apply to the call sign that it spells
   pieces = ["/", "/P", "/MM", "F", "4", "KH6", "3D2AG"]
   pattern = calls.parse(picks.map(pick => pieces[Int(pick) % pieces.size]).join("")) else return
   entry = Entry { pattern, territory: "Rotuma" }
-  kind = each(Kind.all)
+  kind = each(EntryKind.all)
   var atlas = Atlas.new()
   atlas.add(kind, entry) catch _ {
     expect kind is :prefix and pattern.has('/') and atlas == Atlas.new()

@@ -4,7 +4,7 @@ import csv
 import time { Date }
 import ./patterns
 import ./periods { Period }
-import ./territories { Atlas, Entry, Kind, Territory }
+import ./territories { Atlas, Entry, EntryKind, Territory }
 
 data Row { pattern: Text, territory: Territory?, from: Date?, to: Date? }
 
@@ -50,7 +50,7 @@ fn missing_column(header: [Text]) -> Text? {
 }
 
 fn add_row(edit atlas: Atlas, row: Row) {
-  kind: Kind = if row.pattern.starts_with("=") { :exception } else { :prefix }
+  kind: EntryKind = if row.pattern.starts_with("=") { :exception } else { :prefix }
   pattern = patterns.parse(row.pattern.trim_prefix("=")) else fail Problem.bad_pattern(row.pattern)
   if not kind.allows(pattern) { fail Problem.bad_pattern(row.pattern) }
   if not periods.is_in_order(row.from, row.to) { fail Problem.backward_dates }

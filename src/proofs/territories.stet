@@ -16,17 +16,17 @@ proof fn applying_prefix_is_tried(atlas: Atlas, prefix: Pattern, text: Str, date
 }
 
 proof fn same_rows_know_the_same(a: Atlas, b: Atlas, date: Date) {
-  require every kind: Kind {
+  require every kind: EntryKind {
     every entry: Entry { a.has(kind, entry) == b.has(kind, entry) }
   }
 
-  claim every kind: Kind {
+  claim every kind: EntryKind {
     every pattern: Text {
       if a.knows(kind, pattern, date) { b.knows(kind, pattern, date) }
     }
   }
 
-  claim every kind: Kind {
+  claim every kind: EntryKind {
     every x: Entry {
       every y: Entry {
         if a.has(kind, x)
