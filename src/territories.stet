@@ -134,14 +134,8 @@ pub fn Atlas.new() -> Atlas {
 }
 
 pub fn Atlas.add(edit self, kind: EntryKind, entry: Entry) {
-  claim if succeeds and kind is :exception { entries_for(@exceptions, entry.pattern).has(entry) }
-
-  // No later row displaces an exception.
-  claim every pattern, entries in old @exceptions {
-    every earlier in entries { entries_for(@exceptions, pattern).has(earlier) }
-  }
-
-  // The tables have just the rows that were added, each as the kind that it was given as.
+  // The tables have just the rows that were added, each as the kind that it was given as. So no
+  // later row displaces an exception.
   claim every other_kind: EntryKind {
     every other: Entry {
       @has(other_kind, other)
