@@ -27,7 +27,9 @@ pub fn agrees(contact: Record, confirmation: Record, tolerance: Tolerance) -> Bo
       and confirmation.at - contact.at <= tolerance)
 
   contact.gap(confirmation) <= tolerance
-    and Record { ..confirmation, at: contact.at }.repeats(contact)
+    and contact.call == confirmation.call
+    and contact.band == confirmation.band
+    and contact.mode == confirmation.mode
 }
 
 // Confirms as many contacts as can be confirmed, and of the ways to do that, takes the one whose

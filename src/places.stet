@@ -55,7 +55,13 @@ pub fn Places.get(self, kind: Kind) -> Str? {
 
 // Reads one place of this kind, as it would be read from a record.
 pub fn Kind.read(self, text: Str) -> Place? {
-  given = Places(text, text, text)
+  given = match self {
+    :territories => return none
+    :states => Places(state: text)
+    :zones => Places(zone: text)
+    :grids => Places(grid: text)
+  }
+
   copy try given.get(self)
 }
 

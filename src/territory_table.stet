@@ -52,6 +52,9 @@ fn missing_column(header: [Text]) -> Text? {
 fn add_row(edit atlas: Atlas, row: Row) {
   kind: EntryKind = if row.pattern.starts_with("=") { :exception } else { :prefix }
   pattern = patterns.parse(row.pattern.trim_prefix("=")) else fail Problem.bad_pattern(row.pattern)
+
+  // `Atlas.add` would refuse this too. But in a table FR/G is just a match that's badly written, so
+  // it's refused in the same words as any other, and before its dates are looked at.
   if not kind.allows(pattern) { fail Problem.bad_pattern(row.pattern) }
   if not periods.is_in_order(row.from, row.to) { fail Problem.backward_dates }
 
