@@ -36,8 +36,6 @@ pub fn takes_in_eoh(tag: Tag) -> Bool {
 // report that lost its flag that way would pass for a confirmation.
 pub fn is_harmful_overrun(tag: Tag, is_read: fn(Tag) -> Bool) -> Bool {
   value = tag.value()
-  if not value.has('<') { return false }
-
   var walk = Walk(tag.rest, tag.section), last_end = 0, costs_a_field = is_read(tag)
   while last_end < value.size and walk.next() is some(inner) and inner.start < value.size {
     costs_a_field = costs_a_field or is_read(inner)

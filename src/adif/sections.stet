@@ -3,17 +3,18 @@ part of adif
 
 // Hands each record's fields to `handle`. Headers are checked too, and then passed over.
 fn each_record(file: [u8], handle: fn(Fields) fails Problem) {
-  var at: Size = 0
+  // One map holds each section's fields in turn, as a log may have millions of records.
+  var fields: Fields = Map(), at: Size = 0
   while at < file.size {
     match look_ahead(file, at) {
       :header => {
-        header = read_section(file, at, :header) else panic("look_ahead saw its end")
-        at = header.last_tag.end
+        header = read_section(file, at, :header, edit fields) else panic("look_ahead saw its end")
+        at = header.end
       }
       :records(until) => while at < until {
-        record = read_record(file, at) else return
-        handle(record.fields) catch problem { fail error_at(file, record.start, problem) }
-        at = record.last_tag.end
+        record = read_record(file, at, edit fields) else return
+        handle(fields) catch problem { fail error_at(file, record.start, problem) }
+        at = record.end
       }
     }
   }
@@ -45,27 +46,28 @@ fn shows_a_record(tag: Tag) -> Bool {
   field is not :state | :cqz | :gridsquare and not tag.value().trim().is_empty()
 }
 
-// What a header or a record holds. An error in it is shown at `start`.
-data Contents { start: Size, fields: Fields, last_tag: Tag }
+// Where a header or a record is. An error in it is shown at `start`.
+data Extent { start: Size, end: Size, ends_in_eoh: Bool }
 
 // Returns none if only text is left.
-fn read_record(file: [u8], from: Size) -> Contents? {
-  record = read_section(file, from, :record) else {
+fn read_record(file: [u8], from: Size, edit fields: Fields) -> Extent? {
+  record = read_section(file, from, :record, edit fields) else {
     if from == 0 and not file.trim().is_empty() { fail Error { line: 1, problem: :not_adif } }
     return none
   }
 
-  if record.last_tag.is_named("eoh") { fail error_at(file, record.start, :unfinished_record) }
+  if record.ends_in_eoh { fail error_at(file, record.start, :unfinished_record) }
   record
 }
 
-// Reads as far as the next <EOH> or <EOR>. Returns none if only text is left.
-fn read_section(file: [u8], from: Size, section: Section) -> Contents? {
-  var walk = Walk(file, section, from), fields: Fields = Map(), first_field: Size? = none
+// Reads as far as the next <EOH> or <EOR>, into `fields`. Returns none if only text is left.
+fn read_section(file: [u8], from: Size, section: Section, edit fields: Fields) -> Extent? {
+  fields.clear()
+  var walk = Walk(file, section, from), first_field: Size? = none
   while walk.next() is some(tag) {
     start = first_field else tag.start
     if tag.is_named("eor") or tag.is_named("eoh") {
-      return Contents { start, fields, last_tag: tag }
+      return Extent { start, end: tag.end, ends_in_eoh: tag.is_named("eoh") }
     }
 
     if tag.length is not none { first_field = start }
@@ -83,8 +85,12 @@ fn read_section(file: [u8], from: Size, section: Section) -> Contents? {
 // Checks the tag's length, and keeps its value if it's a field that's read.
 fn read_field(edit fields: Fields, tag: Tag) {
   if tag.length is some(length) and length > tag.rest.size { fail Problem.unfinished_record }
-  if lengths.takes_in_eoh(tag) { fail Problem.hides_eoh(tag.shown()) }
-  if lengths.is_harmful_overrun(tag, is_read) { fail Problem.overlong(tag.shown()) }
+
+  // Only a value with a < in it can have run into a tag, and few have one.
+  if tag.value().has('<') {
+    if lengths.takes_in_eoh(tag) { fail Problem.hides_eoh(tag.shown()) }
+    if lengths.is_harmful_overrun(tag, is_read) { fail Problem.overlong(tag.shown()) }
+  }
 
   field = field_of(tag) else return
   if tag.length is none { fail Problem.bad_length(field) }
