@@ -238,18 +238,21 @@ fn Candidates.likeliest(self, contact: Record, atlas: Atlas, tolerance: Toleranc
 
   spec first = found
 
-  station = Station(contact.call, atlas, contact.date())
-  for at, confirmation in same_channel {
-    invariant every near: NearMatch {
-      found.has(near)
-        == (first.has(near)
-          or (near.contact == contact
-            and same_channel[..at].has(near.confirmation)
-            and other_call_reason(station, near.confirmation.call) == near.reason))
-    }
+  // Most contacts have no confirmation here, and then their call signs needn't be taken apart.
+  if not same_channel.is_empty() {
+    station = Station(contact.call, atlas, contact.date())
+    for at, confirmation in same_channel {
+      invariant every near: NearMatch {
+        found.has(near)
+          == (first.has(near)
+            or (near.contact == contact
+              and same_channel[..at].has(near.confirmation)
+              and other_call_reason(station, near.confirmation.call) == near.reason))
+      }
 
-    if other_call_reason(station, confirmation.call) is some(reason) {
-      found.push(NearMatch { contact, confirmation, reason })
+      if other_call_reason(station, confirmation.call) is some(reason) {
+        found.push(NearMatch { contact, confirmation, reason })
+      }
     }
   }
 
